@@ -1,0 +1,87 @@
+// A wheel decides which part of its tire meets the ground, and where.
+import ./paint { Color, Dab, amount_of }
+import ./puddle { Puddle, ground_at }
+import ./tire { PatchIndex, Tire, patch_count, rib_count, sector_count }
+import ./vector { Vector }
+
+pub const patch_length = 2.0
+pub const patch_width = 3.0
+pub const tire_width = patch_width * F64(rib_count)
+pub const circumference = patch_length * F64(sector_count)
+
+pub type Sector = Int where 0 <= it < sector_count
+
+// What one patch printed. `along` is the way that its wheel was going, with a length of 1.
+pub data Mark { at: Vector, along: Vector, patch: PatchIndex, dab: Dab }
+
+pub type Wheel {
+  pub readonly tire: Tire = Tire(),
+  // This sector is at the bottom, on the ground.
+  pub readonly sector: Sector = 0,
+  // The wheel has gone this far since that sector was pressed to the ground.
+  slack: F64 = 0.0,
+}
+
+pub fn Wheel.new() -> Wheel { Wheel {} }
+
+pub spec fn paint_in(marks: [Mark], color: Color) -> Int {
+  marks.sum(mark => amount_of(mark.dab, color))
+}
+
+// How far a rib is to the right of the middle of its tire.
+pub fn rib_offset(rib: Int) -> F64 { (F64(rib) + 0.5) * patch_width - tire_width / 2.0 }
+
+// Moves the wheel by no more than a patch's length, and returns what it prints. A wheel that's
+// locked slides along on the same sector.
+pub fn Wheel.travel(
+  edit self,
+  from: Vector,
+  to: Vector,
+  is_locked: Bool,
+  puddles: [Puddle],
+) -> List<Mark> {
+  claim @sector == old @sector or (not is_locked and @sector == (old @sector + 1) % sector_count)
+
+  // Only the sector on the ground picks up paint or loses it.
+  claim every patch in 0..patch_count {
+    patch / rib_count == @sector or @tire.patches[patch] == old @tire.patches[patch]
+  }
+
+  // Every mark comes from a patch of that sector, out of the paint that it had.
+  claim every mark in result {
+    mark.patch / rib_count == @sector
+      and mark.dab.amount <= amount_of((old @tire.patches)[mark.patch], mark.dab.color)
+  }
+
+  claim every color: Color {
+    @tire.laid(color) == old @tire.laid(color) + paint_in(result, color)
+  }
+
+  distance = (to - from).length()
+  @slack += distance
+  if @slack < patch_length or distance == 0.0 { return [] }
+  @slack -= patch_length
+  if not is_locked { @sector = (@sector + 1) % sector_count }
+
+  along = (to - from) / distance
+  contact = to - along * @slack
+  var marks = List<Mark>()
+  for rib in 0..rib_count {
+    invariant every mark in marks {
+      mark.patch / rib_count == @sector
+        and mark.dab.amount <= amount_of((old @tire.patches)[mark.patch], mark.dab.color)
+    }
+
+    invariant every patch in @sector * rib_count + rib..patch_count {
+      @tire.patches[patch] == (old @tire.patches)[patch]
+    }
+
+    at = contact + along.across() * rib_offset(rib)
+    patch = @sector * rib_count + rib
+    if @tire.touch(patch, ground_at(puddles, at)) is some(dab) {
+      marks.push(Mark { at, along, patch, dab })
+    }
+  }
+
+  marks
+}
