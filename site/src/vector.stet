@@ -10,6 +10,8 @@ pub fn polar(angle: F64, length: F64) -> Vector { xy(angle.cos(), angle.sin()) *
 
 pub fn Vector.length(self) -> F64 { @dot(self).sqrt() }
 
+pub fn Vector.unit(self) -> Vector { self / @length() }
+
 pub fn Vector.angle(self) -> F64 { @y.atan2(@x) }
 
 pub fn Vector.dot(self, other: Vector) -> F64 { @x * other.x + @y * other.y }

@@ -1,0 +1,68 @@
+// The markings that the town orders, and the grid of cells that they're scored on.
+import ./paint { Color }
+import ./vector { Vector, polar, xy }
+
+pub const cell_size = 4.0
+pub const guide_width = 8.0
+
+// Paint within this distance of a guide isn't held against the rider.
+pub const leeway = 8.0
+
+pub data Cell { column: Int, row: Int }
+
+pub fn cell_at(point: Vector) -> Cell { Cell { column: index_at(point.x), row: index_at(point.y) } }
+
+fn index_at(distance: F64) -> Int {
+  (distance / cell_size).floor().to_int() else panic("a place is far off the square")
+}
+
+pub fn Cell.center(self) -> Vector { xy(F64(@column) + 0.5, F64(@row) + 0.5) * cell_size }
+
+// One dash or bar: a band with square ends, which follows a line through some points.
+pub data Guide { color: Color, spine: List<Vector>, width: F64 = guide_width }
+
+pub fn straight(color: Color, from: Vector, to: Vector, width: F64 = guide_width) -> Guide {
+  Guide { color, spine: [from, to], width }
+}
+
+pub fn curved(color: Color, center: Vector, radius: F64, from: F64, to: F64) -> Guide {
+  pieces = 8
+  spine = List.filled_by(pieces + 1, i => {
+    center + polar(from + (to - from) * F64(i) / F64(pieces), radius)
+  })
+
+  Guide { color, spine }
+}
+
+// The cells whose centers are in the band, once it's grown by a margin on every side.
+pub fn Guide.cells(self, margin: F64 = 0.0) -> Set<Cell> {
+  var cells = Set<Cell>()
+  for i in 1..@spine.size {
+    // Pieces overlap a little where they join, so that a bend leaves no gap between them.
+    before = if i == 1 { margin } else { 1.0 }
+    after = if i == @spine.size - 1 { margin } else { 1.0 }
+    along = (@spine[i] - @spine[i - 1]).unit()
+    (from, to) = (@spine[i - 1] - along * before, @spine[i] + along * after)
+    for cell in cells_beside(from, to, @width / 2.0 + margin) { cells.add(cell) }
+  }
+
+  cells
+}
+
+fn cells_beside(from: Vector, to: Vector, reach: F64) -> List<Cell> {
+  first = cell_at(xy(min(from.x, to.x) - reach, min(from.y, to.y) - reach))
+  last = cell_at(xy(max(from.x, to.x) + reach, max(from.y, to.y) + reach))
+  along = (to - from).unit()
+  var cells = List<Cell>()
+  for row in first.row..=last.row {
+    for column in first.column..=last.column {
+      offset = Cell { column, row }.center() - from
+      is_between = 0.0 <= offset.dot(along) < (to - from).length()
+      if is_between and -reach <= offset.dot(along.across()) < reach {
+        cells.push(Cell { column, row })
+      }
+    }
+  }
+
+  cells
+}
