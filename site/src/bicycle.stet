@@ -1,0 +1,63 @@
+// The front wheel goes where it's pointed, and drags the rear wheel after it.
+import math { pi, tau }
+import ./paint { Color }
+import ./puddle { Puddle }
+import ./square
+import ./vector { Vector, polar, turn_between }
+import ./wheel { Mark, Wheel, circumference, paint_in, patch_length, tire_width }
+
+// The axles are three wheel radii apart. So when the front wheel rides a circle of five turns, the
+// rear one rides a circle of just four, and both print over their own dashes on the next lap.
+pub const wheelbase = 3.0 * circumference / tau
+
+// The handlebars turn this far to either side.
+pub const full_lock = 0.38 * pi
+
+// Where the two wheels touch the ground, and which way the front one points.
+pub data Pose { front: Vector, rear: Vector, heading: F64 }
+
+pub fn Pose.new(front: Vector, heading: F64) -> Pose {
+  Pose { front, rear: front - polar(heading, wheelbase), heading }
+}
+
+pub fn Pose.frame_angle(self) -> F64 { (@front - @rear).angle() }
+
+// Points the front wheel as near to a heading as the handlebars allow.
+pub fn Pose.steered(self, heading: F64) -> Pose {
+  frame = @frame_angle()
+  Pose { ..self, heading: frame + turn_between(frame, heading).clamp(-full_lock, full_lock) }
+}
+
+// At the curb, the front wheel slides along it.
+pub fn Pose.rolled(self, distance: F64) -> Pose {
+  front = square.keep_inside(@front + polar(@heading, distance), tire_width)
+  Pose { ..self, front, rear: front - (front - @rear).unit() * wheelbase }
+}
+
+// One step of a ride, which takes the front wheel a patch's length.
+pub data Move { heading: F64, is_skidding: Bool = false } where heading.is_finite()
+
+pub data Bicycle { pose: Pose, front: Wheel = Wheel(), rear: Wheel = Wheel() }
+
+// Makes a move, and returns what the tires print.
+pub fn Bicycle.advance(edit self, move: Move, puddles: [Puddle]) -> List<Mark> {
+  // A skid locks the rear wheel.
+  claim if move.is_skidding { @rear.sector == old @rear.sector }
+  claim every color: Color {
+    @laid(color) == (old self).laid(color) + paint_in(result, color)
+  }
+
+  next = @pose.steered(move.heading).rolled(patch_length)
+  front_marks = @front.travel(@pose.front, next.front, false, puddles)
+  rear_marks = @rear.travel(@pose.rear, next.rear, move.is_skidding, puddles)
+  @pose = next
+  front_marks + rear_marks
+}
+
+pub spec fn Bicycle.laid(self, color: Color) -> Int {
+  @front.tire.laid(color) + @rear.tire.laid(color)
+}
+
+pub spec fn Bicycle.picked(self, color: Color) -> Int {
+  @front.tire.picked(color) + @rear.tire.picked(color)
+}
