@@ -46,12 +46,17 @@ pub fn Ride.advance(edit self, move: Move) {
     invariant every color: Color {
       paint_in(@marks, color) == paint_in(old @marks, color) + paint_in(printed[..at], color)
     }
+
     invariant every cell: Cell { @road.surface(cell).top == top_color(@marks, cell) }
+
     @road.paint(cell_at(mark.at), mark.dab.color)
     @marks.push(mark)
   }
 
-  prove every color: Color { paint_in(@marks, color) == paint_in(old @marks, color) + paint_in(printed, color) }
+  prove every color: Color {
+    paint_in(@marks, color) == paint_in(old @marks, color) + paint_in(printed, color)
+  }
+
   prove every color: Color { paint_in(@marks, color) == @bicycle.laid(color) }
   prove every color: Color { @bicycle.laid(color) <= @bicycle.picked(color) }
 }
