@@ -66,3 +66,16 @@ fn cells_beside(from: Vector, to: Vector, reach: F64) -> List<Cell> {
 
   cells
 }
+
+// The corners of the band, up its left side and back down its right.
+pub fn Guide.outline(self) -> List<Vector> {
+  var left = List<Vector>(), right = List<Vector>()
+  for i, point in @spine {
+    along = @spine[min(i + 1, @spine.size - 1)] - @spine[max(i - 1, 0)]
+    side = along.unit().across() * (@width / 2.0)
+    left.push(point - side)
+    right.push(point + side)
+  }
+
+  left + right.reversed()
+}

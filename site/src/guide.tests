@@ -20,3 +20,5 @@ test "a curved guide has no gaps" {
 }
 
 expect cell_at(xy(-0.5, 7.9)) == Cell { column: -1, row: 1 }
+
+expect straight(:red, xy(0, 4), xy(32, 4)).outline() == [xy(0, 0), xy(32, 0), xy(32, 8), xy(0, 8)]

@@ -1,4 +1,3 @@
-import ./guide { cell_at }
 import ./puddle { ground_at }
 import ./ride { Ride }
 import ./route { moves_along }
