@@ -1,29 +1,61 @@
-// The canvas that shows the square.
+// The canvas that shows the square, and the loop that keeps the game going.
 import browser
 import ./camera { Camera }
-import ./draw/course { draw_guide, draw_note, draw_puddle }
-import ./draw/pen { look_through }
-import ./draw/scenery { draw_scenery }
-import ./jobs { Job }
+import ./controls
+import ./draw/cyclist { draw_cyclist }
+import ./draw/layers { Layers }
+import ./draw/pen { Pen }
+import ./game
+import ./vector { Vector }
 
-pub view Board(job: Job) {
-  <canvas id="board" role="img" aria-label="The town square" on.mount={draw(element, job)}></canvas>
+// A hidden tab gets no frames, so a long gap between two counts as this many seconds.
+const longest_frame = 0.1
+
+pub view Board() {
+  <canvas
+    id="board"
+    role="application"
+    aria-label="The town square"
+    tabindex="0"
+    on.mount={await animate(element)}
+    on.pointerdown={if event.button == 0 { controls.press_pointer(event.id, place_of(event)) }}
+    on.pointermove={controls.move_pointer(event.id, place_of(event))}
+    on.pointerup={controls.release_pointer(event.id)}
+    on.pointercancel={controls.release_pointer(event.id)}
+  ></canvas>
 }
 
-fn draw(canvas: HTMLCanvasElement, job: Job) {
-  pen = canvas.get_context("2d") else return
-  ratio = window.device_pixel_ratio
-  camera = Camera {
-    width: F64(canvas.client_width) * ratio,
-    height: F64(canvas.client_height) * ratio,
-  }
+fn place_of(event: PointerEvent) -> Vector {
+  Camera { width: event.width, height: event.height }.place_at(event.x, event.y)
+}
 
-  canvas.width = camera.width
-  canvas.height = camera.height
-  look_through(pen, camera)
-  draw_scenery(pen)
-  plan = job.plan()
-  for guide in plan.course.guides { draw_guide(pen, guide) }
-  for puddle in plan.course.puddles { draw_puddle(pen, puddle) }
-  for note in plan.notes { draw_note(pen, note, camera) }
+fn animate(canvas: HTMLCanvasElement) {
+  pen = canvas.get_context("2d") else return
+  var last_frame = await Window.next_frame()
+  loop {
+    (camera, edition) = (camera_for(canvas), game.edition)
+    canvas.width = camera.width
+    canvas.height = camera.height
+    var layers = Layers(camera, game.plan)
+    while camera == camera_for(canvas) and edition == game.edition {
+      layers.catch_up(game.ride.marks)
+      draw(pen, layers)
+      now = await Window.next_frame()
+      game.pass_time(min((now - last_frame) / 1000.0, longest_frame))
+      last_frame = now
+    }
+  }
+}
+
+fn camera_for(canvas: HTMLCanvasElement) -> Camera {
+  ratio = min(window.device_pixel_ratio, 2.0)
+  Camera {
+    width: max(1.0, (F64(canvas.client_width) * ratio).round()),
+    height: max(1.0, (F64(canvas.client_height) * ratio).round()),
+  }
+}
+
+fn draw(pen: Pen, layers: Layers) {
+  layers.copy_to(pen)
+  draw_cyclist(pen, game.ride.bicycle, game.pose, F64(game.ride.moves.size) / 9.0)
 }

@@ -1,12 +1,11 @@
 import ./puddle { ground_at }
-import ./ride { Ride }
+import ./ride { replay }
 import ./route { moves_along }
 import ./score { Tally, stars_for }
 
 fn tally_of(job: Job, route: [Leg]) -> Tally {
-  var ride = Ride(job.plan().course)
-  for move in moves_along(ride.course.start, route) { ride.advance(move) }
-  ride.road.tally()
+  course = job.plan().course
+  replay(course, moves_along(course.start, route)).road.tally()
 }
 
 test "the foreman earns three stars on every job" {

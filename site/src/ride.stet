@@ -61,10 +61,14 @@ pub fn Ride.advance(edit self, move: Move) {
   prove every color: Color { @bicycle.laid(color) <= @bicycle.picked(color) }
 }
 
+pub fn replay(course: Course, moves: [Move]) -> Ride {
+  var ride = Ride(course)
+  for move in moves { ride.advance(move) }
+  ride
+}
+
 // The ride as it was some moves ago. It's ridden again from the start, so the rules can't be bent
 // by going back.
 pub fn Ride.rewound(self, steps: Size) -> Ride {
-  var ride = Ride(@course)
-  for move in @moves[..max(0, @moves.size - steps)] { ride.advance(move) }
-  ride
+  replay(@course, @moves[..max(0, @moves.size - steps)])
 }

@@ -1,0 +1,63 @@
+// What the player is holding down.
+import ./rider { Controls }
+import ./vector { Vector }
+
+type Grip = left | right | pedal | creep | skid
+
+// These are physical keys, so W, A, S and D are in the same places on any keyboard.
+table grip_for(code: Str) -> Grip? {
+  "ArrowLeft" or "KeyA"  => :left
+  "ArrowRight" or "KeyD" => :right
+  "ArrowUp" or "KeyW"    => :pedal
+  "ArrowDown" or "KeyS"  => :creep
+  "Space"                => :skid
+  else                   => none
+}
+
+var held_keys = Set<Text>()
+
+// The pointer that's pressed on the square, and where it is.
+var leading: (Int, Vector)? = none
+
+pub live held = Controls {
+  turn: F64(Int(is_held(:right)) - Int(is_held(:left))),
+  is_pedaling: is_held(:pedal),
+  is_creeping: is_held(:creep),
+  is_skidding: is_held(:skid),
+  lead: @leading?.1,
+}
+
+fn is_held(grip: Grip) -> Bool { @held_keys.any(code => grip_for(code) == grip) }
+
+// Returns false if the key has nothing to do with riding.
+pub fn press_key(event: KeyEvent) -> Bool {
+  if grip_for(event.code) is none or event.ctrl or event.meta or event.alt { return false }
+  event.prevent_default()
+  @held_keys.add(event.code)
+  true
+}
+
+pub fn release_key(event: KeyEvent) { @held_keys.swap_remove(event.code) }
+
+pub fn press_pointer(id: Int, place: Vector) { @leading = (id, place) }
+
+pub fn move_pointer(id: Int, place: Vector) {
+  if @leading?.0 == id { @leading = (id, place) }
+}
+
+pub fn release_pointer(id: Int) {
+  if @leading?.0 == id { @leading = none }
+}
+
+pub fn release_all() {
+  @held_keys = Set<Text>()
+  @leading = none
+}
+
+// A key that's let go in another window is never reported.
+task release_on_leaving {
+  loop {
+    await Window.wait_for(["blur"])
+    release_all()
+  }
+}

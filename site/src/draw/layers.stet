@@ -1,0 +1,36 @@
+// The parts of the picture that are too costly to draw in every frame.
+import browser
+import ../camera { Camera }
+import ../jobs { Plan }
+import ../wheel { Mark }
+import ./course { draw_guide, draw_note, draw_puddle }
+import ./marks { draw_mark }
+import ./pen { Pen, blank, look_through }
+import ./scenery { draw_scenery }
+
+pub type Layers { pub readonly camera: Camera, ground: Pen, paint: Pen, marks_drawn: Size = 0 }
+
+pub fn Layers.new(camera: Camera, plan: Plan) -> Layers {
+  (ground, paint) = (blank(camera.width, camera.height), blank(camera.width, camera.height))
+  look_through(ground, camera)
+  look_through(paint, camera)
+  draw_scenery(ground)
+  for guide in plan.course.guides { draw_guide(ground, guide) }
+  for puddle in plan.course.puddles { draw_puddle(ground, puddle) }
+  for note in plan.notes { draw_note(ground, note, camera) }
+  Layers { camera, ground, paint }
+}
+
+// Draws the marks that have been added to the list since the last call.
+pub fn Layers.catch_up(edit self, marks: [Mark]) {
+  for mark in marks[@marks_drawn..] { draw_mark(@paint, mark) }
+  @marks_drawn = marks.size
+}
+
+// Covers a canvas with the layers, and leaves its pen in the square's units.
+pub fn Layers.copy_to(self, pen: Pen) {
+  pen.reset_transform()
+  pen.draw_image(@ground.canvas, 0, 0)
+  pen.draw_image(@paint.canvas, 0, 0)
+  look_through(pen, @camera)
+}

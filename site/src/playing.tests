@@ -1,0 +1,42 @@
+// Steps and questions that the page tests share.
+import test_tabs { BrowserTab, TestColor, css, open_tab, wait }
+import ./camera { picture_width, sidewalk }
+
+pub const canvas = css("#board")
+
+// Opens the page on a job. Few frames keep the tests quick, and don't change where a ride goes.
+pub fn open_job(title: Str) -> BrowserTab {
+  tab = open_tab("/")
+  tab.set_frame_rate(10)
+  tab.click(title)
+  wait(200ms)
+  tab
+}
+
+pub fn hold(tab: BrowserTab, key: Str, time: Duration) {
+  tab.key_down(key)
+  wait(time)
+  tab.key_up(key)
+  wait(300ms)
+}
+
+fn pixel_at(tab: BrowserTab, x: F64, y: F64) -> (F64, F64) {
+  scale = tab.bounding_box(canvas).width / picture_width
+  ((x + sidewalk) * scale, (y + sidewalk) * scale)
+}
+
+pub fn point_to(tab: BrowserTab, x: F64, y: F64) {
+  (left, top) = pixel_at(tab, x, y)
+  tab.point_at(canvas, left, top)
+}
+
+// The color that's drawn at a place on the square.
+pub fn color_at(tab: BrowserTab, x: F64, y: F64) -> TestColor {
+  (left, top) = pixel_at(tab, x, y)
+  tab.color_at(canvas, left, top)
+}
+
+pub fn is_white(color: TestColor) -> Bool { color.r > 190 and color.g > 190 and color.b > 180 }
+
+// This is true of bare asphalt, and of a guide that has no paint on it.
+pub fn is_dark(color: TestColor) -> Bool { color.r < 100 and color.g < 100 and color.b < 110 }

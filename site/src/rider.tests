@@ -1,0 +1,40 @@
+import ./vector { xy }
+
+fn pose_after(from: Pose, seconds: Int, controls: Controls, frames_a_second: Int = 60) -> Pose {
+  var pose = copy from, rider = Rider(from)
+  for _ in 0..seconds * frames_a_second {
+    for move in rider.ride_for(1.0 / F64(frames_a_second), controls, pose) {
+      pose = pose.steered(move.heading).rolled(patch_length)
+    }
+  }
+
+  pose
+}
+
+const start = Pose(xy(100, 300), 0)
+
+test "the bicycle stands still until it's pedaled" {
+  expect pose_after(start, 2, Controls { turn: 1 }) == start
+}
+
+test "pedaling goes as far on a slow screen as on a fast one" {
+  for rate in [30, 60, 144] {
+    pose = pose_after(start, 3, Controls { is_pedaling: true }, frames_a_second: rate)
+    expect pose.front.x.is_near(392, 3) and pose.front.y == 300.0
+  }
+}
+
+test "the front wheel follows the pointer, and stops just short of it" {
+  pose = pose_after(start, 8, Controls { lead: xy(400, 120) })
+  expect (pose.front - xy(400, 120)).length().is_near(lead_gap, patch_length)
+}
+
+test "a heading that's nearly straight is straightened, and a slanted one is kept" {
+  pedaling = Controls { is_pedaling: true }
+  expect pose_after(Pose(start.front, 0.05), 1, pedaling).heading.is_near(0, 1e-9)
+  expect pose_after(Pose(start.front, 0.2), 1, pedaling).heading.is_near(0.2, 1e-9)
+}
+
+test "a right turn goes clockwise" {
+  expect pose_after(start, 1, Controls { is_pedaling: true, turn: 1 }).front.y > 330.0
+}
