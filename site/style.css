@@ -2,15 +2,29 @@
 
 @palette { color: #e9a820; gray: warm; buttons: ink }
 
+:root {
+  --asphalt: #2b2f3a;
+  --paper: #fffaf0;
+  --yellow: #ffc828;
+  --font-size: 15px;
+  background: #f1e9d8;
+}
+
+body { background: none }
+
 /* The page fills the window, with the square as large as will fit beside the work order. */
 .app {
   --panel-width: 19rem;
   --picture-ratio: calc(1056 / 656);
+  --board-width: max(30rem, (100dvh - 9.75rem) * var(--picture-ratio));
   display: grid;
-  grid-template-rows: auto minmax(0, 1fr);
+  align-content: center;
   gap: 0.75rem;
+  max-width: calc(var(--board-width) + var(--panel-width) + 3.5rem);
   min-height: 100dvh;
-  padding: 0.75rem 1.25rem 1rem;
+  margin-inline: auto;
+  padding: 0.75rem 1.25rem;
+  background: none;
 }
 
 .app > header {
@@ -21,17 +35,114 @@
   gap: 0.5rem 1.5rem;
 }
 
+h1 {
+  margin: 0;
+  font-size: 1.45rem;
+  font-weight: 800;
+  white-space: nowrap;
+}
+
+h1 span {
+  display: inline-block;
+  padding: 0.05em 0.35em;
+  border-radius: 0.2em;
+  background: var(--yellow);
+  rotate: -2deg;
+}
+
+nav {
+  display: flex;
+  gap: 0.15rem;
+  min-width: 0;
+  padding: 3px;
+  overflow-x: auto;
+}
+
+nav button {
+  display: grid;
+  flex: none;
+  align-content: center;
+  justify-items: center;
+  gap: 0;
+  width: auto;
+  min-height: 2.6rem;
+  padding: 0.2rem 0.65rem;
+  border-radius: 8px;
+  font-size: 0.85rem;
+  font-weight: 600;
+  line-height: 1.2;
+}
+
+nav button:hover { background: rgb(0 0 0 / 0.06) }
+nav button[aria-current="true"] { background: var(--asphalt); color: var(--paper) }
+
 main {
   display: grid;
-  grid-template-columns: minmax(0, calc((100dvh - 9rem) * var(--picture-ratio))) var(--panel-width);
-  justify-content: center;
-  align-items: start;
-  gap: 1.25rem;
+  grid-template: "board panel" auto "toolbar panel" 1fr / minmax(0, 1fr) var(--panel-width);
+  gap: 0.75rem 1rem;
 }
 
 #board {
-  display: block;
+  grid-area: board;
   width: 100%;
   aspect-ratio: var(--picture-ratio);
   border-radius: 14px;
+  background: var(--asphalt);
+  box-shadow: 0 2px 10px rgb(60 45 20 / 0.25);
+  cursor: crosshair;
+  touch-action: none;
+  user-select: none;
+  outline-color: rgb(43 47 58 / 0.25);
 }
+
+/* The buttons under the square */
+
+.toolbar {
+  grid-area: toolbar;
+  display: flex;
+  align-items: center;
+  align-self: start;
+  gap: 0.5rem;
+}
+
+.toolbar button { flex: none; background: var(--paper); box-shadow: 0 1px 2px rgb(60 45 20 / 0.25) }
+.toolbar .skid { touch-action: none; user-select: none }
+.toolbar .skid[aria-pressed="true"] { background: var(--yellow) }
+.hint { flex: 1; margin: 0; color: var(--muted-foreground); font-size: 0.85rem; line-height: 1.2; text-align: end }
+
+/* The work order */
+
+aside {
+  grid-area: panel;
+  display: flex;
+  flex-direction: column;
+  gap: 0.8rem;
+  padding: 1.6rem 1.1rem 1.1rem;
+  border-radius: 14px;
+  background:
+    repeating-linear-gradient(-45deg, var(--yellow) 0 12px, var(--asphalt) 12px 24px) top / 100% 9px no-repeat,
+    var(--paper);
+  box-shadow: 0 2px 10px rgb(60 45 20 / 0.15);
+}
+
+aside :is(h2, p, dl) { margin: 0 }
+aside h2 { font-size: 1.5rem; font-weight: 800; line-height: 1.15 }
+.eyebrow { font-size: 0.72rem; font-weight: 700; letter-spacing: 0.12em; text-transform: uppercase }
+
+.scoreboard { display: grid; gap: 0.5rem; font-variant-numeric: tabular-nums }
+.score { display: flex; align-items: center; justify-content: space-between; line-height: 1 }
+.score strong { font-size: 2.8rem; font-weight: 800 }
+.score .stars { font-size: 1.8rem }
+.stars { color: rgb(140 130 110 / 0.35); white-space: nowrap }
+.stars .earned { color: #f0a800 }
+
+.progress { position: relative; height: 10px; border-radius: 5px; background: var(--asphalt); overflow: hidden }
+.progress > * { position: absolute; inset-block: 0 }
+.progress .kept { background: var(--yellow) }
+.progress .lost { background: #ff5f5c }
+.progress i { width: 2px; background: var(--paper) }
+
+.scoreboard dl { display: grid; grid-template-columns: 1fr auto; gap: 0.15rem 0.5rem }
+.scoreboard dt { color: inherit }
+.scoreboard dd { margin: 0; font-weight: 700; text-align: end }
+.scoreboard small { color: var(--muted-foreground) }

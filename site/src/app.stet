@@ -1,30 +1,43 @@
+import widgets/toasts
 import ./board { Board }
+import ./commands
 import ./controls
 import ./game
 import ./jobs { Job }
+import ./panel { Toolbar, WorkOrder }
 
 view Page() {
-  <div
-    class="app"
-    on.keydown={if controls.press_key(event) { Window.focus("board") }}
-    on.keyup={controls.release_key(event)}
-  >
+  <div class="app light" on.keydown={press_key(event)} on.keyup={controls.release_key(event)}>
     <header>
-      <h1>"Wet Paint " <span>"Bicycle"</span></h1>
+      <h1><span>"Wet Paint"</span>" Bicycle"</h1>
       <nav aria-label="Jobs">
-        for choice in Job.all {
-          <button aria-current={choice == game.job} on.click={game.open(choice)}>
-            {choice.title}
-          </button>
-        }
+        for job in Job.all { <JobButton job={job}/> }
       </nav>
     </header>
     <main>
-      <div class="stage"><Board/></div>
-      <aside>
-        <h2>{game.job.title}</h2>
-        <p>{game.plan.brief}</p>
-      </aside>
+      <Board/>
+      <Toolbar/>
+      <aside><WorkOrder/></aside>
     </main>
+    <toasts.ToastList/>
   </div>
+}
+
+fn press_key(event: KeyEvent) {
+  // Space belongs to a button that has the focus. The board hears it for itself.
+  if event.code == "Space" and not event.target_is_self { return }
+  if controls.press_key(event) { Window.focus("board") } else { commands.press_key(event) }
+}
+
+view JobButton(job: Job) {
+  <button
+    class="plain"
+    aria-current={job == game.job}
+    on.click={
+      game.open(job)
+      Window.focus("board")
+    }
+  >
+    {job.title}
+  </button>
 }

@@ -18,6 +18,8 @@ pub view Board() {
     aria-label="The town square"
     tabindex="0"
     on.mount={await animate(element)}
+    on.keydown={_ = controls.press_key(event)}
+    on.contextmenu={event.prevent_default()}
     on.pointerdown={if event.button == 0 { controls.press_pointer(event.id, place_of(event)) }}
     on.pointermove={controls.move_pointer(event.id, place_of(event))}
     on.pointerup={controls.release_pointer(event.id)}
@@ -33,13 +35,16 @@ fn animate(canvas: HTMLCanvasElement) {
   pen = canvas.get_context("2d") else return
   var last_frame = await Window.next_frame()
   loop {
-    (camera, edition) = (camera_for(canvas), game.edition)
+    (camera, job) = (camera_for(canvas), game.job)
     canvas.width = camera.width
     canvas.height = camera.height
-    var layers = Layers(camera, game.plan)
-    while camera == camera_for(canvas) and edition == game.edition {
+    var layers = Layers(camera, game.plan), edition = game.edition
+    while camera == camera_for(canvas) and job == game.job {
+      if edition != game.edition { layers.wipe_paint() }
+      edition = game.edition
       layers.catch_up(game.ride.marks)
       draw(pen, layers)
+
       now = await Window.next_frame()
       game.pass_time(min((now - last_frame) / 1000.0, longest_frame))
       last_frame = now

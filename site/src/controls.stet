@@ -15,6 +15,7 @@ table grip_for(code: Str) -> Grip? {
 }
 
 var held_keys = Set<Text>()
+var is_skid_button_down = false
 
 // The pointer that's pressed on the square, and where it is.
 var leading: (Int, Vector)? = none
@@ -23,7 +24,7 @@ pub live held = Controls {
   turn: F64(Int(is_held(:right)) - Int(is_held(:left))),
   is_pedaling: is_held(:pedal),
   is_creeping: is_held(:creep),
-  is_skidding: is_held(:skid),
+  is_skidding: is_held(:skid) or @is_skid_button_down,
   lead: @leading?.1,
 }
 
@@ -31,6 +32,8 @@ fn is_held(grip: Grip) -> Bool { @held_keys.any(code => grip_for(code) == grip) 
 
 // Returns false if the key has nothing to do with riding.
 pub fn press_key(event: KeyEvent) -> Bool {
+  // A Mac doesn't report keys that are let go while Command is down.
+  if event.meta { release_all() }
   if grip_for(event.code) is none or event.ctrl or event.meta or event.alt { return false }
   event.prevent_default()
   @held_keys.add(event.code)
@@ -49,7 +52,10 @@ pub fn release_pointer(id: Int) {
   if @leading?.0 == id { @leading = none }
 }
 
+pub fn set_skid_button(is_down: Bool) { @is_skid_button_down = is_down }
+
 pub fn release_all() {
+  @is_skid_button_down = false
   @held_keys = Set<Text>()
   @leading = none
 }

@@ -40,3 +40,15 @@ pub fn is_white(color: TestColor) -> Bool { color.r > 190 and color.g > 190 and 
 
 // This is true of bare asphalt, and of a guide that has no paint on it.
 pub fn is_dark(color: TestColor) -> Bool { color.r < 100 and color.g < 100 and color.b < 110 }
+
+// Leads the bicycle until it stops, which is about 8 short of the place.
+pub fn lead_to(tab: BrowserTab, x: F64, y: F64, time: Duration) {
+  point_to(tab, x, y)
+  tab.pointer_down()
+  wait(time)
+  tab.pointer_up()
+  wait(300ms)
+}
+
+// The score, the coverage and the cost of stray marks.
+pub fn figures(tab: BrowserTab) -> List<Text> { tab.texts(css(".score strong, .scoreboard dd")) }

@@ -27,6 +27,12 @@ pub fn Layers.catch_up(edit self, marks: [Mark]) {
   @marks_drawn = marks.size
 }
 
+pub fn Layers.wipe_paint(edit self) {
+  @paint.reset()
+  look_through(@paint, @camera)
+  @marks_drawn = 0
+}
+
 // Covers a canvas with the layers, and leaves its pen in the square's units.
 pub fn Layers.copy_to(self, pen: Pen) {
   pen.reset_transform()

@@ -1,0 +1,64 @@
+// The work order beside the square, and the buttons under it.
+import icons { Icon }
+import ./commands
+import ./controls
+import ./game
+import ./score { Tally, star_scores, stars_for }
+
+pub view WorkOrder() {
+  <hgroup>
+    <p class="eyebrow">"Work order {Int(game.job) + 1}"</p>
+    <h2>{game.job.title}</h2>
+  </hgroup>
+  <p class="brief">{game.plan.brief}</p>
+  <Scoreboard tally={game.tally}/>
+}
+
+pub view Scoreboard(tally: Tally) {
+  <div class="scoreboard">
+    <p class="score"><strong>{tally.score()}</strong><Stars count={stars_for(tally.score())}/></p>
+    <div class="progress" aria-hidden="true">
+      <div class="lost" style.width="{tally.coverage()}%"></div>
+      <div class="kept" style.width="{tally.score()}%"></div>
+      for least in star_scores { <i style.left="{least}%"></i> }
+    </div>
+    <dl>
+      <dt>"Coverage " <small>"{tally.covered} of {tally.ordered} cells"</small></dt>
+      <dd>"{tally.coverage()}%"</dd>
+      <dt>"Stray marks " <small>{tally.stray.with_noun("cell", "cells")}</small></dt>
+      <dd class.danger={tally.penalty() > 0}>
+        if tally.penalty() > 0 { "−{tally.penalty()}" } else { "0" }
+      </dd>
+    </dl>
+  </div>
+}
+
+pub view Stars(count: Int) {
+  <span class="stars" role="img" aria-label={count.with_noun("star", "stars")}>
+    for star in 0..star_scores.size { <span class.earned={star < count}>"★"</span> }
+  </span>
+}
+
+pub view Toolbar() {
+  <div class="toolbar">
+    <button
+      class="skid"
+      aria-pressed={controls.held.is_skidding}
+      on.keydown={_ = controls.press_key(event)}
+      on.contextmenu={event.prevent_default()}
+      on.pointerdown={controls.set_skid_button(true)}
+      on.pointermove={}
+      on.pointerup={controls.set_skid_button(false)}
+      on.pointercancel={controls.set_skid_button(false)}
+    >
+      <Icon name={icons.chevrons_right}/>"Hold to skid"<kbd aria-hidden="true">"Space"</kbd>
+    </button>
+    <button disabled={not game.has_moved} on.click={commands.run(:undo)}>
+      <Icon name={icons.undo_2}/>"Undo"<kbd aria-hidden="true">"Z"</kbd>
+    </button>
+    <button disabled={not game.has_moved} on.click={commands.run(:start_over)}>
+      <Icon name={icons.rotate_ccw}/>"Start over"<kbd aria-hidden="true">"R"</kbd>
+    </button>
+    <p class="hint">"Press on the road to lead the bicycle, or ride with the arrow keys."</p>
+  </div>
+}
