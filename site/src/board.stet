@@ -2,6 +2,7 @@
 import browser
 import ./camera { Camera }
 import ./controls
+import ./draw/aim { draw_forecast }
 import ./draw/cyclist { draw_cyclist }
 import ./draw/layers { Layers }
 import ./draw/pen { Pen }
@@ -21,7 +22,11 @@ pub view Board() {
     on.keydown={_ = controls.press_key(event)}
     on.contextmenu={event.prevent_default()}
     on.pointerdown={if event.button == 0 { controls.press_pointer(event.id, place_of(event)) }}
-    on.pointermove={controls.move_pointer(event.id, place_of(event))}
+    on.pointermove={
+      controls.move_pointer(event.id, place_of(event))
+      if not event.touch { controls.hover(place_of(event)) }
+    }
+    on.pointerleave={controls.hover(none)}
     on.pointerup={controls.release_pointer(event.id)}
     on.pointercancel={controls.release_pointer(event.id)}
   ></canvas>
@@ -62,5 +67,6 @@ fn camera_for(canvas: HTMLCanvasElement) -> Camera {
 
 fn draw(pen: Pen, layers: Layers) {
   layers.copy_to(pen)
+  draw_forecast(pen, game.forecast)
   draw_cyclist(pen, game.ride.bicycle, game.pose, F64(game.ride.moves.size) / 9.0)
 }

@@ -20,6 +20,9 @@ var is_skid_button_down = false
 // The pointer that's pressed on the square, and where it is.
 var leading: (Int, Vector)? = none
 
+// Where a mouse is resting on the square, unless a key has been used since it moved.
+pub var hovering: Vector? = none
+
 pub live held = Controls {
   turn: F64(Int(is_held(:right)) - Int(is_held(:left))),
   is_pedaling: is_held(:pedal),
@@ -37,6 +40,7 @@ pub fn press_key(event: KeyEvent) -> Bool {
   if grip_for(event.code) is none or event.ctrl or event.meta or event.alt { return false }
   event.prevent_default()
   @held_keys.add(event.code)
+  @hovering = none
   true
 }
 
@@ -46,6 +50,10 @@ pub fn press_pointer(id: Int, place: Vector) { @leading = (id, place) }
 
 pub fn move_pointer(id: Int, place: Vector) {
   if @leading?.0 == id { @leading = (id, place) }
+}
+
+pub fn hover(place: Vector?) {
+  @hovering = if @held_keys.is_empty() { place } else { none }
 }
 
 pub fn release_pointer(id: Int) {

@@ -2,9 +2,10 @@
 import widgets/toasts
 import ./bicycle { Move }
 import ./controls
+import ./forecast { Forecast }
 import ./jobs { Job }
 import ./ride { Ride, replay }
-import ./rider { Rider }
+import ./rider { Rider, heading_for }
 import ./tire { sector_count }
 
 // Undo goes back half a turn of the front wheel.
@@ -26,6 +27,14 @@ pub live has_moved = not @ride.moves.is_empty()
 
 // The bicycle is drawn part of the way to its next move, so that it glides.
 pub live pose = @ride.bicycle.pose.steered(@rider.heading).rolled(@rider.extra_distance)
+
+pub live forecast = Forecast(@ride.bicycle, aim(), @ride.course.puddles)
+
+// A mouse that's hovering only previews a heading. It steers once it's pressed.
+fn aim() -> F64 {
+  place = controls.hovering else return @rider.heading
+  heading_for(place, @ride.bicycle.pose) else @rider.heading
+}
 
 pub fn open(choice: Job) {
   @parked[@job] = @ride.moves

@@ -80,8 +80,8 @@ fn center_line() -> Plan {
     },
     route: [:ahead(806)],
     notes: [
-      Note { text: "through here", at: xy(160, 226) },
-      Note { text: "stop", at: xy(884, 226) },
+      Note { text: "through here", at: xy(160, 216) },
+      Note { text: "stop", at: xy(884, 216) },
     ],
   }
 }
@@ -137,7 +137,7 @@ fn double_time() -> Plan {
       guides: lane(:yellow, xy(240, 280), 15, length: 24, spacing: 48),
     },
     route: [:ahead(140), :skid(48), :ahead(664)],
-    notes: [Note { text: "skid about here", at: xy(236, 226) }],
+    notes: [Note { text: "skid about here", at: xy(236, 216) }],
   }
 }
 
@@ -177,11 +177,11 @@ fn zebra() -> Plan {
 }
 
 fn roundabouts() -> Plan {
-  (west, east) = (xy(270, 250), xy(700, 250))
+  (west, east) = (xy(270, 250), xy(730, 250))
   (outer, inner) = (5.0 * circumference / tau, 4.0 * circumference / tau)
   var course = Course {
     start: Pose(west + xy(-170, outer), 0),
-    puddles: [water(xy(456, 256.0 + outer), 250, 96)],
+    puddles: [water(xy(470, 256.0 + outer), 250, 84)],
     guides: [],
   }
 
@@ -189,15 +189,15 @@ fn roundabouts() -> Plan {
     (west, Color.white, Color.yellow),
     (east, Color.blue, Color.red),
   ] {
-    course.puddles.push(spill(outside, center + xy(outer + 4.0, 0), 24, 56))
-    course.puddles.push(spill(inside, center + xy(0, 3.0 - inner), 52, 20))
-    course.guides += ring(outside, center, outer, 0, -1, 4, 36)
-    course.guides += ring(inside, center, inner, -pi / 2.0, -1, 3, 32)
+    course.puddles.push(spill(outside, center + xy(outer + 4.0, 0), 24, 68))
+    course.puddles.push(spill(inside, center + xy(0, 4.0 - inner), 58, 22))
+    course.guides += ring(outside, center, outer, 0, -1, 4, 44)
+    course.guides += ring(inside, center, inner, -pi / 2.0, -1, 3, 40)
   }
 
   Plan {
     brief: "The rear wheel cuts inside the front. Ride each outer ring counterclockwise, so that each tire finds its own spill.",
     course,
-    route: [:ahead(170), :left(outer, 720), :ahead(430), :left(outer, 630)],
+    route: [:ahead(170), :left(outer, 720), :ahead(460), :left(outer, 630)],
   }
 }

@@ -39,12 +39,12 @@ test "Start over sweeps the square, and can be taken back even from another job"
   lead_to(tab, 410, 280, 5s)
   tab.click("Start over")
   wait(200ms)
-  expect figures(tab)[0] == "0" and is_dark(color_at(tab, 256, 281))
+  expect figures(tab)[0] == "0" and is_dark(color_at(tab, 256, 282))
   tab.click("Top coat")
   tab.click("Bring it back")
   wait(200ms)
   expect tab.is_visible(role(:heading, "Center line"))
-  expect figures(tab)[0] == "28" and is_white(color_at(tab, 256, 281))
+  expect figures(tab)[0] == "28" and is_white(color_at(tab, 256, 282))
 }
 
 test "a ride waits while the player looks at another job" {

@@ -33,6 +33,17 @@ pub fn moves_along(start: Pose, route: [Leg]) -> List<Move> {
   moves
 }
 
+// The places that the front wheel passes through.
+pub fn track_of(start: Pose, route: [Leg]) -> List<Vector> {
+  var track: List<Vector> = [start.rear], pose = copy start
+  for move in moves_along(start, route) {
+    pose = pose.steered(move.heading).rolled(patch_length)
+    track.push(pose.front)
+  }
+
+  track
+}
+
 // How long a leg is, and how far it turns to the right.
 fn measure(leg: Leg, from: Pose) -> (F64, F64) {
   match leg {

@@ -2,6 +2,7 @@
 import browser
 import ../camera { Camera }
 import ../jobs { Plan }
+import ../route { track_of }
 import ../wheel { Mark }
 import ./course { draw_guide, draw_note, draw_puddle }
 import ./marks { draw_mark }
@@ -14,7 +15,7 @@ pub fn Layers.new(camera: Camera, plan: Plan) -> Layers {
   (ground, paint) = (blank(camera.width, camera.height), blank(camera.width, camera.height))
   look_through(ground, camera)
   look_through(paint, camera)
-  draw_scenery(ground)
+  draw_scenery(ground, track_of(plan.course.start, plan.route))
   for guide in plan.course.guides { draw_guide(ground, guide) }
   for puddle in plan.course.puddles { draw_puddle(ground, puddle) }
   for note in plan.notes { draw_note(ground, note, camera) }

@@ -9,13 +9,15 @@ import ./pen { Pen, disc, line, placed, slab, trace_path }
 
 const shadow = "rgb(30 26 40 / 0.22)"
 const shadow_offset = xy(4, 5)
+const street_width = 84.0
 const middle = xy(width, height) / 2.0
 
-pub fn draw_scenery(pen: Pen) {
+// The street that needs its markings has just been resurfaced, so it's darker than the rest.
+pub fn draw_scenery(pen: Pen, street: [Vector]) {
   // The seed is fixed, so that the square looks the same every time.
   var rng = random.new(7)
   draw_sidewalk(pen, edit rng)
-  draw_asphalt(pen, edit rng)
+  draw_asphalt(pen, street, edit rng)
   for x in [150.0, 810.0] { draw_bench(pen, xy(x, -26), 0) }
   for x in [370.0, 590.0] { draw_bench(pen, xy(x, height + 26.0), pi) }
   draw_bench(pen, xy(-26, 280), -pi / 2.0)
@@ -46,9 +48,9 @@ fn draw_sidewalk(pen: Pen, edit rng: Rng) {
   slab(pen, "#ece6d8", middle, width + 12.0, height + 12.0, rounding: 20)
 }
 
-fn draw_asphalt(pen: Pen, edit rng: Rng) {
+fn draw_asphalt(pen: Pen, street: [Vector], edit rng: Rng) {
   pen.save()
-  slab(pen, "#343945", middle, width, height, rounding: 14)
+  slab(pen, "#464b58", middle, width, height, rounding: 14)
   pen.clip()
   for _ in 0..14 {
     place = xy(rng.float() * width, rng.float() * height)
@@ -59,6 +61,8 @@ fn draw_asphalt(pen: Pen, edit rng: Rng) {
     pen.fill_rect(place.x - 220.0, place.y - 220.0, 440, 440)
   }
 
+  line(pen, "#3a3f4b", street_width + 7.0, street)
+  line(pen, "#292d37", street_width, street)
   for grit in ["rgb(255 255 255 / 0.06)", "rgb(0 0 0 / 0.16)"] {
     pen.fill_style = grit
     for _ in 0..4000 {
@@ -71,10 +75,10 @@ fn draw_asphalt(pen: Pen, edit rng: Rng) {
 }
 
 fn draw_manhole(pen: Pen, at: Vector) {
-  disc(pen, "#282c36", at, 17)
-  disc(pen, "#404654", at, 14.5)
+  disc(pen, "#30343f", at, 17)
+  disc(pen, "#525866", at, 14.5)
   for (y, reach) in [(-9.0, 6.0), (-4.5, 10.0), (0.0, 11.0), (4.5, 10.0), (9.0, 6.0)] {
-    line(pen, "#2c303a", 1.8, [at + xy(-reach, y), at + xy(reach, y)])
+    line(pen, "#393d49", 1.8, [at + xy(-reach, y), at + xy(reach, y)])
   }
 }
 
