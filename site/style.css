@@ -146,3 +146,8 @@ aside h2 { font-size: 1.5rem; font-weight: 800; line-height: 1.15 }
 .scoreboard dt { color: inherit }
 .scoreboard dd { margin: 0; font-weight: 700; text-align: end }
 .scoreboard small { color: var(--muted-foreground) }
+
+.tires { margin: 0; border-radius: 10px; background: var(--asphalt); color: var(--paper); overflow: hidden }
+.tires canvas { display: block; width: 100% }
+.tires figcaption { display: flex; justify-content: space-between; gap: 1rem; margin: 0; padding: 0.3rem 0.7rem; color: inherit; font-size: 0.8rem }
+.tires span:last-child { text-align: end }

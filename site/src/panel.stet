@@ -4,6 +4,7 @@ import ./commands
 import ./controls
 import ./game
 import ./score { Tally, star_scores, stars_for }
+import ./tires { Tires }
 
 pub view WorkOrder() {
   <hgroup>
@@ -12,6 +13,7 @@ pub view WorkOrder() {
   </hgroup>
   <p class="brief">{game.plan.brief}</p>
   <Scoreboard tally={game.tally}/>
+  <Tires/>
 }
 
 pub view Scoreboard(tally: Tally) {

@@ -4,10 +4,11 @@ import ../forecast { Forecast }
 import ../tire { rib_count }
 import ../vector { Vector }
 import ../wheel { Mark }
+import ./cyclist { frame_color }
 import ./pen { Pen, line }
 
 pub fn draw_forecast(pen: Pen, forecast: Forecast) {
-  draw_track(pen, forecast.rear_track, "#35d0b0")
+  draw_track(pen, forecast.rear_track, frame_color)
   draw_track(pen, forecast.front_track, "#ffffff")
   for mark in forecast.marks { draw_rail(pen, mark) }
 }

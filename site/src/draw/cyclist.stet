@@ -9,7 +9,7 @@ import ../wheel { Sector, Wheel, circumference, patch_width, rib_offset, tire_wi
 import ./pen { Pen, disc, line, oval, placed, slab }
 
 const wheel_radius = circumference / tau
-const frame_color = "#35d0b0"
+pub const frame_color = "#35d0b0"
 const vest_color = "#ff8a2b"
 const skin_color = "#d9a07a"
 
