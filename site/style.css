@@ -151,3 +151,6 @@ aside h2 { font-size: 1.5rem; font-weight: 800; line-height: 1.15 }
 .tires canvas { display: block; width: 100% }
 .tires figcaption { display: flex; justify-content: space-between; gap: 1rem; margin: 0; padding: 0.3rem 0.7rem; color: inherit; font-size: 0.8rem }
 .tires span:last-child { text-align: end }
+
+aside footer { display: flex; flex-wrap: wrap; gap: 0.5rem; margin-top: auto }
+aside footer button { flex: 1 1 auto; min-height: 2.6rem }

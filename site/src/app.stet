@@ -5,6 +5,7 @@ import ./controls
 import ./game
 import ./jobs { Job }
 import ./panel { Toolbar, WorkOrder }
+import ./welcome { Welcome }
 
 view Page() {
   <div class="app light" on.keydown={press_key(event)} on.keyup={controls.release_key(event)}>
@@ -17,7 +18,9 @@ view Page() {
     <main>
       <Board/>
       <Toolbar/>
-      <aside><WorkOrder/></aside>
+      <aside>
+        if game.mode == :welcome { <Welcome/> } else { <WorkOrder/> }
+      </aside>
     </main>
     <toasts.ToastList/>
   </div>
@@ -26,17 +29,19 @@ view Page() {
 fn press_key(event: KeyEvent) {
   // Space belongs to a button that has the focus. The board hears it for itself.
   if event.code == "Space" and not event.target_is_self { return }
-  if controls.press_key(event) { Window.focus("board") } else { commands.press_key(event) }
+  if controls.press_key(event) {
+    if game.is_foreman_riding and not event.repeat { game.take_over() }
+    Window.focus("board")
+  } else {
+    commands.press_key(event)
+  }
 }
 
 view JobButton(job: Job) {
   <button
     class="plain"
-    aria-current={job == game.job}
-    on.click={
-      game.open(job)
-      Window.focus("board")
-    }
+    aria-current={job == game.job and game.mode != :welcome}
+    on.click={commands.run(:open(job))}
   >
     {job.title}
   </button>

@@ -21,7 +21,7 @@ pub view Board() {
     on.mount={await animate(element)}
     on.keydown={_ = controls.press_key(event)}
     on.contextmenu={event.prevent_default()}
-    on.pointerdown={if event.button == 0 { controls.press_pointer(event.id, place_of(event)) }}
+    on.pointerdown={press(event)}
     on.pointermove={
       controls.move_pointer(event.id, place_of(event))
       if not event.touch { controls.hover(place_of(event)) }
@@ -30,6 +30,16 @@ pub view Board() {
     on.pointerup={controls.release_pointer(event.id)}
     on.pointercancel={controls.release_pointer(event.id)}
   ></canvas>
+}
+
+// The press that takes the bicycle from the foreman doesn't also ride off with it.
+fn press(event: PointerEvent) {
+  if event.button != 0 { return }
+  if game.is_foreman_riding {
+    game.take_over()
+  } else {
+    controls.press_pointer(event.id, place_of(event))
+  }
 }
 
 fn place_of(event: PointerEvent) -> Vector {
@@ -67,6 +77,6 @@ fn camera_for(canvas: HTMLCanvasElement) -> Camera {
 
 fn draw(pen: Pen, layers: Layers) {
   layers.copy_to(pen)
-  draw_forecast(pen, game.forecast)
+  if game.mode == :riding { draw_forecast(pen, game.forecast) }
   draw_cyclist(pen, game.ride.bicycle, game.pose, F64(game.ride.moves.size) / 9.0)
 }

@@ -1,28 +1,36 @@
 // What the player can ask for, by a button or by a key.
 import widgets/shortcuts
 import ./game
+import ./jobs { Job }
 
-pub type Command = undo | start_over
+pub type Command = open(Job) | undo | start_over | watch | take_over
 
-pub live available = if game.has_moved {
-  [
-    shortcuts.Command { id: Command.undo, label: "Undo", keys: "z" },
-    shortcuts.Command { id: Command.start_over, label: "Start over", keys: "r" },
-  ].list()
-} else {
-  []
-}
+const all: List<shortcuts.Command<Command>> = [
+  shortcuts.Command { id: :undo, label: "Undo half a turn", keys: "z" },
+  shortcuts.Command { id: :start_over, label: "Start over", keys: "r" },
+]
 
 var listener = shortcuts.Listener()
 
+pub fn is_available(command: Command) -> Bool {
+  match command {
+    :undo | :start_over => game.has_moved
+    :take_over => game.is_foreman_riding
+    :open(_) | :watch => true
+  }
+}
+
 pub fn press_key(event: KeyEvent) {
-  if @listener.press(event, @available) is some(command) { run(command) }
+  if @listener.press(event, all.filter(it => is_available(it.id))) is some(command) { run(command) }
 }
 
 pub fn run(command: Command) {
   match command {
+    :open(job) => game.open(job)
     :undo => game.undo()
     :start_over => game.start_over()
+    :watch => game.watch_foreman()
+    :take_over => game.take_over()
   }
 
   // If the focus stayed on a button, Space would press it again in place of a skid.

@@ -1,21 +1,30 @@
-// The job that's on the square, and the ride so far.
+// The job that's on the square, who is riding it, and the ride so far.
 import widgets/toasts
 import ./bicycle { Move }
 import ./controls
 import ./forecast { Forecast }
 import ./jobs { Job }
+import ./playback { Playback }
 import ./ride { Ride, replay }
 import ./rider { Rider, heading_for }
+import ./route { moves_along }
 import ./tire { sector_count }
 
 // Undo goes back half a turn of the front wheel.
 const moves_per_undo = sector_count / 2
 
-pub var job = Job.center_line
-pub var ride = Ride(Job.center_line.plan().course)
-var rider = Rider(Job.center_line.plan().course.start)
+const foreman_speed = 170.0
 
-// A ride waits here while the player looks at another job.
+// The foreman rides to welcome the player, and again when the player asks to watch.
+pub type Mode = welcome | riding | watching
+
+pub var mode = Mode.welcome
+pub var job = Job.free_ride
+pub var ride = Ride(Job.free_ride.plan().course)
+var rider = Rider(Job.free_ride.plan().course.start)
+var foreman = foreman_for(:free_ride)
+
+// The player's ride waits here during another job, or while the foreman is riding.
 var parked = Map<Job, List<Move>>()
 
 // This goes up whenever the ride is replaced, so that the board knows to paint it afresh.
@@ -23,12 +32,23 @@ pub var edition = 0
 
 pub live plan = @job.plan()
 pub live tally = @ride.road.tally()
-pub live has_moved = not @ride.moves.is_empty()
+pub live is_foreman_riding = @mode is :welcome | :watching
+pub live has_moved = not @is_foreman_riding and not @ride.moves.is_empty()
 
-// The bicycle is drawn part of the way to its next move, so that it glides.
-pub live pose = @ride.bicycle.pose.steered(@rider.heading).rolled(@rider.extra_distance)
+pub live is_skidding = if @mode == :riding {
+  controls.held.is_skidding
+} else {
+  @is_foreman_riding and @foreman.is_skidding()
+}
 
 pub live forecast = Forecast(@ride.bicycle, aim(), @ride.course.puddles)
+
+// The bicycle is drawn part of the way to its next move, so that it glides.
+pub live pose = if @is_foreman_riding {
+  @ride.bicycle.pose.rolled(@foreman.extra_distance)
+} else {
+  @ride.bicycle.pose.steered(@rider.heading).rolled(@rider.extra_distance)
+}
 
 // A mouse that's hovering only previews a heading. It steers once it's pressed.
 fn aim() -> F64 {
@@ -36,10 +56,38 @@ fn aim() -> F64 {
   heading_for(place, @ride.bicycle.pose) else @rider.heading
 }
 
+fn foreman_for(choice: Job) -> Playback {
+  Playback(moves_along(choice.plan().course.start, choice.plan().route), foreman_speed)
+}
+
+// The page opens partway through the foreman's ride, so that there's paint to see at once. For
+// someone who has asked for less motion, it opens at the end.
+task skip_ahead {
+  head_start = if Window.matches_media("(prefers-reduced-motion: reduce)") { 600.0 } else { 38.0 }
+  pass_time(head_start)
+}
+
 pub fn open(choice: Job) {
-  @parked[@job] = @ride.moves
+  park()
+  @mode = :riding
   @job = choice
   show(replay(@plan.course, @parked.get(choice) else []))
+}
+
+pub fn watch_foreman() {
+  park()
+  @mode = :watching
+  @foreman = foreman_for(@job)
+  show(Ride(@plan.course))
+}
+
+// Gives the bicycle to the player.
+pub fn take_over() {
+  open(if @mode == :welcome { :center_line } else { @job })
+}
+
+fn park() {
+  if not @is_foreman_riding { @parked[@job] = @ride.moves }
 }
 
 fn show(take next: Ride) {
@@ -62,5 +110,10 @@ pub action start_over() {
 }
 
 pub fn pass_time(seconds: F64) {
-  for move in @rider.ride_for(seconds, controls.held, @ride.bicycle.pose) { @ride.advance(move) }
+  moves = match @mode {
+    :riding => @rider.ride_for(seconds, controls.held, @ride.bicycle.pose)
+    :welcome | :watching => @foreman.play_for(seconds)
+  }
+
+  for move in moves { @ride.advance(move) }
 }

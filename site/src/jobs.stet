@@ -3,7 +3,7 @@ import math { pi, tau }
 import ./bicycle { Pose }
 import ./guide { Guide, curved, straight }
 import ./paint { Color }
-import ./puddle { spill, water }
+import ./puddle { Puddle, spill, water }
 import ./ride { Course }
 import ./route { Leg }
 import ./vector { Vector, polar, xy }
@@ -17,7 +17,10 @@ pub table Job    | title: Str {
   top_coat       | "Top coat"
   zebra          | "Zebra crossing"
   roundabouts    | "Roundabouts"
+  free_ride      | "Free ride"
 }
+
+pub fn Job.is_scored(self) -> Bool { self != :free_ride }
 
 // A word of advice that's chalked on the road.
 pub data Note { text: Text, at: Vector }
@@ -33,6 +36,7 @@ pub fn Job.plan(self) -> Plan {
     :top_coat => top_coat()
     :zebra => zebra()
     :roundabouts => roundabouts()
+    :free_ride => free_ride()
   }
 }
 
@@ -199,5 +203,27 @@ fn roundabouts() -> Plan {
     brief: "The rear wheel cuts inside the front. Ride each outer ring counterclockwise, so that each tire finds its own spill.",
     course,
     route: [:ahead(170), :left(outer, 720), :ahead(460), :left(outer, 630)],
+  }
+}
+
+// The foreman draws a butterfly, whose loops each have a spill on the shoulder.
+fn free_ride() -> Plan {
+  center = xy(480, 280)
+  var route: List<Leg> = [:ahead(60)]
+  var puddles: List<Puddle> = [water(xy(480, 500), 150, 76)]
+  for loop_number, color in [Color.white, Color.yellow, Color.red, Color.blue, Color.yellow] {
+    radius = F64(6 + 2 * loop_number) * circumference / tau
+    route += [Leg.left(radius, 360), Leg.right(radius, 360)]
+    for side in [-1.0, 1.0] {
+      puddles.push(
+        spill(color, center + xy(side, 0) * radius + polar(side * 0.1 - pi / 2.0, radius), 56, 30)
+      )
+    }
+  }
+
+  Plan {
+    brief: "No guides and no score. Loop through the colors, skid, wash, and make a print of your own.",
+    course: Course { start: Pose(center + xy(0, 60), -pi / 2.0), puddles, guides: [] },
+    route: route + [Leg.ahead(220)],
   }
 }

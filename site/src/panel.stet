@@ -8,12 +8,29 @@ import ./tires { Tires }
 
 pub view WorkOrder() {
   <hgroup>
-    <p class="eyebrow">"Work order {Int(game.job) + 1}"</p>
+    <p class="eyebrow">
+      if game.mode == :watching {
+        "The foreman's ride"
+      } else if game.job.is_scored() {
+        "Work order {Int(game.job) + 1}"
+      } else {
+        "Day off"
+      }
+    </p>
     <h2>{game.job.title}</h2>
   </hgroup>
   <p class="brief">{game.plan.brief}</p>
-  <Scoreboard tally={game.tally}/>
+  if game.job.is_scored() { <Scoreboard tally={game.tally}/> }
   <Tires/>
+  <footer>
+    if game.mode == :watching {
+      <button class="primary" on.click={commands.run(:take_over)}>
+        <Icon name={icons.bike}/>"My turn"
+      </button>
+    } else {
+      <button on.click={commands.run(:watch)}><Icon name={icons.eye}/>"Show me"</button>
+    }
+  </footer>
 }
 
 pub view Scoreboard(tally: Tally) {
@@ -45,7 +62,7 @@ pub view Toolbar() {
   <div class="toolbar">
     <button
       class="skid"
-      aria-pressed={controls.held.is_skidding}
+      aria-pressed={game.is_skidding}
       on.keydown={_ = controls.press_key(event)}
       on.contextmenu={event.prevent_default()}
       on.pointerdown={controls.set_skid_button(true)}

@@ -1,6 +1,5 @@
 // Shows the paint that's on each tire.
 import browser
-import ./controls
 import ./draw/side_view { draw_side_view }
 import ./game
 import ./paint { Color }
@@ -8,12 +7,12 @@ import ./wheel { Wheel }
 
 pub view Tires() {
   task redraw {
-    restart on game.edition, game.ride.moves.size, controls.held.is_skidding
+    restart on game.edition, game.ride.moves.size, game.is_skidding
 
     await next_draw()
     canvas = document.element("canvas#tires")
     pen = canvas.get_context("2d") else return
-    draw_side_view(pen, game.ride.bicycle, controls.held.is_skidding)
+    draw_side_view(pen, game.ride.bicycle, game.is_skidding)
   }
 
   <figure class="tires">

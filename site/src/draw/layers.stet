@@ -15,7 +15,8 @@ pub fn Layers.new(camera: Camera, plan: Plan) -> Layers {
   (ground, paint) = (blank(camera.width, camera.height), blank(camera.width, camera.height))
   look_through(ground, camera)
   look_through(paint, camera)
-  draw_scenery(ground, track_of(plan.course.start, plan.route))
+  has_street = not plan.course.guides.is_empty()
+  draw_scenery(ground, if has_street { track_of(plan.course.start, plan.route) } else { [] })
   for guide in plan.course.guides { draw_guide(ground, guide) }
   for puddle in plan.course.puddles { draw_puddle(ground, puddle) }
   for note in plan.notes { draw_note(ground, note, camera) }

@@ -50,7 +50,7 @@ fn draw_sidewalk(pen: Pen, edit rng: Rng) {
 
 fn draw_asphalt(pen: Pen, street: [Vector], edit rng: Rng) {
   pen.save()
-  slab(pen, "#464b58", middle, width, height, rounding: 14)
+  slab(pen, "#3f4451", middle, width, height, rounding: 14)
   pen.clip()
   for _ in 0..14 {
     place = xy(rng.float() * width, rng.float() * height)
@@ -61,8 +61,8 @@ fn draw_asphalt(pen: Pen, street: [Vector], edit rng: Rng) {
     pen.fill_rect(place.x - 220.0, place.y - 220.0, 440, 440)
   }
 
-  line(pen, "#3a3f4b", street_width + 7.0, street)
-  line(pen, "#292d37", street_width, street)
+  line(pen, "#343945", street_width + 7.0, street)
+  line(pen, "#262a33", street_width, street)
   for grit in ["rgb(255 255 255 / 0.06)", "rgb(0 0 0 / 0.16)"] {
     pen.fill_style = grit
     for _ in 0..4000 {

@@ -1,0 +1,46 @@
+import test_tabs { css, open_blank_tab, open_tab, role, wait }
+import ./playing { color_at, figures, is_dark, is_white, lead_to, open_job }
+
+with test_tabs
+
+test "the page opens on the foreman's print, and Start riding begins the first job" {
+  tab = open_tab("/")
+  wait(100ms)
+  expect tab.is_disabled("Undo") and not tab.is_visible("Rear: clean")
+  tab.press("enter")
+  expect tab.is_visible(role(:heading, "Center line")) and tab.is_visible("Rear: clean")
+  expect figures(tab) == ["0", "0%", "0"]
+}
+
+test "the press that ends the welcome doesn't ride off" {
+  tab = open_tab("/")
+  tab.set_frame_rate(10)
+  lead_to(tab, 600, 100, 2s)
+  expect tab.is_visible(role(:heading, "Center line")) and tab.is_disabled("Undo")
+}
+
+test "the foreman shows how it's done, and then the player's own ride comes back" {
+  tab = open_job("Center line")
+  lead_to(tab, 410, 280, 5s)
+  tab.click("Show me")
+  expect figures(tab)[0] == "0"
+  wait(6s)
+  tab.press("z")
+  expect figures(tab)[0] == "100" and tab.is_disabled("Undo")
+  tab.click("My turn")
+  expect figures(tab)[0] == "28"
+}
+
+test "leaving for another job doesn't keep the foreman's ride as the player's" {
+  tab = open_job("Center line")
+  tab.click("Show me")
+  wait(3s)
+  tab.click("Top coat")
+  tab.click("Center line")
+  expect figures(tab)[0] == "0"
+}
+
+test "a free ride has no score" {
+  tab = open_job("Free ride")
+  expect figures(tab).is_empty() and tab.is_visible("Day off")
+}
