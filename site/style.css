@@ -154,3 +154,28 @@ aside h2 { font-size: 1.5rem; font-weight: 800; line-height: 1.15 }
 
 aside footer { display: flex; flex-wrap: wrap; gap: 0.5rem; margin-top: auto }
 aside footer button { flex: 1 1 auto; min-height: 2.6rem }
+
+/* The finished print */
+
+dialog.report {
+  grid-template-columns: minmax(0, 1fr) 18rem;
+  align-items: center;
+  gap: 1.25rem;
+  width: min(100vw - 2rem, 82rem, (100dvh - 6rem) * 1.42 + 22rem);
+  max-width: none;
+  padding: 1.25rem;
+  background: #f1e9d8;
+}
+
+dialog.report[open] { display: grid }
+.report > * { margin: 0 }
+.report canvas { width: 100%; box-shadow: 0 3px 14px rgb(60 45 20 / 0.35) }
+.report section { display: flex; flex-direction: column; align-self: stretch; gap: 0.9rem }
+.report :is(h2, p, dl) { margin: 0 }
+.report h2 { font-size: 1.7rem; font-weight: 800; line-height: 1.15 }
+.report mark { padding: 0 0.25em; border-radius: 3px; color: inherit }
+.report .missed { background: #35d0b0 }
+.report .stray { background: #ff8ae5 }
+.choices { display: grid; gap: 0.5rem; margin-top: auto }
+.choices button { min-height: 2.6rem }
+.choices button:not(.primary) { background: var(--paper) }

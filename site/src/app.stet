@@ -4,7 +4,8 @@ import ./commands
 import ./controls
 import ./game
 import ./jobs { Job }
-import ./panel { Toolbar, WorkOrder }
+import ./panel { Stars, Toolbar, WorkOrder }
+import ./report { Report }
 import ./welcome { Welcome }
 
 view Page() {
@@ -22,6 +23,7 @@ view Page() {
         if game.mode == :welcome { <Welcome/> } else { <WorkOrder/> }
       </aside>
     </main>
+    if game.mode == :handed_in { <Report/> }
     <toasts.ToastList/>
   </div>
 }
@@ -40,9 +42,12 @@ fn press_key(event: KeyEvent) {
 view JobButton(job: Job) {
   <button
     class="plain"
+    aria-label={job.title}
+    aria-description={game.records.best_for(job).map(best => "Your best is {best}.")}
     aria-current={job == game.job and game.mode != :welcome}
     on.click={commands.run(:open(job))}
   >
-    {job.title}
+    <span>{job.title}</span>
+    if job.is_scored() { <Stars count={game.records.stars(job)}/> }
   </button>
 }

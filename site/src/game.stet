@@ -1,10 +1,12 @@
 // The job that's on the square, who is riding it, and the ride so far.
+import storage
 import widgets/toasts
 import ./bicycle { Move }
 import ./controls
 import ./forecast { Forecast }
 import ./jobs { Job }
 import ./playback { Playback }
+import ./records { Records }
 import ./ride { Ride, replay }
 import ./rider { Rider, heading_for }
 import ./route { moves_along }
@@ -16,7 +18,7 @@ const moves_per_undo = sector_count / 2
 const foreman_speed = 170.0
 
 // The foreman rides to welcome the player, and again when the player asks to watch.
-pub type Mode = welcome | riding | watching
+pub type Mode = welcome | riding | watching | handed_in
 
 pub var mode = Mode.welcome
 pub var job = Job.free_ride
@@ -30,6 +32,10 @@ var parked = Map<Job, List<Move>>()
 // This goes up whenever the ride is replaced, so that the board knows to paint it afresh.
 pub var edition = 0
 
+live saved = storage.slot("records", Records {})
+
+pub live records = @saved.value
+pub live best_score = @records.best_for(@job)
 pub live plan = @job.plan()
 pub live tally = @ride.road.tally()
 pub live is_foreman_riding = @mode is :welcome | :watching
@@ -83,7 +89,14 @@ pub fn watch_foreman() {
 
 // Gives the bicycle to the player.
 pub fn take_over() {
-  open(if @mode == :welcome { :center_line } else { @job })
+  open(if @mode == :welcome { @records.next_job() } else { @job })
+}
+
+pub fn hand_in() {
+  @mode = :handed_in
+  controls.release_all()
+  (finished, score) = (@job, @tally.score())
+  if finished.is_scored() { @saved.change(it => it.enter(finished, score)) }
 }
 
 fn park() {
@@ -113,6 +126,7 @@ pub fn pass_time(seconds: F64) {
   moves = match @mode {
     :riding => @rider.ride_for(seconds, controls.held, @ride.bicycle.pose)
     :welcome | :watching => @foreman.play_for(seconds)
+    :handed_in => return
   }
 
   for move in moves { @ride.advance(move) }

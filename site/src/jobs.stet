@@ -5,7 +5,7 @@ import ./guide { Guide, curved, straight }
 import ./paint { Color }
 import ./puddle { Puddle, spill, water }
 import ./ride { Course }
-import ./route { Leg }
+import ./route { Leg, track_of }
 import ./vector { Vector, polar, xy }
 import ./wheel { circumference }
 
@@ -26,6 +26,11 @@ pub fn Job.is_scored(self) -> Bool { self != :free_ride }
 pub data Note { text: Text, at: Vector }
 
 pub data Plan { brief: Text, course: Course, route: List<Leg>, notes: List<Note> = [] }
+
+// The line of fresh tar that the markings go on. A square with no guides has none.
+pub fn Plan.street(self) -> List<Vector> {
+  if @course.guides.is_empty() { [] } else { track_of(@course.start, @route) }
+}
 
 pub fn Job.plan(self) -> Plan {
   match self {

@@ -29,6 +29,9 @@ pub view WorkOrder() {
       </button>
     } else {
       <button on.click={commands.run(:watch)}><Icon name={icons.eye}/>"Show me"</button>
+      <button class="primary" disabled={not game.has_moved} on.click={commands.run(:hand_in)}>
+        <Icon name={icons.flag}/>"Finish"
+      </button>
     }
   </footer>
 }

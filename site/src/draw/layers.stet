@@ -2,7 +2,6 @@
 import browser
 import ../camera { Camera }
 import ../jobs { Plan }
-import ../route { track_of }
 import ../wheel { Mark }
 import ./course { draw_guide, draw_note, draw_puddle }
 import ./marks { draw_mark }
@@ -15,8 +14,7 @@ pub fn Layers.new(camera: Camera, plan: Plan) -> Layers {
   (ground, paint) = (blank(camera.width, camera.height), blank(camera.width, camera.height))
   look_through(ground, camera)
   look_through(paint, camera)
-  has_street = not plan.course.guides.is_empty()
-  draw_scenery(ground, if has_street { track_of(plan.course.start, plan.route) } else { [] })
+  draw_scenery(ground, plan.street())
   for guide in plan.course.guides { draw_guide(ground, guide) }
   for puddle in plan.course.puddles { draw_puddle(ground, puddle) }
   for note in plan.notes { draw_note(ground, note, camera) }

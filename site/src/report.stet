@@ -1,0 +1,84 @@
+// What the player sees on handing in a ride: the print, and the inspector's verdict.
+import browser
+import icons { Icon }
+import widgets/dialog
+import widgets/toasts
+import ./commands
+import ./draw/poster { draw_poster }
+import ./game
+import ./jobs { Job }
+import ./panel { Scoreboard }
+import ./score { stars_for }
+
+table verdict(stars: Int) -> Str {
+  0    => "The inspector sighs."
+  1    => "It will do."
+  2    => "Tidy work."
+  else => "The mayor is delighted!"
+}
+
+pub view Report() {
+  var shows_faults = false
+
+  task redraw {
+    restart on @shows_faults
+
+    await next_draw()
+    pen = document.element("canvas#print").get_context("2d") else return
+    draw_poster(pen, game.job, game.ride, @shows_faults)
+  }
+
+  <dialog.Dialog class="report" aria-label="Your print" on.close={commands.run(:keep_riding)}>
+    <canvas
+      id="print"
+      width={poster.width}
+      height={poster.height}
+      role="img"
+      aria-label="The square from above"
+    ></canvas>
+    <section>
+      if game.job.is_scored() {
+        <h2>{verdict(stars_for(game.tally.score()))}</h2>
+        <Scoreboard tally={game.tally}/>
+        <p class="best">"Your best is {game.best_score else 0}."</p>
+        <label>
+          <input type="checkbox" role="switch" checked={edit @shows_faults}/>
+          <span>
+            "Show "
+            <mark class="missed">"missed"</mark>
+            " and "
+            <mark class="stray">"stray"</mark>
+            " cells"
+          </span>
+        </label>
+      } else {
+        <h2>"One of a kind."</h2>
+        <p>"Nobody ordered it, but the town may keep it."</p>
+      }
+      <Choices/>
+    </section>
+  </dialog.Dialog>
+}
+
+view Choices() {
+  live next = Job.all.get(Int(game.job) + 1)
+
+  <div class="choices">
+    <button on.click={await save_print()}><Icon name={icons.download}/>"Save the print"</button>
+    <button autofocus={@next is none} on.click={commands.run(:keep_riding)}>"Keep riding"</button>
+    if @next is some(job) {
+      <button class="primary" autofocus on.click={commands.run(:open(job))}>
+        "Next: {job.title}"
+      </button>
+    }
+  </div>
+}
+
+fn save_print() {
+  name = "wet-paint-{game.job.name.replace("_", "-")}.png"
+  if await document.element("canvas#print").blob("image/png") is some(picture) {
+    Files.download(File([picture], name, type: "image/png"))
+  } else {
+    toasts.show("This browser couldn't make the picture.", kind: :error)
+  }
+}

@@ -1,0 +1,68 @@
+import test_tabs { BrowserTab, TestColor, becomes_true, css, role, wait }
+import ./camera { sidewalk }
+import ./playing { figures, hold, is_dark, is_white, lead_to, open_job }
+
+with test_tabs
+
+fn print_color(tab: BrowserTab, x: F64, y: F64) -> TestColor {
+  scale = tab.bounding_box(css("#print")).width / poster.width
+  (left, top) = (36.0 + 1.5 * (x + sidewalk), 36.0 + 1.5 * (y + sidewalk))
+  tab.color_at(css("#print"), left * scale, top * scale)
+}
+
+fn first_jobs_stars(tab: BrowserTab) -> Text? {
+  tab.attribute(css("nav button:first-child .stars"), "aria-label")
+}
+
+test "the print shows the ride, its score, and the cells that it missed" {
+  tab = open_job("Center line")
+  expect tab.is_disabled("Finish")
+  lead_to(tab, 600, 280, 6s)
+  tab.click("Finish")
+  expect tab.is_visible("It will do.")
+  expect tab.texts(css(".report .score strong, .report dd")) == ["57", "57%", "0"]
+  expect is_white(print_color(tab, 258, 282)) and is_dark(print_color(tab, 642, 282))
+  tab.click("Show missed and stray cells")
+  expect is_white(print_color(tab, 258, 282))
+  expect print_color(tab, 642, 282) == TestColor { r: 53, g: 208, b: 176, a: 255 }
+  tab.click("Save the print")
+  expect becomes_true(5s, () => tab.downloads().size == 1)
+  expect tab.downloads()[0].name == "wet-paint-center-line.png"
+  expect tab.downloads()[0].body[1..4] == "PNG".bytes
+}
+
+test "the best score outlasts a worse ride and a reload" {
+  tab = open_job("Center line")
+  lead_to(tab, 790, 280, 8s)
+  tab.press("f")
+  expect tab.is_visible("Your best is 85.")
+  tab.click("Keep riding")
+  for _ in 0..4 { tab.press("z") }
+  tab.press("f")
+  expect tab.texts(css(".report .score strong")) == ["57"] and tab.is_visible("Your best is 85.")
+  tab.reload()
+  expect first_jobs_stars(tab) == "2 stars"
+  tab.click("Start riding")
+  expect tab.is_visible(role(:heading, "There and back"))
+}
+
+test "finishing while pedaling stops the bicycle, and Escape gives it back standing still" {
+  tab = open_job("Center line")
+  tab.key_down("up")
+  wait(2500ms)
+  tab.press("f")
+  tab.key_up("up")
+  tab.press("escape")
+  wait(3s)
+  expect figures(tab)[0] == "14" and tab.is_focused(css("#board"))
+  tab.press("f")
+  tab.click("Next: There and back")
+  expect figures(tab) == ["0", "0%", "0"] and tab.is_visible("0 of 176 cells")
+}
+
+test "a free ride makes a print, and saves no score" {
+  tab = open_job("Free ride")
+  hold(tab, "up", 1s)
+  tab.click("Finish")
+  expect tab.is_visible("One of a kind.") and tab.stored(:local, "records") is none
+}
