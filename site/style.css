@@ -179,3 +179,11 @@ dialog.report[open] { display: grid }
 .choices { display: grid; gap: 0.5rem; margin-top: auto }
 .choices button { min-height: 2.6rem }
 .choices button:not(.primary) { background: var(--paper) }
+
+/* Help */
+
+dialog.help { width: min(100vw - 2rem, 50rem); max-width: none; background: var(--paper) }
+.help .columns { --gap: 0 2rem; --column-width: 17rem }
+.help h3 { margin: 0.8rem 0 0.3rem }
+.help :is(ul, p, dl) { margin: 0 0 0.5rem }
+.help ul { padding-inline-start: 1.1rem }

@@ -3,9 +3,11 @@ import ./board { Board }
 import ./commands
 import ./controls
 import ./game
+import ./help { Help }
 import ./jobs { Job }
-import ./panel { Stars, Toolbar, WorkOrder }
+import ./panel { Stars, WorkOrder }
 import ./report { Report }
+import ./toolbar { Toolbar }
 import ./welcome { Welcome }
 
 view Page() {
@@ -24,6 +26,7 @@ view Page() {
       </aside>
     </main>
     if game.mode == :handed_in { <Report/> }
+    if commands.shows_help { <Help/> }
     <toasts.ToastList/>
   </div>
 }

@@ -1,28 +1,42 @@
 // What the player can ask for, by a button or by a key.
 import widgets/shortcuts
+import ./controls
 import ./game
 import ./jobs { Job }
 
-pub type Command = open(Job) | undo | start_over | watch | take_over | hand_in | keep_riding
+pub type Command =
+  | open(Job)
+  | undo
+  | start_over
+  | watch
+  | take_over
+  | hand_in
+  | keep_riding
+  | help
+  | close_help
 
-const all: List<shortcuts.Command<Command>> = [
+pub const keyed: List<shortcuts.Command<Command>> = [
   shortcuts.Command { id: :undo, label: "Undo half a turn", keys: "z" },
   shortcuts.Command { id: :start_over, label: "Start over", keys: "r" },
   shortcuts.Command { id: :hand_in, label: "Finish, and see the print", keys: "f" },
+  shortcuts.Command { id: :help, label: "Show this help", keys: "?" },
 ]
 
+pub var shows_help = false
 var listener = shortcuts.Listener()
 
 pub fn is_available(command: Command) -> Bool {
   match command {
     :undo | :start_over | :hand_in => game.has_moved
     :take_over => game.is_foreman_riding
-    :open(_) | :watch | :keep_riding => true
+    else => true
   }
 }
 
 pub fn press_key(event: KeyEvent) {
-  if @listener.press(event, all.filter(it => is_available(it.id))) is some(command) { run(command) }
+  if @listener.press(event, keyed.filter(it => is_available(it.id))) is some(command) {
+    run(command)
+  }
 }
 
 pub fn run(command: Command) {
@@ -34,6 +48,11 @@ pub fn run(command: Command) {
     :take_over => game.take_over()
     :hand_in => game.hand_in()
     :keep_riding => game.open(game.job)
+    :help => {
+      controls.release_all()
+      @shows_help = true
+    }
+    :close_help => @shows_help = false
   }
 
   // If the focus stayed on a button, Space would press it again in place of a skid.

@@ -1,7 +1,6 @@
-// The work order beside the square, and the buttons under it.
+// The work order beside the square.
 import icons { Icon }
 import ./commands
-import ./controls
 import ./game
 import ./score { Tally, star_scores, stars_for }
 import ./tires { Tires }
@@ -59,28 +58,4 @@ pub view Stars(count: Int) {
   <span class="stars" role="img" aria-label={count.with_noun("star", "stars")}>
     for star in 0..star_scores.size { <span class.earned={star < count}>"★"</span> }
   </span>
-}
-
-pub view Toolbar() {
-  <div class="toolbar">
-    <button
-      class="skid"
-      aria-pressed={game.is_skidding}
-      on.keydown={_ = controls.press_key(event)}
-      on.contextmenu={event.prevent_default()}
-      on.pointerdown={controls.set_skid_button(true)}
-      on.pointermove={}
-      on.pointerup={controls.set_skid_button(false)}
-      on.pointercancel={controls.set_skid_button(false)}
-    >
-      <Icon name={icons.chevrons_right}/>"Hold to skid"<kbd aria-hidden="true">"Space"</kbd>
-    </button>
-    <button disabled={not game.has_moved} on.click={commands.run(:undo)}>
-      <Icon name={icons.undo_2}/>"Undo"<kbd aria-hidden="true">"Z"</kbd>
-    </button>
-    <button disabled={not game.has_moved} on.click={commands.run(:start_over)}>
-      <Icon name={icons.rotate_ccw}/>"Start over"<kbd aria-hidden="true">"R"</kbd>
-    </button>
-    <p class="hint">"Press on the road to lead the bicycle, or ride with the arrow keys."</p>
-  </div>
 }

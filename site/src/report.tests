@@ -49,7 +49,7 @@ test "the best score outlasts a worse ride and a reload" {
 test "finishing while pedaling stops the bicycle, and Escape gives it back standing still" {
   tab = open_job("Center line")
   tab.key_down("up")
-  wait(2500ms)
+  wait(2200ms)
   tab.press("f")
   tab.key_up("up")
   tab.press("escape")

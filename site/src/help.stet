@@ -1,0 +1,46 @@
+import widgets/dialog
+import widgets/shortcuts
+import ./commands
+import ./score { star_scores, strays_per_cell }
+
+pub view Help() {
+  <dialog.Dialog class="help" aria-label="How to play" on.close={commands.run(:close_help)}>
+    <h2>"How to play"</h2>
+    <div class="columns">
+      <div>
+        <h3>"Printing"</h3>
+        <ul>
+          <li>"A wet patch prints once in every turn of its wheel, for eight turns."</li>
+          <li>"The pairs of lines ahead of you show where the next dashes will fall."</li>
+          <li>"On a bend, the rear wheel cuts inside the front."</li>
+          <li>"A skid locks the rear wheel, so its next dash falls that much later."</li>
+          <li>"Water washes whatever part of a tire goes through it."</li>
+        </ul>
+        <h3>"Scoring"</h3>
+        <ul>
+          <li>"Each cell of a guide counts once, if its top color is the right one."</li>
+          <li>
+            "Every {strays_per_cell} stray cells cancel one that's covered. Paint just beside a guide is forgiven."
+          </li>
+          <li>
+            "Stars come at {star_scores[0]}, {star_scores[1]} and {star_scores[2]}. There's no clock."
+          </li>
+        </ul>
+      </div>
+      <div>
+        <h3>"Riding"</h3>
+        <p>
+          "Press on the road, and the front wheel heads for your pointer. Press far ahead for a straight line, or drag just in front of the wheel for a curve."
+        </p>
+        <dl class="shortcuts">
+          <dt>"Pedal"</dt><dd><kbd>"↑"</kbd></dd>
+          <dt>"Pedal slowly"</dt><dd><kbd>"↓"</kbd></dd>
+          <dt>"Steer"</dt><dd><kbd>"←"</kbd>" "<kbd>"→"</kbd></dd>
+          <dt>"Skid"</dt><dd><kbd>"Space"</kbd></dd>
+        </dl>
+        <shortcuts.Sheet commands={commands.keyed}/>
+      </div>
+    </div>
+    <footer><button class="primary" on.click={commands.run(:close_help)}>"Got it"</button></footer>
+  </dialog.Dialog>
+}
