@@ -1,16 +1,37 @@
 // The canvas that shows the square, and the loop that keeps the game going.
 import browser
+import ./bicycle { Pose }
 import ./camera { Camera }
 import ./controls
-import ./draw/aim { draw_forecast }
-import ./draw/cyclist { draw_cyclist }
+import ./draw/aim { draw_forecast, draw_lead }
+import ./draw/cyclist { draw_cyclist, draw_skid }
 import ./draw/layers { Layers }
 import ./draw/pen { Pen }
+import ./forecast { Forecast }
 import ./game
 import ./vector { Vector }
 
 // A hidden tab gets no frames, so a long gap between two counts as this many seconds.
 const longest_frame = 0.1
+
+// All that can change between frames. The board is only drawn again when this does.
+data Scene {
+  edition: Int,
+  move_count: Int,
+  pose: Pose,
+  aim: F64?,
+  lead: Vector?,
+  is_skidding: Bool,
+}
+
+live scene = Scene {
+  edition: game.edition,
+  move_count: game.ride.moves.size,
+  pose: game.pose,
+  aim: game.aim(),
+  lead: controls.held.lead,
+  is_skidding: game.is_skidding,
+}
 
 pub view Board() {
   <canvas
@@ -53,12 +74,11 @@ fn animate(canvas: HTMLCanvasElement) {
     (camera, job) = (camera_for(canvas), game.job)
     canvas.width = camera.width
     canvas.height = camera.height
-    var layers = Layers(camera, game.plan), edition = game.edition
+    var layers = Layers(camera, game.plan), drawn: Scene? = none
     while camera == camera_for(canvas) and job == game.job {
-      if edition != game.edition { layers.wipe_paint() }
-      edition = game.edition
-      layers.catch_up(game.ride.marks)
-      draw(pen, layers)
+      if drawn?.edition != @scene.edition { layers.wipe_paint() }
+      if drawn != @scene { draw(pen, edit layers, @scene) }
+      drawn = @scene
 
       now = await Window.next_frame()
       game.pass_time(min((now - last_frame) / 1000.0, longest_frame))
@@ -75,8 +95,14 @@ fn camera_for(canvas: HTMLCanvasElement) -> Camera {
   }
 }
 
-fn draw(pen: Pen, layers: Layers) {
+fn draw(pen: Pen, edit layers: Layers, shown: Scene) {
+  layers.catch_up(game.ride.marks)
   layers.copy_to(pen)
-  if game.mode == :riding { draw_forecast(pen, game.forecast) }
-  draw_cyclist(pen, game.ride.bicycle, game.pose, F64(game.ride.moves.size) / 9.0)
+  if shown.aim is some(heading) {
+    draw_forecast(pen, Forecast(game.ride.bicycle, heading, game.ride.course.puddles))
+  }
+
+  if shown.lead is some(place) { draw_lead(pen, place) }
+  if shown.is_skidding { draw_skid(pen, shown.pose, shown.move_count) }
+  draw_cyclist(pen, game.ride.bicycle, shown.pose, F64(shown.move_count) / 9.0)
 }

@@ -3,7 +3,6 @@ import storage
 import widgets/toasts
 import ./bicycle { Move }
 import ./controls
-import ./forecast { Forecast }
 import ./jobs { Job }
 import ./playback { Playback }
 import ./records { Records }
@@ -47,8 +46,6 @@ pub live is_skidding = if @mode == :riding {
   @is_foreman_riding and @foreman.is_skidding()
 }
 
-pub live forecast = Forecast(@ride.bicycle, aim(), @ride.course.puddles)
-
 // The bicycle is drawn part of the way to its next move, so that it glides.
 pub live pose = if @is_foreman_riding {
   @ride.bicycle.pose.rolled(@foreman.extra_distance)
@@ -56,8 +53,9 @@ pub live pose = if @is_foreman_riding {
   @ride.bicycle.pose.steered(@rider.heading).rolled(@rider.extra_distance)
 }
 
-// A mouse that's hovering only previews a heading. It steers once it's pressed.
-fn aim() -> F64 {
+// The heading to forecast. A hovering mouse previews one, and only steers once it's pressed.
+pub fn aim() -> F64? {
+  if @mode != :riding { return none }
   place = controls.hovering else return @rider.heading
   heading_for(place, @ride.bicycle.pose) else @rider.heading
 }

@@ -1,11 +1,12 @@
 // The forecast: a faint line for each wheel, and a pair of rails where the next dashes will fall.
 import browser
 import ../forecast { Forecast }
+import ../rider { lead_gap }
 import ../tire { rib_count }
 import ../vector { Vector }
 import ../wheel { Mark }
 import ./cyclist { frame_color }
-import ./pen { Pen, line }
+import ./pen { Pen, disc, line }
 
 pub fn draw_forecast(pen: Pen, forecast: Forecast) {
   draw_track(pen, forecast.rear_track, frame_color)
@@ -31,4 +32,10 @@ fn draw_track(pen: Pen, track: [Vector], color: Str) {
   }
 
   pen.global_alpha = 1
+}
+
+// Marks the place that the pointer is leading the bicycle to.
+pub fn draw_lead(pen: Pen, place: Vector) {
+  disc(pen, "rgb(255 255 255 / 0.14)", place, lead_gap)
+  disc(pen, frame_color, place, 2)
 }

@@ -32,6 +32,18 @@ pub fn draw_cyclist(pen: Pen, bicycle: Bicycle, pose: Pose, stroke: F64) {
   })
 }
 
+// Puffs of dust drift back from the locked wheel.
+pub fn draw_skid(pen: Pen, pose: Pose, move_count: Int) {
+  placed(pen, pose.rear, pose.frame_angle(), () => {
+    for puff in 0..8 {
+      age = F64((move_count + 2 * puff) % 16) / 16.0
+      side = if puff % 2 == 0 { 1.0 } else { -1.0 }
+      place = xy(-6.0 - 30.0 * age, side * (6.0 + 9.0 * age))
+      disc(pen, "rgb(215 220 230 / {0.4 * (1.0 - age)})", place, 3.0 + 5.0 * age)
+    }
+  })
+}
+
 fn draw_shadow(pen: Pen, pose: Pose) {
   offset = xy(3, 4)
   ends = [pose.rear - polar(pose.frame_angle(), 9), pose.front, pose.front + polar(pose.heading, 9)]
