@@ -187,3 +187,45 @@ dialog.help { width: min(100vw - 2rem, 50rem); max-width: none; background: var(
 .help h3 { margin: 0.8rem 0 0.3rem }
 .help :is(ul, p, dl) { margin: 0 0 0.5rem }
 .help ul { padding-inline-start: 1.1rem }
+
+/* Smaller windows */
+
+@media (max-width: 78rem) {
+  .toolbar kbd { display: none }
+}
+
+@media (max-width: 62rem) {
+  .app { --panel-width: 15rem; padding-inline: 0.75rem }
+  .hint, .toolbar button:not(.skid) span { display: none }
+  .toolbar .skid { flex: 1 }
+  dialog.report { grid-template-columns: minmax(0, 1fr) 15rem; width: calc(100vw - 2rem) }
+}
+
+/* On an upright screen the square is turned on its side, and the work order goes round it. */
+@media (orientation: portrait) and (max-width: 62rem) {
+  .app { grid-template-columns: minmax(0, 1fr); align-content: start; gap: 0.4rem; max-width: none }
+  .app > header { gap: 0.25rem 1rem }
+  h1 { font-size: 1.15rem }
+
+  main { display: flex; flex-direction: column; gap: 0.5rem }
+  aside { display: contents; font-size: 0.9rem }
+  aside h2 { font-size: 1.2rem }
+  aside .eyebrow { display: none }
+  aside footer button:not(.primary) { background: var(--paper) }
+
+  #board {
+    order: 1;
+    align-self: center;
+    width: min(100%, max(100dvh - 14rem, 28rem) / var(--picture-ratio));
+    aspect-ratio: calc(1 / var(--picture-ratio));
+    scroll-margin-bottom: 4rem;
+  }
+
+  .toolbar { order: 2; position: sticky; bottom: 0.5rem; align-self: stretch }
+  .welcoming .toolbar { position: static }
+  .toolbar button { min-width: 3rem; min-height: 2.8rem }
+  aside .scoreboard { order: 3 }
+  aside .tires { order: 4; align-self: center; width: min(100%, 24rem) }
+
+  dialog.report { grid-template-columns: minmax(0, 1fr); padding: 0.75rem }
+}

@@ -18,7 +18,7 @@ view Page() {
         for job in Job.all { <JobButton job={job}/> }
       </nav>
     </header>
-    <main>
+    <main class.welcoming={game.mode == :welcome}>
       <Board/>
       <Toolbar/>
       <aside>
