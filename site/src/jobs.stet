@@ -177,8 +177,8 @@ fn zebra() -> Plan {
     brief: "The bars are wider than a tire. Cross three or four times, side by side, and turn round in the water.",
     course: Course {
       start: Pose(xy(120, 262), 0),
-      puddles: [264.0, 312.0, 648.0, 696.0].map(x => spill(:white, xy(x, 280), 28, 130))
-        + [water(xy(126, 280), 210, 210), water(xy(834, 280), 210, 210)],
+      puddles: [264.0, 312.0, 648.0, 696.0].map(x => spill(:white, xy(x, 280), 28, 108))
+        + [water(xy(130, 280), 216, 200), water(xy(830, 280), 216, 200)],
       guides: lane(:white, xy(360, 280), 6, length: 24, width: 48, spacing: 48),
     },
     route,
@@ -200,12 +200,12 @@ fn roundabouts() -> Plan {
   ] {
     course.puddles.push(spill(outside, center + xy(outer + 4.0, 0), 24, 68))
     course.puddles.push(spill(inside, center + xy(0, 4.0 - inner), 58, 22))
-    course.guides += ring(outside, center, outer, 0, -1, 4, 44)
-    course.guides += ring(inside, center, inner, -pi / 2.0, -1, 3, 40)
+    course.guides += ring(outside, center, outer, 0, -1, 4, 48)
+    course.guides += ring(inside, center, inner, -pi / 2.0, -1, 3, 44)
   }
 
   Plan {
-    brief: "The rear wheel cuts inside the front. Ride each outer ring counterclockwise, so that each tire finds its own spill.",
+    brief: "The rear wheel cuts inside the front. Ride each outer ring counterclockwise, so each tire finds its own spill. Go a little wide, and round twice.",
     course,
     route: [:ahead(170), :left(outer, 720), :ahead(460), :left(outer, 630)],
   }

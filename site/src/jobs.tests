@@ -1,5 +1,6 @@
 import ./puddle { ground_at }
-import ./ride { replay }
+import ./ride { Ride, replay }
+import ./rider { Controls, Rider }
 import ./route { moves_along }
 import ./score { Tally, stars_for }
 
@@ -30,4 +31,26 @@ test "without a skid, only 8 of Double time's 15 dashes get printed" {
 test "riding too far back in Top coat loses the red dashes" {
   route = Job.top_coat.plan().route + [Leg.ahead(280)]
   expect tally_of(:top_coat, route).coverage() == 40
+}
+
+// Leads the bicycle along the street with a pointer that wavers from side to side, as a hand does.
+fn score_by_hand(job: Job, waver: F64) -> Int {
+  plan = job.plan()
+  var ride = Ride(plan.course), rider = Rider(plan.course.start)
+  for step, place in plan.street()[1..] {
+    lead = place + polar(F64(step) / 23.0, waver * (F64(step) / 37.0).sin())
+    for _ in 0..4 {
+      for move in rider.ride_for(0.02, Controls { lead }, ride.bicycle.pose) { ride.advance(move) }
+    }
+  }
+
+  ride.road.tally().score()
+}
+
+test "the controls are forgiving enough for a wavering hand, until the last job" {
+  for job in [Job.center_line, Job.there_and_back, Job.long_bend, Job.top_coat, Job.zebra] {
+    expect stars_for(score_by_hand(job, 5)) == 3
+  }
+
+  expect stars_for(score_by_hand(:roundabouts, 5)) == 1
 }
