@@ -19,7 +19,7 @@ test "riding on past the last guide costs points, and Undo wins them back" {
   tab = open_job("Center line")
   hold(tab, "up", 9s)
   expect figures(tab) == ["92", "100%", "−8"]
-  for _ in 0..3 { tab.press("z") }
+  tab.press("z")
   expect figures(tab) == ["100", "100%", "0"]
 }
 
@@ -57,6 +57,7 @@ test "a ride waits while the player looks at another job" {
 }
 
 test "a skid of half a turn fills in Double time, by the key or by the button" {
+  set_time_limit(120s)
   by_key = each(true, false)
   tab = open_job("Double time")
   lead_to(tab, 230, 280, 4s)

@@ -49,9 +49,14 @@ pub fn Rider.ride_for(edit self, seconds: F64, controls: Controls, pose: Pose) -
   @speed += change.clamp(-braking * seconds, speeding_up * seconds)
   @extra_distance += @speed * seconds
 
-  var moves = List<Move>()
+  var moves = List<Move>(), reached = copy pose
   while @extra_distance >= patch_length {
     @extra_distance -= patch_length
+    next = reached.steered(@heading).rolled(patch_length)
+
+    // Pushing at the curb isn't a move, or Undo would have to take back a lot of standing still.
+    if (next.front - reached.front).length() < patch_length / 4.0 { continue }
+    reached = next
     moves.push(Move { heading: @heading, is_skidding: controls.is_skidding })
   }
 

@@ -38,3 +38,16 @@ test "a heading that's nearly straight is straightened, and a slanted one is kep
 test "a right turn goes clockwise" {
   expect pose_after(start, 1, Controls { is_pedaling: true, turn: 1 }).front.y > 330.0
 }
+
+test "pedaling at the curb makes no moves, but steering gets away from it" {
+  at_curb = pose_after(start, 12, Controls { is_pedaling: true })
+  var rider = Rider(at_curb)
+  expect rider.ride_for(1, Controls { is_pedaling: true }, at_curb).is_empty()
+  expect pose_after(at_curb, 6, Controls { lead: xy(700, 200) }).front.x < 720.0
+}
+
+test "the pointer can lead the bicycle out of a corner" {
+  cornered = pose_after(Pose(xy(100, 100), -0.75 * pi), 3, Controls { is_pedaling: true })
+  expect cornered.front.length() < 20.0
+  expect pose_after(cornered, 6, Controls { lead: xy(300, 280) }).front.x > 280.0
+}
