@@ -61,6 +61,12 @@ pub fn Road.paint(edit self, cell: Cell, color: Color) {
     @covered == old @covered - had + (if color == wanted { 1 } else { 0 }) and @stray == old @stray
   }
 
+  // Any other cell is one stray from its first paint on, unless it's in a guide's margin.
+  claim if (old self).surface(cell).order is :bare | :margin {
+    spec is_new = (old self).surface(cell) == Surface { order: :bare, top: none }
+    @stray == old @stray + (if is_new { 1 } else { 0 }) and @covered == old @covered
+  }
+
   before = @surface(cell)
   after = Surface { ..before, top: color }
   @covered += Int(after.is_covered()) - Int(before.is_covered())
