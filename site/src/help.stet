@@ -33,10 +33,10 @@ pub view Help() {
           "Press on the road, and the front wheel heads for your pointer. Press far ahead for a straight line, or drag just in front of the wheel for a curve."
         </p>
         <dl class="shortcuts">
-          <dt>"Pedal"</dt><dd><kbd>"↑"</kbd></dd>
-          <dt>"Pedal slowly"</dt><dd><kbd>"↓"</kbd></dd>
-          <dt>"Steer"</dt><dd><kbd>"←"</kbd>" "<kbd>"→"</kbd></dd>
-          <dt>"Skid"</dt><dd><kbd>"Space"</kbd></dd>
+          <div><dt>"Pedal"</dt><dd><kbd>"↑"</kbd></dd></div>
+          <div><dt>"Pedal slowly"</dt><dd><kbd>"↓"</kbd></dd></div>
+          <div><dt>"Steer"</dt><dd><kbd>"←"</kbd>" "<kbd>"→"</kbd></dd></div>
+          <div><dt>"Skid"</dt><dd><kbd>"Space"</kbd></dd></div>
         </dl>
         <shortcuts.Sheet commands={commands.keyed}/>
       </div>
