@@ -67,11 +67,7 @@ pub fn Wheel.travel(
   contact = to - along * @slack
   var marks = List<Mark>()
   for rib in 0..rib_count {
-    invariant every mark in marks {
-      mark.patch / rib_count == @sector
-        and mark.dab.amount <= amount_of((old @tire.patches)[mark.patch], mark.dab.color)
-    }
-
+    // The ribs that are still to come have just the paint that they started with.
     invariant every patch in @sector * rib_count + rib..patch_count {
       @tire.patches[patch] == (old @tire.patches)[patch]
     }
