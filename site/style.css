@@ -89,6 +89,7 @@ main {
   border-radius: 14px;
   background: var(--asphalt);
   box-shadow: 0 2px 10px rgb(60 45 20 / 0.25);
+  scroll-margin-bottom: 4rem;
   cursor: crosshair;
   touch-action: none;
   user-select: none;
@@ -109,6 +110,9 @@ main {
 .toolbar .skid { touch-action: none; user-select: none }
 .toolbar .skid[aria-pressed="true"] { background: var(--yellow) }
 .hint { flex: 1; margin: 0; color: var(--muted-foreground); font-size: 0.85rem; line-height: 1.2; text-align: end }
+
+/* In their usual corner, toasts would cover Finish. */
+.toasts { --toasts-inset: auto auto 4.5rem 1.5rem }
 
 /* The work order */
 
@@ -188,7 +192,11 @@ dialog.help { width: min(100vw - 2rem, 50rem); max-width: none; background: var(
 .help :is(ul, p, dl) { margin: 0 0 0.5rem }
 .help ul { padding-inline-start: 1.1rem }
 
-/* Smaller windows */
+/* Larger and smaller windows */
+
+@media (min-width: 106rem) and (min-height: 56rem) {
+  :root { --font-size: 18px; font-size: 19px }
+}
 
 @media (max-width: 78rem) {
   .toolbar kbd { display: none }
@@ -218,7 +226,6 @@ dialog.help { width: min(100vw - 2rem, 50rem); max-width: none; background: var(
     align-self: center;
     width: min(100%, max(100dvh - 14rem, 28rem) / var(--picture-ratio));
     aspect-ratio: calc(1 / var(--picture-ratio));
-    scroll-margin-bottom: 4rem;
   }
 
   .toolbar { order: 2; position: sticky; bottom: 0.5rem; align-self: stretch }

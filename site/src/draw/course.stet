@@ -13,11 +13,11 @@ pub fn draw_guide(pen: Pen, guide: Guide) {
   trace_path(pen, guide.outline())
   pen.close_path()
   pen.fill_style = guide.color.css
-  pen.global_alpha = 0.1
+  pen.global_alpha = 0.15
   pen.fill()
   pen.stroke_style = guide.color.css
-  pen.global_alpha = 0.7
-  pen.line_width = 1
+  pen.global_alpha = 0.85
+  pen.line_width = 1.2
   pen.line_cap = :butt
   pen.set_line_dash([3, 2])
   pen.stroke()
