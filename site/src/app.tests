@@ -1,5 +1,5 @@
-import test_tabs { TestColor, css, open_blank_tab, role, wait }
-import ./playing { canvas, color_at, figures, hold, is_dark, is_white, open_job, point_to }
+import test_tabs { BrowserTab, TestColor, css, open_blank_tab, role, wait }
+import ./playing { canvas, color_at, figures, hold, is_dark, is_white, lead_to, open_job, point_to }
 
 with test_tabs
 
@@ -92,4 +92,45 @@ test "Space presses a button that has the focus, and doesn't skid" {
 test "random clicks and keys don't break the page" {
   set_time_limit(120s)
   open_job("Center line").run_random_steps(30)
+}
+
+test "the arrow keys and their letters steer the front wheel" {
+  (key, side) = each(("left", -1.0), ("a", -1.0), ("right", 1.0), ("d", 1.0))
+  tab = open_job("Center line")
+  hold(tab, key, 2s)
+  hold(tab, "up", 1500ms)
+
+  // Full lock is 68 degrees, and the rider is some 30 behind the wheel, which has gone about 140.
+  expect has_vest_near(tab, 130, 280.0 + 104.0 * side)
+}
+
+fn has_vest_near(tab: BrowserTab, x: F64, y: F64) -> Bool {
+  [-12.0, -8.0, -4.0, 0.0, 4.0, 8.0, 12.0].any(dy => {
+    [-6.0, -3.0, 0.0, 3.0, 6.0].any(
+      dx => color_at(tab, x + dx, y + dy) == TestColor { r: 255, g: 138, b: 43, a: 255 }
+    )
+  })
+}
+
+test "the down arrow pedals slowly" {
+  tab = open_job("Center line")
+  hold(tab, "down", 6s)
+  expect figures(tab)[0] == "14"
+}
+
+test "from above, a wet patch shows only once it has come round to the top of the wheel" {
+  tab = open_job("Center line")
+  lead_to(tab, 218, 280, 4s)
+  expect is_white(color_at(tab, 214, 283))
+  lead_to(tab, 266, 280, 3s)
+  expect is_dark(color_at(tab, 262, 283))
+}
+
+test "a dash that's printed over shows its top color" {
+  tab = open_job("Top coat")
+  tab.click("Show me")
+  wait(4s)
+  expect color_at(tab, 504, 282).r > color_at(tab, 504, 282).g + 60
+  wait(5s)
+  expect is_white(color_at(tab, 520, 282)) and color_at(tab, 408, 282).g < 130
 }

@@ -19,6 +19,7 @@ test "riding on past the last guide costs points, and Undo wins them back" {
   tab = open_job("Center line")
   hold(tab, "up", 9s)
   expect figures(tab) == ["92", "100%", "−8"]
+  expect any count in 36..=40 { tab.is_visible("{count} cells") }
   tab.press("z")
   expect figures(tab) == ["100", "100%", "0"]
 }

@@ -66,3 +66,12 @@ test "a free ride makes a print, and saves no score" {
   tab.click("Finish")
   expect tab.is_visible("One of a kind.") and tab.stored(:local, "records") is none
 }
+
+test "the print points out a stray dash" {
+  tab = open_job("Center line")
+  hold(tab, "up", 9s)
+  tab.click("Finish")
+  expect tab.texts(css(".report .score strong, .report dd")) == ["92", "100%", "−8"]
+  tab.click("Show missed and stray cells")
+  expect print_color(tab, 930, 282) == TestColor { r: 255, g: 79, b: 216, a: 255 }
+}

@@ -48,10 +48,18 @@ fn draw_faults(pen: Pen, road: Road) {
 fn draw_caption(pen: Pen, job: Job, tally: Tally) {
   write_caption(pen, :left, border, job.title, "Wet Paint Bicycle")
   if not job.is_scored() { return }
-  headline = "{"★".repeat(stars_for(tally.score()))} {tally.score()}"
-  details = "{tally.coverage()}% covered, {tally.stray.with_noun("stray cell", "stray cells")}"
+  (headline, details) = describe(tally)
   write_caption(pen, :right, width - border, headline, details)
 }
+
+fn describe(tally: Tally) -> (Text, Text) {
+  stars = "★".repeat(stars_for(tally.score()))
+  strays = tally.stray.with_noun("stray cell", "stray cells")
+  ("{stars} {tally.score()}", "{tally.coverage()}% covered, {strays}")
+}
+
+expect describe(Tally { ordered: 100, covered: 92, stray: 40 })
+  == ("★★ 82", "92% covered, 40 stray cells")
 
 fn write_caption(pen: Pen, align: CanvasTextAlign, x: F64, headline: Str, details: Str) {
   pen.text_align = align
