@@ -173,7 +173,11 @@ dialog.report {
 
 dialog.report[open] { display: grid }
 .report > * { margin: 0 }
-.report canvas { width: 100%; box-shadow: 0 3px 14px rgb(60 45 20 / 0.35) }
+.report canvas { display: block; width: 100% }
+.report .print { box-shadow: 0 3px 14px rgb(60 45 20 / 0.35) }
+/* At the bottom, the zoom buttons would cover the print's caption. */
+.report .print :has(> button) { inset: 4.5% 3.2% auto auto }
+.report .print button { background: var(--paper) }
 .report section { display: flex; flex-direction: column; align-self: stretch; gap: 0.9rem }
 .report :is(h2, p, dl) { margin: 0 }
 .report h2 { font-size: 1.7rem; font-weight: 800; line-height: 1.15 }

@@ -1,6 +1,7 @@
 // What the player sees on handing in a ride: the print, and the inspector's verdict.
 import browser
 import icons { Icon }
+import extra/zoomable { Zoomable }
 import widgets/dialog
 import widgets/toasts
 import ./commands
@@ -29,13 +30,15 @@ pub view Report() {
   }
 
   <dialog.Dialog class="report" aria-label="Your print" on.close={commands.run(:keep_riding)}>
-    <canvas
-      id="print"
-      width={poster.width}
-      height={poster.height}
-      role="img"
-      aria-label="The square from above"
-    ></canvas>
+    <Zoomable class="print" label="The print" most={4.0}>
+      <canvas
+        id="print"
+        width={poster.width}
+        height={poster.height}
+        role="img"
+        aria-label="The square from above"
+      ></canvas>
+    </Zoomable>
     <section>
       if game.job.is_scored() {
         <h2>{verdict(stars_for(game.tally.score()))}</h2>

@@ -75,3 +75,13 @@ test "the print points out a stray dash" {
   tab.click("Show missed and stray cells")
   expect print_color(tab, 930, 282) == TestColor { r: 255, g: 79, b: 216, a: 255 }
 }
+
+test "the print can be zoomed, by buttons that leave its caption clear" {
+  tab = open_job("Center line")
+  hold(tab, "up", 1s)
+  tab.click("Finish")
+  whole = tab.bounding_box(css("#print"))
+  expect tab.bounding_box("Zoom in").y < whole.y + whole.height / 2.0
+  tab.click("Zoom in")
+  expect becomes_true(5s, () => tab.bounding_box(css("#print")).width > 1.9 * whole.width)
+}
