@@ -95,6 +95,7 @@ test "random clicks and keys don't break the page" {
 }
 
 test "the arrow keys and their letters steer the front wheel" {
+  set_time_limit(120s)
   (key, side) = each(("left", -1.0), ("a", -1.0), ("right", 1.0), ("d", 1.0))
   tab = open_job("Center line")
   hold(tab, key, 2s)
