@@ -23,9 +23,15 @@ lines ahead of you show where the next dashes will fall. There's no clock.
 | Space | Skid, which locks the rear wheel and so puts off its next dash |
 | Z, R, F, ? | Undo half a turn, start over, finish, help |
 
-The score is the percentage of guide cells that have the right color on top, less one cell for every
-four strays. Stars come at 50, 75 and 90. The browser keeps your best scores. A ride lasts until
-the page is reloaded.
+A guide cell is covered if it has the right color on top. The score comes from two whole numbers:
+
+    coverage = 100 × covered cells ÷ guide cells, rounded down
+    cost     =  25 × stray cells   ÷ guide cells, rounded down
+    score    = coverage − cost, or 0 if that's negative
+
+So a few strays can be free. With all of 112 cells covered, four strays score 100, and five score 99.
+Stars come at 50, 75 and 90. The browser keeps your best scores. A ride lasts until the page is
+reloaded.
 
 Where the brief is silent, this is what was decided:
 
@@ -49,11 +55,12 @@ Each tire is a grid of 48 by 4 patches. These are proved for every ride:
 - **Each guide cell scores once, by its top color.** The top color is that of the last mark in the
   cell. Painting a cell again in its color changes no count, and another color takes its point
   away. A stray cell counts once too. (road.stet, ride.stet)
-- The score is never above the coverage, and coverage is 100 only if every guide cell is covered.
-  Entering a score never lowers a record. (score.stet, records.stet)
+- The coverage, the cost, the score and the stars are exactly as given above. Rounding moves the
+  score by less than a point, and coverage is 100 only if every guide cell is covered. (score.stet)
+- Entering a score never lowers a record. (records.stet)
 
 The geometry is only tested: how far a wheel turns, where a mark falls, what ground is there, which
-cells a guide has, and how the rear wheel cuts inside. So are the score's exact arithmetic, Undo,
+cells a guide has, and how the rear wheel cuts inside. So are Undo,
 the forecast, and that the foreman earns three stars on every job. Page tests ride with keys, a
 mouse and fingers, and read back the figures and the colors on the canvases. The proofs don't rule
 out a panic.

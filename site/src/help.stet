@@ -20,8 +20,9 @@ pub view Help() {
         <ul>
           <li>"Each cell of a guide counts once, if its top color is the right one."</li>
           <li>
-            "Every {strays_per_cell} stray cells cancel one that's covered. Paint just beside a guide is forgiven."
+            "The score is the percentage covered, less the cost of strays. {strays_per_cell} stray cells cost what one covered cell earns, but both figures are rounded down."
           </li>
+          <li>"Paint just beside a guide is forgiven."</li>
           <li>
             "Stars come at {star_scores[0]}, {star_scores[1]} and {star_scores[2]}. There's no clock."
           </li>

@@ -13,3 +13,14 @@ test "opening the help lets go of the pedals" {
   tab.click("Got it")
   expect not tab.is_visible(role(:dialog, "How to play")) and figures(tab)[0] == "14"
 }
+
+test "the help says how strays are charged, rounding and all" {
+  tab = open_job("Center line")
+  tab.click("Help")
+  expect tab.is_visible(
+    "The score is the percentage covered, less the cost of strays. 4 stray cells cost what one covered cell earns, but both figures are rounded down."
+  )
+
+  tab.press("escape")
+  expect not tab.is_visible(role(:dialog, "How to play"))
+}
