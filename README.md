@@ -39,6 +39,7 @@ Where the brief is silent, this is what was decided:
 - Another color replaces a patch's paint, and water washes it off.
 - Paint within two cells of a guide isn't stray. The wrong color on a guide is a miss, not a stray.
 - A skid slides on slowly for as long as it's held, even from a standstill, so that it's easy to aim.
+- Wheels only turn forward, even where the curb pushes one sideways or backward.
 
 ## The rules, and what's proved
 

@@ -4,7 +4,7 @@ import ./paint { Color }
 import ./puddle { Puddle }
 import ./square
 import ./vector { Vector, polar, turn_between }
-import ./wheel { Mark, Wheel, circumference, paint_in, patch_length, tire_width }
+import ./wheel { Mark, Stride, Wheel, circumference, paint_in, patch_length, tire_width }
 
 // The axles are three wheel radii apart. So when the front wheel rides a circle of five turns, the
 // rear one rides a circle of just four, and both print over their own dashes on the next lap.
@@ -34,6 +34,14 @@ pub fn Pose.rolled(self, distance: F64) -> Pose {
   Pose { ..self, front, rear: front - (front - @rear).unit() * wheelbase }
 }
 
+fn Pose.front_stride(self, next: Pose) -> Stride {
+  Stride { from: @front, to: next.front, facing: polar(next.heading, 1) }
+}
+
+fn Pose.rear_stride(self, next: Pose, is_locked: Bool) -> Stride {
+  Stride { from: @rear, to: next.rear, facing: (next.front - next.rear).unit(), is_locked }
+}
+
 // One step of a ride, which takes the front wheel a patch's length.
 pub data Move { heading: F64, is_skidding: Bool = false } where heading.is_finite()
 
@@ -48,8 +56,8 @@ pub fn Bicycle.advance(edit self, move: Move, puddles: [Puddle]) -> List<Mark> {
   }
 
   next = @pose.steered(move.heading).rolled(patch_length)
-  front_marks = @front.travel(@pose.front, next.front, false, puddles)
-  rear_marks = @rear.travel(@pose.rear, next.rear, move.is_skidding, puddles)
+  front_marks = @front.travel(@pose.front_stride(next), puddles)
+  rear_marks = @rear.travel(@pose.rear_stride(next, move.is_skidding), puddles)
   @pose = next
   front_marks + rear_marks
 }

@@ -45,3 +45,47 @@ test "steering gets the bicycle out of a corner" {
   for _ in 0..200 { _ = bicycle.advance(Move { heading: 0.2 * pi }, []) }
   expect bicycle.pose.front.x > 150.0 and bicycle.pose.front.y > 100.0
 }
+
+// Each patch is wet, so that every touch shows as a mark.
+fn soaked(pose: Pose) -> Bicycle {
+  var bicycle = Bicycle { pose: Pose(xy(100, 100), 0) }
+  for _ in 0..50 {
+    _ = bicycle.advance(Move { heading: 0 }, [spill(:red, xy(100, 100), 999, 999)])
+  }
+
+  Bicycle { ..bicycle, pose }
+}
+
+// A mark is under its own rib of the nearer tire, give or take the patch's length.
+fn is_under_its_patch(mark: Mark, pose: Pose) -> Bool {
+  tires = [(pose.front, pose.heading), (pose.rear, pose.frame_angle())]
+  tires.any(((hub, angle)) => {
+    place = hub + polar(angle, [-4.5, -1.5, 1.5, 4.5][mark.patch % 4]).across()
+    (mark.at - place).length() <= 2.001
+  })
+}
+
+// Sliding along the curb, the front wheel goes sideways, and it can push the rear one backward.
+test "at the curb, paint stays on its own side of each tire" {
+  var bicycle = soaked(Pose(xy(200, 80), -0.9)), marks_while_backing = 0
+  for step in 0..90 {
+    before = copy bicycle.pose
+    marks = bicycle.advance(Move { heading: if step < 45 { -0.9 } else { -2.4 } }, [])
+    expect marks.all(mark => is_under_its_patch(mark, bicycle.pose))
+    if (bicycle.pose.rear - before.rear).dot(before.front - before.rear) < 0.0 {
+      marks_while_backing += marks.count(mark => (mark.at - before.rear).length() < 10.0)
+    }
+  }
+
+  expect marks_while_backing >= 16
+}
+
+test "however it's ridden, each mark is under the patch that made it" (legs: List<(i8, u8, Bool)>) {
+  var bicycle = soaked(Pose(xy(60, 60), 0))
+  for (turn, steps, is_skidding) in legs {
+    for _ in 0..steps {
+      marks = bicycle.advance(Move { heading: F64(turn) / 20.0, is_skidding }, [])
+      expect marks.all(mark => is_under_its_patch(mark, bicycle.pose))
+    }
+  }
+}

@@ -11,8 +11,12 @@ pub const circumference = patch_length * F64(sector_count)
 
 pub type Sector = Int where 0 <= it < sector_count
 
-// What one patch printed. `along` is the way that its wheel was going, with a length of 1.
+// What one patch printed. `along` is the way that its wheel was facing, with a length of 1.
 pub data Mark { at: Vector, along: Vector, patch: PatchIndex, dab: Dab }
+
+// One move of a wheel. `facing` has a length of 1, and is the way that the wheel goes, except where
+// the curb pushes it sideways or backward. A wheel that's locked slides along on the same sector.
+pub data Stride { from: Vector, to: Vector, facing: Vector, is_locked: Bool = false }
 
 pub type Wheel {
   pub readonly tire: Tire = Tire(),
@@ -31,16 +35,10 @@ pub spec fn paint_in(marks: [Mark], color: Color) -> Int {
 // How far a rib is to the right of the middle of its tire.
 pub fn rib_offset(rib: Int) -> F64 { (F64(rib) + 0.5) * patch_width - tire_width / 2.0 }
 
-// Moves the wheel by no more than a patch's length, and returns what it prints. A wheel that's
-// locked slides along on the same sector.
-pub fn Wheel.travel(
-  edit self,
-  from: Vector,
-  to: Vector,
-  is_locked: Bool,
-  puddles: [Puddle],
-) -> List<Mark> {
-  claim @sector == old @sector or (not is_locked and @sector == (old @sector + 1) % sector_count)
+// Moves the wheel by no more than a patch's length, and returns what it prints.
+pub fn Wheel.travel(edit self, stride: Stride, puddles: [Puddle]) -> List<Mark> {
+  claim @sector == old @sector
+    or (not stride.is_locked and @sector == (old @sector + 1) % sector_count)
 
   // Only the sector on the ground picks up paint or loses it.
   claim every patch in 0..patch_count {
@@ -57,14 +55,14 @@ pub fn Wheel.travel(
     @tire.laid(color) == old @tire.laid(color) + paint_in(result, color)
   }
 
-  distance = (to - from).length()
+  shift = stride.to - stride.from
+  distance = shift.length()
   @slack += distance
   if @slack < patch_length or distance == 0.0 { return [] }
   @slack -= patch_length
-  if not is_locked { @sector = (@sector + 1) % sector_count }
+  if not stride.is_locked { @sector = (@sector + 1) % sector_count }
 
-  along = (to - from) / distance
-  contact = to - along * @slack
+  contact = stride.to - shift / distance * @slack
   var marks = List<Mark>()
   for rib in 0..rib_count {
     // The ribs that are still to come have just the paint that they started with.
@@ -72,10 +70,10 @@ pub fn Wheel.travel(
       @tire.patches[patch] == (old @tire.patches)[patch]
     }
 
-    at = contact + along.across() * rib_offset(rib)
+    at = contact + stride.facing.across() * rib_offset(rib)
     patch = @sector * rib_count + rib
     if @tire.touch(patch, ground_at(puddles, at)) is some(dab) {
-      marks.push(Mark { at, along, patch, dab })
+      marks.push(Mark { at, along: stride.facing, patch, dab })
     }
   }
 

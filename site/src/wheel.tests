@@ -13,7 +13,8 @@ fn roll(
 ) -> List<Mark> {
   var marks = List<Mark>()
   for x in from..to by 2 {
-    marks.append(wheel.travel(xy(F64(x), 0), xy(F64(x + 2), 0), is_locked, puddles))
+    stride = Stride { from: xy(F64(x), 0), to: xy(F64(x + 2), 0), facing: xy(1, 0), is_locked }
+    marks.append(wheel.travel(stride, puddles))
   }
 
   marks
