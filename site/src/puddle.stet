@@ -40,6 +40,15 @@ pub fn Puddle.shore(self) -> List<Vector> {
 }
 
 pub fn ground_at(puddles: [Puddle], point: Vector) -> Ground {
+  claim (result == :dry) == every puddle in puddles { not puddle.covers(point) }
+  claim if result == :water {
+    any puddle in puddles { puddle.covers(point) and puddle.paint is none }
+  }
+
+  claim if result is :spill(color) {
+    any puddle in puddles { puddle.covers(point) and puddle.paint == color }
+  }
+
   puddle = puddles.first_where(it => it.covers(point)) else return :dry
   if puddle.paint is some(color) { :spill(color) } else { :water }
 }

@@ -42,10 +42,35 @@ pub proof fn prints_fade(earlier: Int, later: Int) {
   claim 0 < share_of(later) <= share_of(earlier)
 }
 
+// What's left on a patch once it has met some ground.
+pub spec fn left_after(load: Dab?, ground: Ground) -> Dab? {
+  match ground {
+    :spill(color) => Dab { color, amount: full_load }
+    :water => none
+    :dry => {
+      dab = load else return none
+      if share_of(dab.amount) == dab.amount { return none }
+      Dab { ..dab, amount: dab.amount - share_of(dab.amount) }
+    }
+  }
+}
+
+// What a patch prints on some ground.
+pub spec fn print_of(load: Dab?, ground: Ground) -> Dab? {
+  if load is some(dab) and ground == :dry {
+    Dab { ..dab, amount: share_of(dab.amount) }
+  } else {
+    none
+  }
+}
+
 // Presses one patch to the ground, and returns what it prints there.
 pub fn Tire.touch(edit self, at: PatchIndex, ground: Ground) -> Dab? {
   // Paint never moves to another part of the tire.
   claim every other in 0..patch_count { other == at or @patches[other] == old @patches[other] }
+
+  claim @patches[at] == left_after(old @patches[at], ground)
+  claim result == print_of(old @patches[at], ground)
 
   // A patch prints exactly when it has paint and meets dry road.
   claim (result is not none) == (ground == :dry and old @patches[at] is not none)

@@ -1,7 +1,7 @@
 // A wheel decides which part of its tire meets the ground, and where.
 import ./paint { Color, Dab, amount_of }
 import ./puddle { Puddle, ground_at }
-import ./tire { PatchIndex, Tire, patch_count, rib_count, sector_count }
+import ./tire { PatchIndex, Tire, left_after, patch_count, print_of, rib_count, sector_count }
 import ./vector { Vector }
 
 pub const patch_length = 2.0
@@ -35,8 +35,66 @@ pub spec fn paint_in(marks: [Mark], color: Color) -> Int {
 // How far a rib is to the right of the middle of its tire.
 pub fn rib_offset(rib: Int) -> F64 { (F64(rib) + 0.5) * patch_width - tire_width / 2.0 }
 
+// Where a rib met the ground, if its wheel has gone on by `slack` since.
+spec fn place_of(rib: Int, slack: F64, stride: Stride) -> Vector {
+  opaque
+  shift = stride.to - stride.from
+  stride.to - shift / shift.length() * slack + stride.facing.across() * rib_offset(rib)
+}
+
+// The marks that the first few ribs of a sector make, from the paint that a tire has.
+spec fn marks_of(
+  ribs: Int,
+  sector: Sector,
+  slack: F64,
+  tire: Tire,
+  stride: Stride,
+  puddles: [Puddle],
+) -> [Mark] {
+  require 0 <= ribs <= rib_count
+
+  if ribs == 0 { return [] }
+  earlier = marks_of(ribs - 1, sector, slack, tire, stride, puddles)
+  (patch, at) = (sector * rib_count + ribs - 1, place_of(ribs - 1, slack, stride))
+  dab = print_of(tire.patches[patch], ground_at(puddles, at)) else return earlier
+  earlier + [Mark { at, along: stride.facing, patch, dab }]
+}
+
+// The whole rule of a stride: this is the wheel that comes of it, and these are its marks. Each
+// time that a wheel has gone a patch's length, its bottom sector meets the ground that's under it.
+pub spec fn Wheel.comes_of(
+  self,
+  before: Wheel,
+  stride: Stride,
+  puddles: [Puddle],
+  marks: [Mark],
+) -> Bool {
+  distance = (stride.to - stride.from).length()
+  slack = before.slack + distance
+  if slack < patch_length or distance == 0.0 {
+    return identical(self, Wheel { ..before, slack }) and marks.is_empty()
+  }
+
+  identical(@slack, slack - patch_length)
+    and @sector == (before.sector + Int(not stride.is_locked)) % sector_count
+    and identical(marks, marks_of(rib_count, @sector, @slack, before.tire, stride, puddles))
+    and every patch, load in before.tire.patches {
+      @tire.patches[patch]
+        == if patch / rib_count == @sector {
+          left_after(load, ground_at(puddles, place_of(patch % rib_count, @slack, stride)))
+        } else {
+          load
+        }
+    }
+}
+
 // Moves the wheel by no more than a patch's length, and returns what it prints.
 pub fn Wheel.travel(edit self, stride: Stride, puddles: [Puddle]) -> List<Mark> {
+  claim @comes_of(old self, stride, puddles, result)
+
+  // Nothing is ever printed in a puddle.
+  claim every mark in result { ground_at(puddles, mark.at) == :dry }
+
   claim @sector == old @sector
     or (not stride.is_locked and @sector == (old @sector + 1) % sector_count)
 
@@ -70,7 +128,15 @@ pub fn Wheel.travel(edit self, stride: Stride, puddles: [Puddle]) -> List<Mark> 
       @tire.patches[patch] == (old @tire.patches)[patch]
     }
 
+    invariant every patch in @sector * rib_count..@sector * rib_count + rib {
+      spec ground = ground_at(puddles, place_of(patch % rib_count, @slack, stride))
+      @tire.patches[patch] == left_after((old @tire.patches)[patch], ground)
+    }
+
+    invariant identical(marks, marks_of(rib, @sector, @slack, old @tire, stride, puddles))
+
     at = contact + stride.facing.across() * rib_offset(rib)
+    prove identical(at, place_of(rib, @slack, stride))
     patch = @sector * rib_count + rib
     if @tire.touch(patch, ground_at(puddles, at)) is some(dab) {
       marks.push(Mark { at, along: stride.facing, patch, dab })
