@@ -1,8 +1,9 @@
 // The front wheel goes where it's pointed, and drags the rear wheel after it.
 import math { pi, tau }
 import ./paint { Color }
-import ./puddle { Puddle }
+import ./puddle { Puddle, ground_at }
 import ./square
+import ./tire { patch_count, rib_count }
 import ./vector { Vector, polar, turn_between }
 import ./wheel { Mark, Stride, Wheel, circumference, paint_in, patch_length, tire_width }
 
@@ -47,8 +48,44 @@ pub data Move { heading: F64, is_skidding: Bool = false } where heading.is_finit
 
 pub data Bicycle { pose: Pose, front: Wheel = Wheel(), rear: Wheel = Wheel() }
 
+// The whole rule of a move. Each wheel goes on from its own place with its own paint, and both meet
+// all of the puddles. The front wheel's marks come first.
+pub spec fn Bicycle.comes_of(
+  self,
+  before: Bicycle,
+  move: Move,
+  puddles: [Puddle],
+  marks: [Mark],
+) -> Bool {
+  front = Stride { from: before.pose.front, to: @pose.front, facing: polar(@pose.heading, 1) }
+  rear = Stride {
+    from: before.pose.rear,
+    to: @pose.rear,
+    facing: (@pose.front - @pose.rear).unit(),
+    is_locked: move.is_skidding,
+  }
+
+  identical(@pose, before.pose.steered(move.heading).rolled(patch_length))
+    and any split in 0..=marks.size {
+      @front.comes_of(before.front, front, puddles, marks[..split])
+        and @rear.comes_of(before.rear, rear, puddles, marks[split..])
+    }
+}
+
 // Makes a move, and returns what the tires print.
 pub fn Bicycle.advance(edit self, move: Move, puddles: [Puddle]) -> List<Mark> {
+  claim @comes_of(old self, move, puddles, result)
+
+  // Paint never moves round a tire, or from one tire to the other.
+  claim every patch in 0..patch_count {
+    (patch / rib_count == @front.sector
+        or @front.tire.patches[patch] == old @front.tire.patches[patch])
+      and (patch / rib_count == @rear.sector
+        or @rear.tire.patches[patch] == old @rear.tire.patches[patch])
+  }
+
+  claim every mark in result { ground_at(puddles, mark.at) == :dry }
+
   // A skid locks the rear wheel.
   claim if move.is_skidding { @rear.sector == old @rear.sector }
   claim every color: Color {
@@ -59,6 +96,8 @@ pub fn Bicycle.advance(edit self, move: Move, puddles: [Puddle]) -> List<Mark> {
   front_marks = @front.travel(@pose.front_stride(next), puddles)
   rear_marks = @rear.travel(@pose.rear_stride(next, move.is_skidding), puddles)
   @pose = next
+  prove identical((front_marks + rear_marks)[..front_marks.size], front_marks)
+  prove identical((front_marks + rear_marks)[front_marks.size..], rear_marks)
   front_marks + rear_marks
 }
 
