@@ -1,5 +1,5 @@
 import ./guide { straight }
-import ./puddle { spill }
+import ./puddle { spill, water }
 import ./score { Tally }
 import ./vector { xy }
 
@@ -31,4 +31,26 @@ test "going back leaves the ride just as it was then" (before: u8, after: u8, tu
   go(edit ride, after, heading: F64(turn) / 100.0)
   expect ride.rewound(after) == earlier
   expect ride.rewound(1000) == Ride(short_course())
+}
+
+type Legs = List<(i8, u8, Bool)> where it.size <= 6
+
+test "going back keeps the skids that came before" (legs: Legs, steps: u8) {
+  var course = short_course()
+  course.puddles.push(water(xy(300, 100), 60, 60))
+  var ride = Ride(course)
+  go(edit ride, 70)
+  for _ in 0..15 { ride.advance(Move { heading: 0, is_skidding: true }) }
+  for (turn, length, is_skidding) in legs {
+    for _ in 0..length {
+      ride.advance(Move { heading: F64(turn) / 40.0, is_skidding })
+    }
+  }
+
+  earlier = copy ride
+  for step in 0..steps {
+    ride.advance(Move { heading: 1, is_skidding: step % 3 == 0 })
+  }
+
+  expect ride.rewound(steps) == earlier
 }
