@@ -3,7 +3,7 @@ import ./bicycle { Bicycle, Move, Pose }
 import ./guide { Cell, Guide, cell_at }
 import ./paint { Color }
 import ./puddle { Puddle, ground_at }
-import ./road { Road }
+import ./road { Road, order_for }
 import ./wheel { Mark, paint_in }
 
 // The square as the rider finds it.
@@ -24,6 +24,8 @@ pub type Ride {
   // All of the paint on the road came off the tires, and is no more than they picked up.
   claim every color: Color { paint_in(@marks, color) == @bicycle.laid(color) }
   claim every color: Color { paint_in(@marks, color) <= @bicycle.picked(color) }
+  // The town's orders stay as the course gave them.
+  claim every cell: Cell { @road.surface(cell).order == order_for(@course.guides, cell) }
   // A cell is scored by the last mark that fell in it.
   claim every cell: Cell { @road.surface(cell).top == top_color(@marks, cell) }
 

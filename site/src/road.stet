@@ -26,16 +26,65 @@ pub type Road {
   claim @covered == @cells.values().count(it => it.is_covered())
   claim @stray == @cells.values().count(it => it.is_stray())
 
+// Where guides overlap, the later one sets the color.
+spec fn ordered_color(guides: [Guide], cell: Cell) -> Color? {
+  last = guides.last() else return none
+  if last.cells().has(cell) { last.color } else { ordered_color(guides[..guides.size - 1], cell) }
+}
+
+// The margin is two cells wide.
+spec fn is_near(guides: [Guide], cell: Cell) -> Bool {
+  last = guides.last() else return false
+  last.cells(margin: 8).has(cell) or is_near(guides[..guides.size - 1], cell)
+}
+
+pub spec fn order_for(guides: [Guide], cell: Cell) -> Order {
+  if ordered_color(guides, cell) is some(color) { return :guide(color) }
+  if is_near(guides, cell) { :margin } else { :bare }
+}
+
 pub fn Road.new(guides: [Guide]) -> Road {
   claim every _, surface in result.cells { surface.top is none }
+  claim every cell: Cell { result.surface(cell).order == order_for(guides, cell) }
 
   var cells = Map<Cell, Surface>()
-  for guide in guides {
+  for done, guide in guides {
+    invariant every _, surface in cells { surface == Surface { order: :margin } }
+    invariant every cell: Cell { cells.has(cell) == is_near(guides[..done], cell) }
+
     for cell in guide.cells(margin: leeway) { cells[cell] = Surface { order: :margin } }
   }
 
-  for guide in guides {
-    for cell in guide.cells() { cells[cell] = Surface { order: :guide(guide.color) } }
+  spec margins = cells
+  for done, guide in guides {
+    invariant every cell: Cell {
+      cells.get(cell)
+        == if ordered_color(guides[..done], cell) is some(color) {
+          some(Surface { order: :guide(color) })
+        } else {
+          margins.get(cell)
+        }
+    }
+
+    spec before = cells
+    band = guide.cells()
+    for cell in band {
+      invariant every other: Cell {
+        cells.get(other)
+          == if band.has(other) and not _rest.has(other) {
+            some(Surface { order: :guide(guide.color) })
+          } else {
+            before.get(other)
+          }
+      }
+
+      cells[cell] = Surface { order: :guide(guide.color) }
+    }
+
+    prove every cell: Cell {
+      ordered_color(guides[..done + 1], cell)
+        == if band.has(cell) { some(guide.color) } else { ordered_color(guides[..done], cell) }
+    }
   }
 
   ordered = cells.values().count(it => it.is_guide())
