@@ -85,3 +85,23 @@ test "the print can be zoomed, by buttons that leave its caption clear" {
   tab.click("Zoom in")
   expect becomes_true(5s, () => tab.bounding_box(css("#print")).width > 1.9 * whole.width)
 }
+
+fn is_red(color: TestColor) -> Bool { color.r > color.g + 60 }
+
+// Five red dashes go down, and white goes over the last two on the way back.
+test "where a dash is printed over, the print shows the color that's scored" {
+  set_time_limit(120s)
+  tab = open_job("Top coat")
+  lead_to(tab, 790, 280, 8s)
+  tab.press("f")
+  expect is_red(print_color(tab, 600, 282)) and tab.is_visible("72 of 120 cells")
+  tab.click("Keep riding")
+  for (x, y) in [(870.0, 220.0), (900.0, 300.0), (830.0, 310.0), (770.0, 280.0), (450.0, 280.0)] {
+    lead_to(tab, x, y, if x < 500.0 { 5s } else { 2s })
+  }
+
+  tab.press("f")
+  expect tab.is_visible("120 of 120 cells")
+  for x in [494.0, 504.0, 514.0, 590.0, 600.0, 610.0] { expect is_white(print_color(tab, x, 281)) }
+  expect is_red(print_color(tab, 408, 282))
+}

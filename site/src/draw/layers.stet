@@ -23,6 +23,13 @@ pub fn Layers.new(camera: Camera, plan: Plan) -> Layers {
 
 // Draws the marks that have been added to the list since the last call.
 pub fn Layers.catch_up(edit self, marks: [Mark]) {
+  // They're drawn oldest first, so that the color on top is the one that's scored.
+  claim before draw_mark(_, mark) {
+    marks.get(old @marks_drawn + draw_mark.calls.size) is some(due) and identical(mark, due)
+  }
+
+  claim old @marks_drawn + draw_mark.calls.size == marks.size and @marks_drawn == marks.size
+
   for mark in marks[@marks_drawn..] { draw_mark(@paint, mark) }
   @marks_drawn = marks.size
 }

@@ -20,6 +20,13 @@ pub const width = picture.width + 2.0 * border
 pub const height = picture.height + 2.0 * border + caption_height
 
 pub fn draw_poster(pen: Pen, job: Job, ride: Ride, shows_faults: Bool) {
+  // Every mark is drawn, oldest first, so that the color on top is the one that's scored.
+  claim before draw_mark(_, mark) {
+    ride.marks.get(draw_mark.calls.size) is some(due) and identical(mark, due)
+  }
+
+  claim draw_mark.calls.size == ride.marks.size
+
   (ground, paint) = (blank(picture.width, picture.height), blank(picture.width, picture.height))
   look_through(ground, picture)
   look_through(paint, picture)
