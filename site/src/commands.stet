@@ -40,6 +40,7 @@ pub fn press_key(event: KeyEvent) {
 }
 
 pub fn run(command: Command) {
+  if not is_available(command) { return }
   match command {
     :open(job) => game.open(job)
     :undo => game.undo()

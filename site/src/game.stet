@@ -9,6 +9,7 @@ import ./records { Records }
 import ./ride { Ride, replay }
 import ./rider { Rider, heading_for }
 import ./route { moves_along }
+import ./score { Percent }
 import ./tire { sector_count }
 
 // Undo goes back half a turn of the front wheel.
@@ -91,10 +92,20 @@ pub fn take_over() {
 }
 
 pub fn hand_in() {
+  // The foreman's ride is never handed in as the player's.
+  proved require @mode is not :welcome | :watching
+
   @mode = :handed_in
   controls.release_all()
-  (finished, score) = (@job, @tally.score())
-  if finished.is_scored() { @saved.change(it => it.enter(finished, score)) }
+  if @job.is_scored() { save_score(@job, @tally.score()) }
+}
+
+// This is the only way to change the records.
+pub fn save_score(finished: Job, score: Percent) {
+  proved require @mode == :handed_in and finished == @job and finished != :free_ride
+  proved require if @tally.score() returns earned { score == earned }
+
+  @saved.change(it => it.enter(finished, score))
 }
 
 fn park() {

@@ -1,4 +1,4 @@
-import test_tabs { BrowserTab, TestColor, becomes_true, css, role, wait }
+import test_tabs { BrowserTab, TestColor, becomes_true, css, open_tab, role, wait }
 import ./camera { sidewalk }
 import ./playing { figures, hold, is_dark, is_white, lead_to, open_job }
 
@@ -104,4 +104,53 @@ test "where a dash is printed over, the print shows the color that's scored" {
   expect tab.is_visible("120 of 120 cells")
   for x in [494.0, 504.0, 514.0, 590.0, 600.0, 610.0] { expect is_white(print_color(tab, x, 281)) }
   expect is_red(print_color(tab, 408, 282))
+}
+
+test "the best score that's saved has the cost of strays taken off" {
+  tab = open_job("Center line")
+  hold(tab, "up", 9s)
+  tab.press("f")
+  expect tab.texts(css(".report .score strong, .report dd")) == ["92", "100%", "−8"]
+  expect tab.is_visible("Your best is 92.")
+  expect tab.stored(:local, "records") == `{"best":{"center_line":92}}`
+}
+
+test "only the player's own ride can be handed in" {
+  tab = open_tab("/")
+  tab.set_frame_rate(10)
+  wait(200ms)
+  tab.press("f")
+  expect not tab.is_visible(role(:dialog, "Your print")) and tab.is_visible("Start riding")
+  tab.click("Center line")
+  tab.press("f")
+  expect not tab.is_visible(role(:dialog, "Your print"))
+
+  lead_to(tab, 410, 280, 5s)
+  tab.click("Show me")
+  wait(6s)
+  for key in ["f", "r", "z"] { tab.press(key) }
+  expect figures(tab)[0] == "100" and not tab.is_visible(role(:dialog, "Your print"))
+  expect tab.stored(:local, "records") is none
+
+  tab.click("My turn")
+  tab.press("f")
+  expect tab.is_visible(role(:dialog, "Your print"))
+  expect tab.stored(:local, "records") == `{"best":{"center_line":28}}`
+}
+
+test "rides in two tabs each keep the other's records" {
+  set_time_limit(120s)
+  (first, second) = (open_job("Center line"), open_job("Top coat"))
+  lead_to(first, 410, 280, 4s)
+  lead_to(second, 280, 280, 3s)
+  first.press("f")
+  second.press("f")
+  expect first.stored(:local, "records") == `{"best":{"center_line":28,"top_coat":20}}`
+
+  second.click("Keep riding")
+  second.click("Center line")
+  lead_to(second, 310, 280, 3s)
+  second.press("f")
+  expect second.texts(css(".report .score strong")) == ["14"]
+  expect second.is_visible("Your best is 28.")
 }
