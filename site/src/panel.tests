@@ -74,3 +74,27 @@ test "a skid of half a turn fills in Double time, by the key or by the button" {
   lead_to(tab, 945, 280, 8s)
   expect figures(tab) == ["100", "100%", "0"]
 }
+
+// Without its skid, this ride would print only every other dash.
+test "a skid outlasts Undo, another job, the foreman, Start over and a look at the print" {
+  set_time_limit(120s)
+  tab = open_job("Double time")
+  lead_to(tab, 230, 280, 4s)
+  hold(tab, "space", 1400ms)
+  lead_to(tab, 620, 280, 5s)
+  tab.press("z")
+  expect tab.is_visible("84 of 180 cells")
+  for (leave, come_back) in [
+    ("Top coat", "Double time"),
+    ("Show me", "My turn"),
+    ("Start over", "Bring it back"),
+    ("Finish", "Keep riding"),
+  ] {
+    tab.click(leave)
+    tab.click(come_back)
+    expect tab.is_visible("84 of 180 cells")
+  }
+
+  lead_to(tab, 945, 280, 5s)
+  expect figures(tab) == ["100", "100%", "0"]
+}
