@@ -1,4 +1,4 @@
-import ./puddle { spill }
+import ./puddle { spill, water }
 import ./vector { xy }
 
 test "on a circle of five turns, the rear wheel cuts inside on one of four" {
@@ -88,4 +88,29 @@ test "however it's ridden, each mark is under the patch that made it" (legs: Lis
       expect marks.all(mark => is_under_its_patch(mark, bicycle.pose))
     }
   }
+}
+
+// The water is under the rear wheel alone.
+test "a skid in water washes the rear tire's bottom sector, and prints nothing there" {
+  var bicycle = soaked(Pose(xy(200, 100), 0))
+  for _ in 0..3 {
+    marks = bicycle.advance(Move { heading: 0, is_skidding: true }, [water(xy(156, 100), 40, 40)])
+    expect marks.size == 4 and marks.all(mark => mark.at.x > 190.0)
+  }
+
+  for patch, load in bicycle.rear.tire.patches {
+    expect (load is none) == (patch / 4 == bicycle.rear.sector)
+  }
+}
+
+test "along the curb to each corner, the bicycle stays in the square and a clean tire stays clean" {
+  (turn, corner) =
+    each((0.25, xy(948, 548)), (0.75, xy(12, 548)), (1.25, xy(12, 12)), (1.75, xy(948, 12)))
+  var bicycle = Bicycle { ..soaked(Pose(xy(480, 280), turn * pi)), rear: Wheel() }
+  for _ in 0..400 {
+    _ = bicycle.advance(Move { heading: turn * pi }, [])
+    expect bicycle.rear.tire.patches.all(load => load is none)
+  }
+
+  expect bicycle.pose.front == corner
 }

@@ -22,3 +22,19 @@ test "a curved guide has no gaps" {
 expect cell_at(xy(-0.5, 7.9)) == Cell { column: -1, row: 1 }
 
 expect straight(:red, xy(0, 4), xy(32, 4)).outline() == [xy(0, 0), xy(32, 0), xy(32, 8), xy(0, 8)]
+
+// This tries each cell in a wide square round the guide, and skips those that are just on its edge.
+test "at any slant, a guide has the cells whose centers are in its band" (x: u8, y: u8, turn: u8) {
+  margin = each(0.0, 8.0)
+  (from, angle) = (xy(F64(x), F64(y)) * 1.1, F64(turn) / 40.0)
+  cells = straight(:white, from, from + polar(angle, 30)).cells(margin: margin)
+  start = cell_at(from)
+  for row in start.row - 14..=start.row + 14 {
+    for column in start.column - 14..=start.column + 14 {
+      (dx, dy) = (4.0 * F64(column) + 2.0 - from.x, 4.0 * F64(row) + 2.0 - from.y)
+      (ahead, aside) = (dx * angle.cos() + dy * angle.sin(), dy * angle.cos() - dx * angle.sin())
+      outside = max((ahead - 15.0).abs() - 15.0, aside.abs() - 4.0) - margin
+      if outside.abs() > 1e-6 { expect cells.has(Cell { column, row }) == (outside < 0.0) }
+    }
+  }
+}

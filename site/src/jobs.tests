@@ -1,3 +1,4 @@
+import ./paint { Ground }
 import ./puddle { ground_at }
 import ./ride { Ride, replay }
 import ./rider { Controls, Rider }
@@ -53,4 +54,22 @@ test "the controls are forgiving enough for a wavering hand, until the last job"
   }
 
   expect stars_for(score_by_hand(:roundabouts, 5)) == 1
+}
+
+// A shore strays from its oval by 7% at most.
+test "each puddle reaches just to the shore that's drawn, and none hides another" {
+  for job in Job.all {
+    puddles = job.plan().course.puddles
+    for puddle in puddles {
+      ground: Ground = if puddle.paint is some(color) { :spill(color) } else { :water }
+      for point in puddle.shore() {
+        (offset, size) = (point - puddle.center, puddle.half_size)
+        expect xy(offset.x / size.x, offset.y / size.y).length().is_near(1, 0.0701)
+        expect not puddle.covers(point + offset * 0.01)
+        for part in [0.0, 0.5, 0.99] {
+          expect ground_at(puddles, puddle.center + offset * part) == ground
+        }
+      }
+    }
+  }
 }
