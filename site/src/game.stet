@@ -132,6 +132,9 @@ pub action start_over() {
 }
 
 pub fn pass_time(seconds: F64) {
+  // A ride that's been handed in stays as it was scored.
+  claim if old @mode == :handed_in { Ride.advance never called }
+
   moves = match @mode {
     :riding => @rider.ride_for(seconds, controls.held, @ride.bicycle.pose)
     :welcome | :watching => @foreman.play_for(seconds)

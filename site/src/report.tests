@@ -104,6 +104,16 @@ test "where a dash is printed over, the print shows the color that's scored" {
   expect tab.is_visible("120 of 120 cells")
   for x in [494.0, 504.0, 514.0, 590.0, 600.0, 610.0] { expect is_white(print_color(tab, x, 281)) }
   expect is_red(print_color(tab, 408, 282))
+
+  // Further on, the white is faint and the red under it is strong. The white still counts.
+  tab.click("Keep riding")
+  lead_to(tab, 150, 280, 5s)
+  tab.press("f")
+  expect tab.is_visible("48 of 120 cells")
+  faint = print_color(tab, 218, 281)
+  expect faint.g > 150 and faint.r < faint.g + 10
+  tab.click("Show missed and stray cells")
+  expect print_color(tab, 218, 282) == TestColor { r: 53, g: 208, b: 176, a: 255 }
 }
 
 test "the best score that's saved has the cost of strays taken off" {
@@ -153,4 +163,15 @@ test "rides in two tabs each keep the other's records" {
   second.press("f")
   expect second.texts(css(".report .score strong")) == ["14"]
   expect second.is_visible("Your best is 28.")
+}
+
+// Four dashes would earn a star, but the other four fall off the street.
+test "the stars and the verdict go by the score, and not the coverage" {
+  tab = open_job("Center line")
+  lead_to(tab, 600, 280, 6s)
+  lead_to(tab, 900, 80, 5s)
+  tab.press("f")
+  expect tab.texts(css(".report dd"))[0] == "57%" and tab.is_visible("The inspector sighs.")
+  expect tab.attribute(css(".report .stars"), "aria-label") == "0 stars"
+  expect first_jobs_stars(tab) == "0 stars"
 }

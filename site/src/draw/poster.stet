@@ -27,6 +27,10 @@ pub fn draw_poster(pen: Pen, job: Job, ride: Ride, shows_faults: Bool) {
 
   claim draw_mark.calls.size == ride.marks.size
 
+  // The figures underneath are this ride's.
+  claim before describe(tally) { tally == ride.road.tally() }
+  claim if job != :free_ride { describe called }
+
   (ground, paint) = (blank(picture.width, picture.height), blank(picture.width, picture.height))
   look_through(ground, picture)
   look_through(paint, picture)
