@@ -135,3 +135,24 @@ test "a dash that's printed over shows its top color" {
   wait(5s)
   expect is_white(color_at(tab, 520, 282)) and color_at(tab, 408, 282).g < 130
 }
+
+test "W pedals, S pedals slowly, and R starts over" {
+  tab = open_job("Center line")
+  hold(tab, "w", 3200ms)
+  expect figures(tab)[0] == "28"
+  tab.press("r")
+  expect figures(tab)[0] == "0"
+  hold(tab, "s", 6s)
+  expect figures(tab)[0] == "14"
+}
+
+test "the bicycle follows a pointer that's dragged" {
+  tab = open_job("Center line")
+  point_to(tab, 310, 280)
+  tab.pointer_down()
+  wait(3s)
+  expect figures(tab)[0] == "14"
+  point_to(tab, 410, 280)
+  wait(2s)
+  expect figures(tab)[0] == "28"
+}

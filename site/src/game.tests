@@ -1,5 +1,5 @@
 import test_tabs { css, open_blank_tab, open_tab, role, wait }
-import ./playing { color_at, figures, is_dark, is_white, lead_to, open_job }
+import ./playing { canvas, color_at, figures, is_dark, is_white, lead_to, open_job }
 
 with test_tabs
 
@@ -43,4 +43,28 @@ test "leaving for another job doesn't keep the foreman's ride as the player's" {
 test "a free ride has no score" {
   tab = open_job("Free ride")
   expect figures(tab).is_empty() and tab.is_visible("Day off")
+}
+
+test "however the player takes the bicycle back, none of the foreman's ride comes with it" {
+  set_time_limit(120s)
+  way = each("button", "key", "pointer")
+  tab = open_job("Center line")
+  for job in ["Zebra crossing", "Free ride"] {
+    tab.click(job)
+    tab.click("Show me")
+    wait(2s)
+    expect not tab.is_visible("Front: clean")
+    match way {
+      "button" => tab.click("My turn")
+      "key" => tab.press("left")
+      else => tab.click(canvas)
+    }
+
+    expect tab.is_disabled("Finish") and tab.is_visible("Front: clean")
+  }
+}
+
+test "the foreman's welcome isn't kept as the player's free ride" {
+  tab = open_job("Free ride")
+  expect tab.is_disabled("Finish") and tab.is_visible("Front: clean")
 }

@@ -98,3 +98,13 @@ test "a skid outlasts Undo, another job, the foreman, Start over and a look at t
   lead_to(tab, 945, 280, 5s)
   expect figures(tab) == ["100", "100%", "0"]
 }
+
+// A dash has 16 cells. The front wheel stops at 544, in the fifth column of the fourth dash.
+test "two Undos go back just one turn of the wheel" {
+  tab = open_job("Center line")
+  lead_to(tab, 553, 280, 7s)
+  for cells in [58, 42, 26] {
+    expect tab.is_visible("{cells} of 112 cells")
+    for _ in 0..2 { tab.press("z") }
+  }
+}

@@ -1,4 +1,4 @@
-import test_tabs { BrowserTab, css }
+import test_tabs { BrowserTab, css, wait }
 import ./playing { is_dark, is_white, lead_to, open_job }
 
 with test_tabs
@@ -24,4 +24,14 @@ test "a patch is picked up at the bottom of the front wheel, and half a turn lat
   expect captions(tab) == ["Rear: white", "Front: white"] and front_paint(tab) == (false, true)
   tab.click("Start over")
   expect captions(tab) == ["Rear: clean", "Front: clean"] and front_paint(tab) == (false, false)
+}
+
+test "each tire names the colors that it carries" {
+  tab = open_job("Top coat")
+  lead_to(tab, 140, 280, 2s)
+  expect captions(tab) == ["Rear: clean", "Front: red"]
+  tab.click("The long bend")
+  tab.click("Show me")
+  wait(1500ms)
+  expect captions(tab) == ["Rear: white, blue", "Front: white, blue"]
 }
