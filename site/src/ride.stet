@@ -4,6 +4,7 @@ import ./guide { Cell, Guide, cell_at }
 import ./paint { Color }
 import ./puddle { Puddle, ground_at }
 import ./road { Road, order_for }
+import ./tire { lays_no_more_than_picked }
 import ./wheel { Mark, paint_in }
 
 // The square as the rider finds it.
@@ -83,6 +84,8 @@ pub fn Ride.advance(edit self, move: Move) {
   }
 
   prove every color: Color { paint_in(@marks, color) == @bicycle.laid(color) }
+  proof lays_no_more_than_picked(@bicycle.front.tire)
+  proof lays_no_more_than_picked(@bicycle.rear.tire)
   prove every color: Color { @bicycle.laid(color) <= @bicycle.picked(color) }
 }
 

@@ -33,6 +33,10 @@ pub spec fn Tire.carried(self, color: Color) -> Int {
   @patches.sum(patch => amount_of(patch, color))
 }
 
+pub proof fn lays_no_more_than_picked(tire: Tire) {
+  claim every color: Color { tire.laid(color) <= tire.picked(color) }
+}
+
 // How much of its load a patch gives the road at one touch. A full one lasts for eight.
 pub fn share_of(load: Int) -> Int { min(load, load / 7 + 16) }
 

@@ -128,6 +128,10 @@ pub fn Wheel.travel(edit self, stride: Stride, puddles: [Puddle]) -> List<Mark> 
       @tire.patches[patch] == (old @tire.patches)[patch]
     }
 
+    invariant every patch in 0..@sector * rib_count {
+      @tire.patches[patch] == (old @tire.patches)[patch]
+    }
+
     invariant every patch in @sector * rib_count..@sector * rib_count + rib {
       spec ground = ground_at(puddles, place_of(patch % rib_count, @slack, stride))
       @tire.patches[patch] == left_after((old @tire.patches)[patch], ground)
@@ -141,6 +145,11 @@ pub fn Wheel.travel(edit self, stride: Stride, puddles: [Puddle]) -> List<Mark> 
     if @tire.touch(patch, ground_at(puddles, at)) is some(dab) {
       marks.push(Mark { at, along: stride.facing, patch, dab })
     }
+  }
+
+  // The patches of the bottom sector are just those that the loop went through.
+  prove every patch in 0..patch_count {
+    (patch / rib_count == @sector) == (@sector * rib_count <= patch < (@sector + 1) * rib_count)
   }
 
   marks
