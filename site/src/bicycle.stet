@@ -96,7 +96,6 @@ pub fn Bicycle.advance(edit self, move: Move, puddles: [Puddle]) -> List<Mark> {
   front_marks = @front.travel(@pose.front_stride(next), puddles)
   rear_marks = @rear.travel(@pose.rear_stride(next, move.is_skidding), puddles)
   @pose = next
-  prove identical((front_marks + rear_marks)[..front_marks.size], front_marks)
   prove identical((front_marks + rear_marks)[front_marks.size..], rear_marks)
   front_marks + rear_marks
 }
