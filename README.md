@@ -43,28 +43,49 @@ Where the brief is silent, this is what was decided:
 
 ## The rules, and what's proved
 
-Each tire is a grid of 48 by 4 patches. These are proved for every ride:
+Each tire is a grid of 48 by 4 patches. A ride is proved to be just what its moves make, from clean
+tires on its own course, so these hold for every ride:
 
-- **Paint stays on the part of the tire that touched it.** A touch changes one patch, and a wheel
-  only touches with the row at its bottom. That row moves on by one at most, and not at all for the
-  rear wheel in a skid. (tire.stet, wheel.stet, bicycle.stet)
-- **It prints only when that part meets the road.** A patch that's touched prints exactly when it
-  has paint and the ground is dry. Every mark comes from a patch in the bottom row, out of the paint
-  that the patch had. A patch with less paint never prints more. (tire.stet, wheel.stet)
+- **Paint stays on the part of the tire that touched it.** A move changes only the patches in each
+  wheel's bottom row, so paint never goes round a tire or across to the other. That row moves on by
+  one at most, and not at all for the rear wheel in a skid. (tire.stet, wheel.stet, bicycle.stet)
+- **It prints only when that part meets the road.** Whenever a wheel has gone a patch's length, each
+  patch in its bottom row meets the ground at its own place, in a skid too. A spill fills it, and
+  water washes it. On dry road it prints there if it has paint, out of the paint that it has. There
+  are no other marks, and none is in a puddle. A patch with less paint never prints more.
+  (puddle.stet, tire.stet, wheel.stet, bicycle.stet, ride.stet)
 - **Tires never lay down more than they picked up.** That holds for each tire and each color, and
   the marks on the road add up to just what the tires laid down. (tire.stet, ride.stet)
-- **Each guide cell scores once, by its top color.** The top color is that of the last mark in the
-  cell. Painting a cell again in its color changes no count, and another color takes its point
-  away. A stray cell counts once too. (road.stet, ride.stet)
+- **Each guide cell scores once, by its top color.** The cells are those of the course's guides, and
+  the top color is that of the last mark in the cell. Painting a cell again in its color changes no
+  count, and another color takes its point away. A stray cell counts once too, and no cell in a
+  guide's margin is stray. (road.stet, ride.stet)
 - The coverage, the cost, the score and the stars are exactly as given above. Rounding moves the
   score by less than a point, and coverage is 100 only if every guide cell is covered. (score.stet)
-- Entering a score never lowers a record. (records.stet)
+- Going back some moves leaves the ride that the earlier ones made, skids and all. (ride.stet)
 
-The geometry is only tested: how far a wheel turns, where a mark falls, what ground is there, which
-cells a guide has, and how the rear wheel cuts inside. So are Undo,
-the forecast, and that the foreman earns three stars on every job. Page tests ride with keys, a
-mouse and fingers, and read back the figures and the colors on the canvases. The proofs don't rule
-out a panic.
+These are proved of the page, by Stet's model of pages, which is experimental:
+
+- Nothing can be handed in while the foreman is riding, and time doesn't move a ride that's been
+  handed in. (game.stet)
+- One function alone saves anything. It's only ever given the open job and the score that's shown,
+  once a ride is handed in, and never the free ride. Entering a score never lowers a record.
+  (app.stet, game.stet, records.stet)
+- The print draws every mark, oldest first, and its caption is made from the ride's own counts. The
+  board draws the marks that are new to it in that order too. (draw/poster.stet, draw/layers.stet)
+
+The proofs stop there, and they don't rule out a panic. These are only tested:
+
+- The geometry that the proofs take as given: where steering and the curb put the wheels, how the
+  rear one cuts inside, where a rib is across its tire, which places a puddle covers, which cell a
+  place is in, and which cells a guide and its margin have. So is a patch's lasting eight prints.
+- What the page does with the rules: which moves the keys, a mouse and fingers make, how far Undo
+  goes, that a ride comes back as it was left, and that the foreman's never becomes the player's.
+- That the score reaches the browser's storage, and outlasts a reload or a ride in another tab.
+- The figures on the page, the colors on the canvases, the forecast, and that the foreman earns
+  three stars on every job.
+
+Nothing checks the pixels of the caption, or of the downloaded file.
 
 ## The code
 
