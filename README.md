@@ -68,9 +68,9 @@ These are proved of the page, by Stet's model of pages, which is experimental:
 
 - Nothing can be handed in while the foreman is riding, and time doesn't move a ride that's been
   handed in. (game.stet)
-- One function alone saves anything. It's only ever given the open job and the score that's shown,
-  once a ride is handed in, and never the free ride. Entering a score never lowers a record.
-  (app.stet, game.stet, records.stet)
+- One function alone saves the records. It's only ever given the open job and the score of the
+  counts that are shown, once a ride is handed in, and never the free ride. Entering a score never
+  lowers a record. (app.stet, game.stet, records.stet)
 - The print draws every mark, oldest first, and its caption is made from the ride's own counts. The
   board draws the marks that are new to it in that order too. (draw/poster.stet, draw/layers.stet)
 
