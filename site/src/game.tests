@@ -1,5 +1,5 @@
 import test_tabs { css, open_blank_tab, open_tab, role, wait }
-import ./playing { canvas, color_at, figures, is_dark, is_white, lead_to, open_job }
+import ./playing { canvas, color_at, figures, hold, is_dark, is_white, lead_to, open_job }
 
 with test_tabs
 
@@ -67,4 +67,16 @@ test "however the player takes the bicycle back, none of the foreman's ride come
 test "the foreman's welcome isn't kept as the player's free ride" {
   tab = open_job("Free ride")
   expect tab.is_disabled("Finish") and tab.is_visible("Front: clean")
+}
+
+test "bringing back a swept ride offers the newer one back in its turn" {
+  tab = open_job("Center line")
+  hold(tab, "up", 3200ms)
+  tab.press("r")
+  hold(tab, "up", 2200ms)
+  expect figures(tab)[0] == "14"
+  tab.click("Bring it back")
+  expect figures(tab)[0] == "28" and tab.is_visible("Bring it back")
+  tab.click("Bring it back")
+  expect figures(tab)[0] == "14"
 }
