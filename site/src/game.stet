@@ -120,14 +120,18 @@ fn show(take next: Ride) {
 
 pub fn undo() { show(@ride.rewound(moves_per_undo)) }
 
-pub action start_over() {
+pub fn start_over() { swap_ride([], "The square is swept clean.") }
+
+// Puts other moves in place of the player's ride, and offers that ride back.
+action swap_ride(moves: List<Move>, notice: Text) {
   overlap if running
 
-  (swept_job, moves) = (@job, copy @ride.moves)
-  show(Ride(@plan.course))
-  if await toasts.show_with_button("The square is swept clean.", "Bring it back", duration: 6s) {
+  (swept_job, swept) = (@job, copy @ride.moves)
+  show(replay(@plan.course, moves))
+  if swept.is_empty() { return }
+  if await toasts.show_with_button(notice, "Bring it back", duration: 6s) {
     open(swept_job)
-    show(replay(@plan.course, moves))
+    swap_ride(swept, "The other ride is swept away.")
   }
 }
 
