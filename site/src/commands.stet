@@ -34,9 +34,10 @@ pub fn is_available(command: Command) -> Bool {
 }
 
 pub fn press_key(event: KeyEvent) {
-  if @listener.press(event, keyed.filter(it => is_available(it.id))) is some(command) {
-    run(command)
-  }
+  command = @listener.press(event, keyed.filter(it => is_available(it.id))) else return
+
+  // Only Undo goes on while its key is held.
+  if command == :undo or not event.repeat { run(command) }
 }
 
 pub fn run(command: Command) {
