@@ -33,11 +33,15 @@ pub live held = Controls {
 
 fn is_held(grip: Grip) -> Bool { @held_keys.any(code => grip_for(code) == grip) }
 
+fn is_for_riding(event: KeyEvent) -> Bool {
+  grip_for(event.code) is not none and not (event.ctrl or event.meta or event.alt)
+}
+
 // Returns false if the key has nothing to do with riding.
 pub fn press_key(event: KeyEvent) -> Bool {
   // A Mac doesn't report keys that are let go while Command is down.
   if event.meta { release_all() }
-  if grip_for(event.code) is none or event.ctrl or event.meta or event.alt { return false }
+  if not is_for_riding(event) { return false }
   event.prevent_default()
   @held_keys.add(event.code)
   @hovering = none
