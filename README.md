@@ -23,6 +23,9 @@ lines ahead of you show where the next dashes will fall. There's no clock.
 | Space | Skid, which locks the rear wheel and so puts off its next dash |
 | Z, R, F, ? | Undo half a turn, start over, finish, help |
 
+W, A, S and D go by their places on a US keyboard, and the last row by its letters. Where a keyboard
+has both on one key, as a French one has Z, the letter wins.
+
 A guide cell is covered if it has the right color on top. The score comes from two whole numbers:
 
     coverage = 100 × covered cells ÷ guide cells, rounded down

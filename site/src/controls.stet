@@ -1,4 +1,6 @@
 // What the player is holding down.
+import widgets/shortcuts
+import ./commands
 import ./rider { Controls }
 import ./vector { Vector }
 
@@ -33,8 +35,11 @@ pub live held = Controls {
 
 fn is_held(grip: Grip) -> Bool { @held_keys.any(code => grip_for(code) == grip) }
 
+// The page names each shortcut by its letter, so that wins on a keyboard that has it in the place
+// of a riding key, as a French one has Z.
 fn is_for_riding(event: KeyEvent) -> Bool {
-  grip_for(event.code) is not none and not (event.ctrl or event.meta or event.alt)
+  if grip_for(event.code) is none or event.ctrl or event.meta or event.alt { return false }
+  not commands.keyed.any(command => shortcuts.keys_of(event) == command.keys)
 }
 
 // Returns false if the key has nothing to do with riding.
