@@ -114,3 +114,13 @@ test "along the curb to each corner, the bicycle stays in the square and a clean
 
   expect bicycle.pose.front == corner
 }
+
+// The bicycle meets the curb at a slant, and is then steered back along it.
+test "a rear wheel that the curb pushes backward turns backward" {
+  var bicycle = Bicycle { pose: Pose(xy(200, 80), -0.9) }
+  for _ in 0..45 { _ = bicycle.advance(Move { heading: -0.9 }, []) }
+  before = copy bicycle
+  for _ in 0..20 { _ = bicycle.advance(Move { heading: -2.4 }, []) }
+  expect (bicycle.pose.rear - before.pose.rear).dot(polar(-0.9, 1)).is_near(-11, 1)
+  expect 5 <= (before.rear.sector - bicycle.rear.sector).floor_mod(48) <= 6
+}
