@@ -124,3 +124,18 @@ test "a rear wheel that the curb pushes backward turns backward" {
   expect (bicycle.pose.rear - before.pose.rear).dot(polar(-0.9, 1)).is_near(-11, 1)
   expect 5 <= (before.rear.sector - bicycle.rear.sector).floor_mod(48) <= 6
 }
+
+test "however it's ridden, the rear wheel has turned as far as it has rolled" (
+  legs: List<(i8, u8)>,
+) {
+  var bicycle = Bicycle { pose: Pose(xy(60, 60), 0) }, rolled = 0.0
+  for (turn, steps) in legs {
+    for _ in 0..steps {
+      before = copy bicycle.pose
+      _ = bicycle.advance(Move { heading: F64(turn) / 20.0 }, [])
+      rolled += (bicycle.pose.rear - before.rear).dot(polar(bicycle.pose.frame_angle(), 1))
+      lag = turn_between(tau * F64(bicycle.rear.sector) / 48.0, tau * rolled / 96.0)
+      expect lag.abs() <= tau / 48.0 + 1e-6
+    }
+  }
+}

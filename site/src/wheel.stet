@@ -95,8 +95,10 @@ pub fn Wheel.travel(edit self, stride: Stride, puddles: [Puddle]) -> List<Mark> 
   // Nothing is ever printed in a puddle.
   claim every mark in result { ground_at(puddles, mark.at) == :dry }
 
+  // A wheel turns by a sector at most, and only the way that it's going.
+  spec step = if (stride.to - stride.from).dot(stride.facing) < 0.0 { sector_count - 1 } else { 1 }
   claim @sector == old @sector
-    or (not stride.is_locked and @sector == (old @sector + 1) % sector_count)
+    or (not stride.is_locked and @sector == (old @sector + step) % sector_count)
 
   // Only the sector on the ground picks up paint or loses it.
   claim every patch in 0..patch_count {

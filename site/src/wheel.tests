@@ -58,3 +58,20 @@ test "water washes only the part of the tire that goes through it" {
   expect places(roll(edit missed, 0, 130, [small_spill, water(xy(70, 0), 30, 60)])).size == 5
   expect roll(edit washed, 0, 400, [small_spill, water(xy(116, 0), 30, 60)]).is_empty()
 }
+
+// Each leg is a speed, of up to a patch's length either way, and a number of strides.
+test "rolled to and fro, a spill's paint prints only whole turns from it" (legs: List<(i8, u8)>) {
+  var wheel = Wheel(), x = 40.0
+  _ = roll(edit wheel, 0, 40, [small_spill])
+  for (speed, strides) in legs {
+    for _ in 0..strides {
+      next = x + F64(speed) / 64.0
+      stride = Stride { from: xy(x, 0), to: xy(next, 0), facing: xy(1, 0) }
+      for mark in wheel.travel(stride, [small_spill]) {
+        expect 15.0 < mark.at.x.floor_mod(circumference) < 25.0
+      }
+
+      x = next
+    }
+  }
+}
