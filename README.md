@@ -42,7 +42,8 @@ Where the brief is silent, this is what was decided:
 - Another color replaces a patch's paint, and water washes it off.
 - Paint within two cells of a guide isn't stray. The wrong color on a guide is a miss, not a stray.
 - A skid slides on slowly for as long as it's held, even from a standstill, so that it's easy to aim.
-- Wheels only turn forward, even where the curb pushes one sideways or backward.
+- At the curb, the front wheel turns by as far as it slides along. That can push the rear wheel
+  backward, and then it turns backward.
 
 ## The rules, and what's proved
 
@@ -50,8 +51,9 @@ Each tire is a grid of 48 by 4 patches. A ride is proved to be just what its mov
 tires on its own course, so these hold for every ride:
 
 - **Paint stays on the part of the tire that touched it.** A move changes only the patches in each
-  wheel's bottom row, so paint never goes round a tire or across to the other. That row moves on by
-  one at most, and not at all for the rear wheel in a skid. (tire.stet, wheel.stet, bicycle.stet)
+  wheel's bottom row, so paint never goes round a tire or across to the other. That row moves by
+  one at most, the way that the wheel is going, and not at all for the rear wheel in a skid.
+  (tire.stet, wheel.stet, bicycle.stet)
 - **It prints only when that part meets the road.** Whenever a wheel has gone a patch's length, each
   patch in its bottom row meets the ground at its own place, in a skid too. A spill fills it, and
   water washes it. On dry road it prints there if it has paint, out of the paint that it has. There

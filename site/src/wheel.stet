@@ -22,7 +22,8 @@ pub type Wheel {
   pub readonly tire: Tire = Tire(),
   // This sector is at the bottom, on the ground.
   pub readonly sector: Sector = 0,
-  // The wheel has gone this far since that sector was pressed to the ground.
+  // The wheel is this far ahead of where that sector was pressed to the ground, or behind if it's
+  // negative.
   slack: F64 = 0.0,
 }
 
@@ -35,11 +36,11 @@ pub spec fn paint_in(marks: [Mark], color: Color) -> Int {
 // How far a rib is to the right of the middle of its tire.
 pub fn rib_offset(rib: Int) -> F64 { (F64(rib) + 0.5) * patch_width - tire_width / 2.0 }
 
-// Where a rib met the ground, if its wheel has gone on by `slack` since.
+// Where a rib met the ground, if its wheel has gone on by `slack` since, either way.
 spec fn place_of(rib: Int, slack: F64, stride: Stride) -> Vector {
   opaque
   shift = stride.to - stride.from
-  stride.to - shift / shift.length() * slack + stride.facing.across() * rib_offset(rib)
+  stride.to - shift / shift.length() * slack.abs() + stride.facing.across() * rib_offset(rib)
 }
 
 // The marks that the first few ribs of a sector make, from the paint that a tire has.
@@ -61,7 +62,8 @@ spec fn marks_of(
 }
 
 // The whole rule of a stride: this is the wheel that comes of it, and these are its marks. Each
-// time that a wheel has gone a patch's length, its bottom sector meets the ground that's under it.
+// time that a wheel has gone a patch's length, forward or back, it turns a sector that way, and its
+// bottom sector meets the ground that's under it.
 pub spec fn Wheel.comes_of(
   self,
   before: Wheel,
@@ -70,13 +72,15 @@ pub spec fn Wheel.comes_of(
   marks: [Mark],
 ) -> Bool {
   distance = (stride.to - stride.from).length()
-  slack = before.slack + distance
-  if slack < patch_length or distance == 0.0 {
+  is_backing = (stride.to - stride.from).dot(stride.facing) < 0.0
+  (way, step) = if is_backing { (-1.0, sector_count - 1) } else { (1.0, 1) }
+  slack = before.slack + way * distance
+  if way * slack < patch_length or distance == 0.0 {
     return identical(self, Wheel { ..before, slack }) and marks.is_empty()
   }
 
-  identical(@slack, slack - patch_length)
-    and @sector == (before.sector + Int(not stride.is_locked)) % sector_count
+  identical(@slack, slack - way * patch_length)
+    and @sector == (before.sector + if stride.is_locked { 0 } else { step }) % sector_count
     and identical(marks, marks_of(rib_count, @sector, @slack, before.tire, stride, puddles))
     and every patch, load in before.tire.patches {
       @tire.patches[patch]
@@ -117,12 +121,13 @@ pub fn Wheel.travel(edit self, stride: Stride, puddles: [Puddle]) -> List<Mark> 
 
   shift = stride.to - stride.from
   distance = shift.length()
-  @slack += distance
-  if @slack < patch_length or distance == 0.0 { return [] }
-  @slack -= patch_length
-  if not stride.is_locked { @sector = (@sector + 1) % sector_count }
+  (way, turn) = if shift.dot(stride.facing) < 0.0 { (-1.0, -1) } else { (1.0, 1) }
+  @slack += way * distance
+  if way * @slack < patch_length or distance == 0.0 { return [] }
+  @slack -= way * patch_length
+  if not stride.is_locked { @sector = (@sector + turn).floor_mod(sector_count) }
 
-  contact = stride.to - shift / distance * @slack
+  contact = stride.to - shift / distance * @slack.abs()
   var marks = List<Mark>()
   for rib in 0..rib_count {
     // The ribs that are still to come have just the paint that they started with.
