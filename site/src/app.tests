@@ -156,3 +156,12 @@ test "the bicycle follows a pointer that's dragged" {
   wait(2s)
   expect figures(tab)[0] == "28"
 }
+
+// One frame of steering turns the wheel by under four degrees, which pedaling straightens again.
+test "after a tap on the steering, the rails are still round the dash that's then printed" {
+  tab = open_job("Center line")
+  hold(tab, "right", 100ms)
+  expect is_white(color_at(tab, 352, 271)) or is_white(color_at(tab, 352, 272))
+  hold(tab, "up", 3600ms)
+  expect is_white(color_at(tab, 352, 282))
+}
