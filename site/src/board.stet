@@ -7,7 +7,7 @@ import ./draw/aim { draw_forecast, draw_lead }
 import ./draw/cyclist { draw_cyclist, draw_skid }
 import ./draw/layers { Layers }
 import ./draw/pen { Pen }
-import ./forecast { Forecast }
+import ./forecast { Aim, Forecast }
 import ./game
 import ./vector { Vector }
 
@@ -19,7 +19,7 @@ data Scene {
   edition: Int,
   move_count: Int,
   pose: Pose,
-  aim: F64?,
+  aim: Aim?,
   lead: Vector?,
   is_skidding: Bool,
 }
@@ -98,8 +98,8 @@ fn camera_for(canvas: HTMLCanvasElement) -> Camera {
 fn draw(pen: Pen, edit layers: Layers, shown: Scene) {
   layers.catch_up(game.ride.marks)
   layers.copy_to(pen)
-  if shown.aim is some(heading) {
-    draw_forecast(pen, Forecast(game.ride.bicycle, heading, game.ride.course.puddles))
+  if shown.aim is some(aim) {
+    draw_forecast(pen, Forecast(game.ride.bicycle, aim, game.ride.course.puddles))
   }
 
   if shown.lead is some(place) { draw_lead(pen, place) }

@@ -1,11 +1,14 @@
+import ./bicycle { Pose }
 import ./jobs { Job }
 import ./ride { replay }
+import ./rider { Controls, Rider }
 import ./route { moves_along }
+import ./vector { xy }
 
 test "after a skid, the forecast has just the marks that riding on makes" {
   course = Job.double_time.plan().course
   var ride = replay(course, moves_along(course.start, [:ahead(140), :skid(30)]))
-  forecast = Forecast(ride.bicycle, 0.2, course.puddles)
+  forecast = Forecast(ride.bicycle, Aim { heading: 0.2 }, course.puddles)
   printed = ride.marks.size
   for _ in 0..moves_ahead { ride.advance(Move { heading: 0.2 }) }
   expect forecast.marks.size > 200 and forecast.marks == ride.marks[printed..]
@@ -15,8 +18,42 @@ test "after a skid, the forecast has just the marks that riding on makes" {
 test "the forecast goes through water and fresh paint as the ride does" {
   course = Job.top_coat.plan().course
   var ride = replay(course, moves_along(course.start, [:ahead(500)]))
-  forecast = Forecast(ride.bicycle, 0, course.puddles)
+  forecast = Forecast(ride.bicycle, Aim { heading: 0 }, course.puddles)
   printed = ride.marks.size
   for _ in 0..moves_ahead { ride.advance(Move { heading: 0 }) }
   expect not forecast.marks.is_empty() and forecast.marks == ride.marks[printed..]
+}
+
+// Where the front wheel goes if the player pedals, or presses on a place, for ten seconds.
+fn track_ridden(start: Pose, lead: Vector?) -> List<Vector> {
+  var pose = copy start, rider = Rider(start), track: List<Vector> = [start.front]
+  for _ in 0..600 {
+    for move in rider.ride_for(1.0 / 60.0, Controls { is_pedaling: true, lead }, pose) {
+      pose = pose.steered(move.heading).rolled(2)
+      track.push(pose.front)
+    }
+  }
+
+  track
+}
+
+fn place_for(at: (u8, u8)) -> Vector { xy(60.0 + 3.3 * F64(at.0), 60.0 + 1.7 * F64(at.1)) }
+
+// A track that has ended stays at its last place.
+fn place_on(track: [Vector], step: Size) -> Vector { track[min(step, track.size - 1)] }
+
+test "the forecast goes where the controls then take the bicycle" (
+  from: (u8, u8),
+  turn: i8,
+  pointer: (u8, u8)?,
+) {
+  (start, lead) = (Pose(place_for(from), F64(turn) / 40.0), pointer.map(it => place_for(it)))
+  ridden = track_ridden(start, lead)
+  shown = Forecast(Bicycle { pose: start }, Aim { heading: start.heading, lead }, []).front_track
+  for step in 0..=moves_ahead {
+    expect (place_on(shown, step) - place_on(ridden, step)).length() < 3.0
+
+    // The bicycle stops 8 to 10 short of a pointer, but the forecast shows the way on.
+    if lead is some(place) and (place_on(ridden, step) - place).length() <= 10.0 { break }
+  }
 }

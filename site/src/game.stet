@@ -3,11 +3,12 @@ import storage
 import widgets/toasts
 import ./bicycle { Move }
 import ./controls
+import ./forecast { Aim }
 import ./jobs { Job }
 import ./playback { Playback }
 import ./records { Records }
 import ./ride { Ride, replay }
-import ./rider { Rider, heading_for }
+import ./rider { Rider }
 import ./route { moves_along }
 import ./score { Percent }
 import ./tire { sector_count }
@@ -54,11 +55,10 @@ pub live pose = if @is_foreman_riding {
   @ride.bicycle.pose.steered(@rider.heading).rolled(@rider.extra_distance)
 }
 
-// The heading to forecast. A hovering mouse previews one, and only steers once it's pressed.
-pub fn aim() -> F64? {
+// What to forecast. A hovering mouse previews a ride, and only steers once it's pressed.
+pub fn aim() -> Aim? {
   if @mode != :riding { return none }
-  place = controls.hovering else return @rider.heading
-  heading_for(place, @ride.bicycle.pose) else @rider.heading
+  Aim { heading: @rider.heading, lead: controls.hovering }
 }
 
 fn foreman_for(choice: Job) -> Playback {
