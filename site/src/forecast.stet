@@ -1,7 +1,8 @@
-// Where the bicycle will go, and what it will print, if the rider holds a straight course.
+// Where the bicycle will go, and what it will print, if the player pedals on without steering, or
+// presses where the pointer is.
 import ./bicycle { Bicycle, Move }
 import ./puddle { Puddle }
-import ./rider { heading_for }
+import ./rider { heading_for, is_stopped_by_curb, turn_to_straighten }
 import ./tire { sector_count }
 import ./vector { Vector }
 import ./wheel { Mark }
@@ -11,18 +12,23 @@ const moves_ahead = 3 * sector_count + sector_count / 2
 // The way that the handlebars point, and the place that a pointer is over, if there is one.
 pub data Aim { heading: F64, lead: Vector? = none }
 
-pub data Forecast {
-  front_track: List<Vector> = [],
-  rear_track: List<Vector> = [],
-  marks: List<Mark> = [],
-}
+// Each track begins where its wheel is now.
+pub data Forecast { front_track: List<Vector>, rear_track: List<Vector>, marks: List<Mark> = [] }
 
-// This rides a copy of the bicycle by the real rules, so it can't disagree with them.
+// This rides a copy of the bicycle by the real rules, and steers it as the rider would.
 pub fn Forecast.new(take bicycle: Bicycle, aim: Aim, puddles: [Puddle]) -> Forecast {
-  heading =
-    aim.lead.map(place => heading_for(place, bicycle.pose) else aim.heading) else aim.heading
-  var forecast = Forecast {}
+  var forecast = Forecast { front_track: [bicycle.pose.front], rear_track: [bicycle.pose.rear] }
+  var heading = aim.heading, lead = copy aim.lead
+  if lead is none { heading += turn_to_straighten(heading) }
   for _ in 0..moves_ahead {
+    // Once it has reached the pointer, it goes straight on.
+    if lead is some(place) and heading_for(place, bicycle.pose) is some(way) {
+      heading = way
+    } else {
+      lead = none
+    }
+
+    if is_stopped_by_curb(bicycle.pose, heading) { break }
     forecast.marks.append(bicycle.advance(Move { heading }, puddles))
     forecast.front_track.push(bicycle.pose.front)
     forecast.rear_track.push(bicycle.pose.rear)

@@ -58,7 +58,7 @@ pub live pose = if @is_foreman_riding {
 // What to forecast. A hovering mouse previews a ride, and only steers once it's pressed.
 pub fn aim() -> Aim? {
   if @mode != :riding { return none }
-  Aim { heading: @rider.heading, lead: controls.hovering }
+  Aim { heading: @rider.heading, lead: controls.held.lead else controls.hovering }
 }
 
 fn foreman_for(choice: Job) -> Playback {

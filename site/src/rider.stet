@@ -52,15 +52,18 @@ pub fn Rider.ride_for(edit self, seconds: F64, controls: Controls, pose: Pose) -
   var moves = List<Move>(), reached = copy pose
   while @extra_distance >= patch_length {
     @extra_distance -= patch_length
-    next = reached.steered(@heading).rolled(patch_length)
 
     // Pushing at the curb isn't a move, or Undo would have to take back a lot of standing still.
-    if (next.front - reached.front).length() < patch_length / 4.0 { continue }
-    reached = next
+    if is_stopped_by_curb(reached, @heading) { continue }
+    reached = reached.steered(@heading).rolled(patch_length)
     moves.push(Move { heading: @heading, is_skidding: controls.is_skidding })
   }
 
   moves
+}
+
+pub fn is_stopped_by_curb(pose: Pose, heading: F64) -> Bool {
+  (pose.steered(heading).rolled(patch_length).front - pose.front).length() < patch_length / 4.0
 }
 
 fn wanted_speed(controls: Controls, pose: Pose) -> F64 {
@@ -81,12 +84,17 @@ fn Rider.steer(edit self, seconds: F64, controls: Controls, pose: Pose) {
     rate = gentlest_turn + (sharpest_turn - gentlest_turn) * sharpness
     @heading += controls.turn * rate * seconds
   } else if @speed > 0.0 {
-    error = turn_between(@heading, (@heading / (pi / 2.0)).round() * pi / 2.0)
     most = straightening * seconds
-    if error.abs() < nearly_straight { @heading += error.clamp(-most, most) }
+    @heading += turn_to_straighten(@heading).clamp(-most, most)
   }
 
   @heading = pose.steered(@heading).heading
+}
+
+// How far a heading will turn by itself, if the bicycle is ridden on without steering.
+pub fn turn_to_straighten(heading: F64) -> F64 {
+  error = turn_between(heading, (heading / (pi / 2.0)).round() * pi / 2.0)
+  if error.abs() < nearly_straight { error } else { 0.0 }
 }
 
 // The way to a place. There's none if it's so close that the least wobble would swing the wheel.
