@@ -104,3 +104,11 @@ test "wherever the player goes, Start over and Bring it back keep every ride wit
     expect ride_shown(tab) == ride
   }
 }
+
+test "a ride outlasts a reload" {
+  tab = open_job("Center line")
+  hold(tab, "up", 3200ms)
+  tab.reload()
+  tab.click("Center line")
+  expect figures(tab)[0] == "28"
+}
