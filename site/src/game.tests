@@ -112,3 +112,39 @@ test "a ride outlasts a reload" {
   tab.click("Center line")
   expect figures(tab)[0] == "28"
 }
+
+// Without its skid, the first ride would cover only 48 cells.
+test "whatever is showing at a reload, the player's rides come back, and none of the foreman's" {
+  set_time_limit(120s)
+  detour = each("Top coat", "Free ride", "Show me", "Finish", "Help")
+  tab = open_job("Double time")
+  lead_to(tab, 230, 280, 4s)
+  hold(tab, "space", 1400ms)
+  lead_to(tab, 560, 280, 5s)
+  tab.click("Top coat")
+  lead_to(tab, 280, 280, 3s)
+  tab.click(detour)
+  wait(500ms)
+
+  // The second reload comes during the foreman's welcome.
+  for _ in 0..2 { tab.reload() }
+  for (job, cells) in [("Double time", "84 of 180 cells"), ("Top coat", "24 of 120 cells")] {
+    tab.click(job)
+    expect tab.is_visible(cells)
+  }
+
+  tab.click("Free ride")
+  expect tab.is_disabled("Finish")
+}
+
+test "each tab keeps its own ride of a job" {
+  set_time_limit(120s)
+  (first, second) = (open_job("Center line"), open_job("Center line"))
+  lead_to(first, 410, 280, 4s)
+  lead_to(second, 310, 280, 3s)
+  for (tab, score) in [(first, "28"), (second, "14"), (first, "28")] {
+    tab.reload()
+    tab.click("Center line")
+    expect figures(tab)[0] == score
+  }
+}
