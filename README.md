@@ -33,8 +33,8 @@ A guide cell is covered if it has the right color on top. The score comes from t
     score    = coverage − cost, or 0 if that's negative
 
 So a few strays can be free. With all of 112 cells covered, four strays score 100, and five score 99.
-Stars come at 50, 75 and 90. The browser keeps your best scores. A ride lasts until the page is
-reloaded.
+Stars come at 50, 75 and 90. The browser keeps your best scores. Each tab keeps its own rides until
+it's closed, and has room for about half an hour of riding to outlast a reload.
 
 Where the brief is silent, this is what was decided:
 
@@ -75,7 +75,8 @@ These are proved of the page, by Stet's model of pages, which is experimental:
   handed in. (game.stet)
 - One function alone saves the records. It's only ever given the open job and the score of the
   counts that are shown, once a ride is handed in, and never the free ride. Entering a score never
-  lowers a record. (app.stet, game.stet, records.stet)
+  lowers a record. The only other thing that saves anything writes to the tab's own storage, where
+  the records aren't. (app.stet, game.stet, records.stet, parking.stet)
 - The print draws every mark, oldest first, and its caption is made from the ride's own counts. The
   board draws the marks that are new to it in that order too. (draw/poster.stet, draw/layers.stet)
 
@@ -85,7 +86,8 @@ The proofs stop there, and they don't rule out a panic. These are only tested:
   rear one cuts inside, where a rib is across its tire, which places a puddle covers, which cell a
   place is in, and which cells a guide and its margin have. So is a patch's lasting eight prints.
 - What the page does with the rules: which moves the keys, a mouse and fingers make, how far Undo
-  goes, that a ride comes back as it was left, and that the foreman's never becomes the player's.
+  goes, that a ride comes back as it was left, even after a reload, and that the foreman's never
+  becomes the player's.
 - That the score reaches the browser's storage, and outlasts a reload or a ride in another tab.
 - The figures on the page, the colors on the canvases, the forecast, and that the foreman earns
   three stars on every job.
@@ -100,7 +102,7 @@ It's all in site/src, with each file's tests beside it.
 |-|-|
 | The rules | paint, tire, wheel, bicycle, puddle, guide, road, score, ride, records |
 | The jobs, and making moves | jobs, route, playback, rider, forecast |
-| The page's state | game, controls, commands |
+| The page's state | game, parking, controls, commands |
 | The views | app, board, panel, toolbar, tires, welcome, report, help |
 | Drawing | draw/, and camera |
 

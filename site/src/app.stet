@@ -6,14 +6,15 @@ import ./game
 import ./help { Help }
 import ./jobs { Job }
 import ./panel { Stars, WorkOrder }
+import ./parking
 import ./records { Records }
 import ./report { Report }
 import ./toolbar { Toolbar }
 import ./welcome { Welcome }
 
-// No handler saves anything but the score of a ride that's handed in.
+// No handler saves anything but the score of a ride that's handed in, and this tab's rides.
 claim never uses Records.enter except [game.save_score]
-claim never uses Storage.set except [game.save_score]
+claim never uses Storage.set except [game.save_score, parking.save_rides]
 
 view Page() {
   <div class="app light" on.keydown={press_key(event)} on.keyup={controls.release_key(event)}>

@@ -1,4 +1,5 @@
 // The front wheel goes where it's pointed, and drags the rear wheel after it.
+import json { Json }
 import math { pi, tau }
 import ./paint { Color }
 import ./puddle { Puddle, ground_at }
@@ -45,6 +46,7 @@ fn Pose.rear_stride(self, next: Pose, is_locked: Bool) -> Stride {
 
 // One step of a ride, which takes the front wheel a patch's length.
 pub data Move { heading: F64, is_skidding: Bool = false } where heading.is_finite()
+Move is Json
 
 pub data Bicycle { pose: Pose, front: Wheel = Wheel(), rear: Wheel = Wheel() }
 

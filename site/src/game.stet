@@ -5,6 +5,7 @@ import ./bicycle { Move }
 import ./controls
 import ./forecast { Aim }
 import ./jobs { Job }
+import ./parking
 import ./playback { Playback }
 import ./records { Records }
 import ./ride { Ride, replay }
@@ -26,9 +27,6 @@ pub var job = Job.free_ride
 pub var ride = Ride(Job.free_ride.plan().course)
 var rider = Rider(Job.free_ride.plan().course.start)
 var foreman = foreman_for(:free_ride)
-
-// The player's ride waits here during another job, or while the foreman is riding.
-var parked = Map<Job, List<Move>>()
 
 // This goes up whenever the ride is replaced, so that the board knows to paint it afresh.
 pub var edition = 0
@@ -76,7 +74,7 @@ pub fn open(choice: Job) {
   park()
   @mode = :riding
   @job = choice
-  show(replay(@plan.course, @parked.get(choice) else []))
+  show(replay(@plan.course, parking.moves_for(choice)))
 }
 
 pub fn watch_foreman() {
@@ -109,7 +107,16 @@ pub fn save_score(finished: Job, score: Percent) {
 }
 
 fn park() {
-  if not @is_foreman_riding { @parked[@job] = @ride.moves }
+  if not @is_foreman_riding { parking.leave(@job, @ride.moves) }
+}
+
+// A phone can drop a hidden tab with no further warning.
+task save_on_leaving {
+  loop {
+    await Window.wait_for(["pagehide", "visibilitychange"])
+    park()
+    parking.save_rides()
+  }
 }
 
 fn show(take next: Ride) {
