@@ -3,17 +3,32 @@ import ./playing { hold, open_job }
 
 with test_tabs
 
-test "the notice after Start over leaves the skid button clear" {
+test "at any size, the page fits the window's width, and a notice covers no button" {
+  set_time_limit(120s)
   tab = open_job("Double time")
-  hold(tab, "up", 500ms)
-  tab.click("Start over")
-  wait(500ms)
-  notice = tab.bounding_box(css(".toast"))
-  expect notice.y + notice.height <= tab.bounding_box("Hold to skid").y
-}
+  for (width, height) in [
+    (320, 568),
+    (390, 800),
+    (512, 288),
+    (568, 320),
+    (844, 390),
+    (768, 1024),
+    (1024, 768),
+    (1024, 1366),
+    (1280, 800),
+    (1920, 1080),
+  ] {
+    tab.resize(width, height)
+    expect not tab.overflows_horizontally(css("html"))
+    hold(tab, "up", 300ms)
+    tab.click("Start over")
+    wait(300ms)
+    notice = tab.bounding_box(css(".toast"))
+    expect notice.y >= 0.0 and notice.y + notice.height <= F64(height)
+    for button in tab.bounding_boxes(css("nav button, main button")) {
+      expect not button.overlaps(notice)
+    }
 
-test "a small phone on its side shows the whole width of the page" {
-  tab = open_job("Center line")
-  tab.resize(568, 320)
-  expect not tab.overflows_horizontally(css("html"))
+    tab.click("Dismiss")
+  }
 }
