@@ -18,6 +18,7 @@ body { background: none }
   --picture-ratio: calc(1056 / 656);
   --board-width: max(30rem, (100dvh - 9.75rem) * var(--picture-ratio));
   display: grid;
+  grid-template-columns: minmax(0, 1fr);
   align-content: center;
   gap: 0.75rem;
   max-width: calc(var(--board-width) + var(--panel-width) + 3.5rem);
@@ -111,8 +112,12 @@ main {
 .toolbar .skid[aria-pressed="true"] { background: var(--yellow) }
 .hint { flex: 1; margin: 0; color: var(--muted-foreground); font-size: 0.85rem; line-height: 1.2; text-align: end }
 
-/* In their usual corner, toasts would cover Finish. */
-.toasts { --toasts-inset: auto auto 4.5rem 1.5rem }
+/* In their usual corner, toasts would cover Finish. In a tall window the page is centered, so they
+   rise with the square to stay clear of the toolbar. */
+.toasts {
+  --board-height: calc((100vw - var(--panel-width) - 3.5rem) / var(--picture-ratio));
+  --toasts-inset: auto auto max(4.5rem, 50dvh - var(--board-height) / 2 + 4rem) 1.5rem;
+}
 
 /* The work order */
 
@@ -215,7 +220,7 @@ dialog.help { width: min(100vw - 2rem, 50rem); max-width: none; background: var(
 
 /* On an upright screen the square is turned on its side, and the work order goes round it. */
 @media (orientation: portrait) and (max-width: 62rem) {
-  .app { grid-template-columns: minmax(0, 1fr); align-content: start; gap: 0.4rem; max-width: none }
+  .app { align-content: start; gap: 0.4rem; max-width: none }
   .app > header { gap: 0.25rem 1rem }
   h1 { font-size: 1.15rem }
 
@@ -237,6 +242,9 @@ dialog.help { width: min(100vw - 2rem, 50rem); max-width: none; background: var(
   .toolbar button { min-width: 3rem; min-height: 2.8rem }
   aside .scoreboard { order: 3 }
   aside .tires { order: 4; align-self: center; width: min(100%, 24rem) }
+
+  /* The toolbar can scroll this far up with the whole square still in view. */
+  .toasts { --toasts-inset: auto auto 35dvh 1.5rem }
 
   dialog.report { grid-template-columns: minmax(0, 1fr); padding: 0.75rem }
 }
