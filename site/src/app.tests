@@ -165,3 +165,19 @@ test "after a tap on the steering, the rails are still round the dash that's the
   hold(tab, "up", 3600ms)
   expect is_white(color_at(tab, 352, 282))
 }
+
+// There and back, this ride makes over 2,000 marks.
+test "after a long ride, Undo uncovers the color that was under the last dash" {
+  set_time_limit(120s)
+  tab = open_job("Top coat")
+  lead_to(tab, 790, 280, 8s)
+  for (x, y) in [(870.0, 220.0), (900.0, 300.0), (830.0, 310.0), (770.0, 280.0)] {
+    lead_to(tab, x, y, 2s)
+  }
+
+  lead_to(tab, 100, 280, 8s)
+  expect color_at(tab, 218, 282).g > 150
+  for _ in 0..5 { tab.press("z") }
+  wait(200ms)
+  expect color_at(tab, 218, 282).r > 200 and color_at(tab, 218, 282).g < 130
+}

@@ -175,3 +175,41 @@ test "the stars and the verdict go by the score, and not the coverage" {
   expect tab.attribute(css(".report .stars"), "aria-label") == "0 stars"
   expect first_jobs_stars(tab) == "0 stars"
 }
+
+// Whether there's writing on the caption's first line, from one place to another across the print.
+fn has_writing(tab: BrowserTab, from: Int, to: Int) -> Bool {
+  scale = tab.bounding_box(css("#print")).width / poster.width
+  for x in from..to by 4 {
+    if is_dark(tab.color_at(css("#print"), F64(x) * scale, 1074.0 * scale)) { return true }
+  }
+
+  false
+}
+
+test "the caption has the title on the left, and the score on the right if there is one" {
+  set_time_limit(120s)
+  (job, is_scored) = each(("Center line", true), ("Free ride", false))
+  tab = open_job(job)
+  hold(tab, "up", 1s)
+  tab.press("f")
+  expect has_writing(tab, 36, 100) and has_writing(tab, 1580, 1620) == is_scored
+}
+
+test "the file that's saved is the print, as it is at that moment" {
+  set_time_limit(120s)
+  tab = open_job("Center line")
+  hold(tab, "up", 3s)
+  tab.press("f")
+  for saved in 1..=3 {
+    tab.click("Save the print")
+    expect becomes_true(5s, () => tab.downloads().size == saved)
+    tab.click("Show missed and stray cells")
+  }
+
+  [plain, marked, plain_again] =
+    tab.downloads().map(file => file.body) else panic("three are saved")
+  expect plain == plain_again and plain != marked
+
+  // A PNG's width and height come after its first 16 bytes.
+  expect plain.be32(16) == 1656 and plain.be32(20) == 1160
+}
