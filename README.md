@@ -57,8 +57,8 @@ tires on its own course, so these hold for every ride:
 - **It prints only when that part meets the road.** Whenever a wheel has gone a patch's length, each
   patch in its bottom row meets the ground at its own place, in a skid too. A spill fills it, and
   water washes it. On dry road it prints there if it has paint, out of the paint that it has. There
-  are no other marks, and none is in a puddle. A patch with less paint never prints more.
-  (puddle.stet, tire.stet, wheel.stet, bicycle.stet, ride.stet)
+  are no other marks, and none is in a puddle. A patch with less paint never prints more, and
+  each of its prints has less than the one before. (puddle.stet, tire.stet, wheel.stet, bicycle.stet, ride.stet)
 - **Tires never lay down more than they picked up.** That holds for each tire and each color, and
   the marks on the road add up to just what the tires laid down. (tire.stet, ride.stet)
 - **Each guide cell scores once, by its top color.** The cells are those of the course's guides, and
@@ -73,6 +73,8 @@ These are proved of the page, by Stet's model of pages, which is experimental:
 
 - Nothing can be handed in while the foreman is riding, and time doesn't move a ride that's been
   handed in. (game.stet)
+- While the foreman is riding, Start over can't run, and no ride is put by for later. A ride is only
+  put by under the job that's open. (game.stet, parking.stet)
 - One function alone saves the records. It's only ever given the open job and the score of the
   counts that are shown, once a ride is handed in, and never the free ride. Entering a score never
   lowers a record. The only other thing that saves anything writes to the tab's own storage, where

@@ -33,7 +33,7 @@ test "however it's ridden, the bicycle stays whole and in the square" (turns: Li
       pose = bicycle.pose
       expect (pose.front - pose.rear).length().is_near(wheelbase, 1e-6)
       expect (pose.rear - before.rear).length() <= patch_length + 1e-6
-      expect square.keep_inside(pose.front, 0) == pose.front
+      for wheel in [pose.front, pose.rear] { expect square.keep_inside(wheel, 0) == wheel }
     }
   }
 }

@@ -127,7 +127,12 @@ fn show(take next: Ride) {
 
 pub fn undo() { show(@ride.rewound(moves_per_undo)) }
 
-pub fn start_over() { swap_ride([], "The square is swept clean.") }
+pub fn start_over() {
+  // The foreman's ride is never swept, or it would be offered back as the player's.
+  proved require @mode is not :welcome | :watching
+
+  swap_ride([], "The square is swept clean.")
+}
 
 // Puts other moves in place of the player's ride, and offers that ride back.
 action swap_ride(moves: List<Move>, notice: Text) {

@@ -2,6 +2,7 @@
 import json { Json }
 import widgets/toasts
 import ./bicycle { Move }
+import ./game
 import ./jobs { Job }
 
 // The keys are the jobs' names, so that what's saved can still be read if a job is dropped.
@@ -13,7 +14,13 @@ var rides = json.try_decode<Rides>(Storage.get(:session, "rides") else "") else 
 
 pub fn moves_for(job: Job) -> List<Move> { @rides.moves.get(job.name) else [] }
 
-pub fn leave(job: Job, take moves: List<Move>) { @rides.moves[job.name] = moves }
+pub fn leave(job: Job, take moves: List<Move>) {
+  // The foreman's ride is never kept as the player's, and no ride is kept under another job.
+  proved require game.mode is not :welcome | :watching
+  proved require job == game.job
+
+  @rides.moves[job.name] = moves
+}
 
 // This is not a slot, since a claim can't tell which area a slot writes to.
 pub fn save_rides() {

@@ -46,6 +46,12 @@ pub proof fn prints_fade(earlier: Int, later: Int) {
   claim 0 < share_of(later) <= share_of(earlier)
 }
 
+// Each print is fainter than the one before, until the patch is dry.
+pub proof fn next_print_is_fainter(load: Int) {
+  require 0 < load <= full_load
+  claim share_of(load - share_of(load)) < share_of(load)
+}
+
 // What's left on a patch once it has met some ground.
 pub spec fn left_after(load: Dab?, ground: Ground) -> Dab? {
   match ground {
