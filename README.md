@@ -11,6 +11,15 @@ It's a web page written in Stet, whose pages are experimental. It has only been 
     stet test           # the page tests need Chromium
     stet release        # writes the site to site/dist
 
+## Questions for the owner
+
+- **Should rides outlast the tab?** They outlast a reload, but go when the tab is closed, and a score
+  counts only once it's handed in. Keeping them for good needs a rule for two tabs on one job.
+- **Is six seconds long enough to take back Start over?** After that the ride is gone, and R is near
+  the riding keys. Undo could bring it back at any time, or Start over could ask first.
+- **Should the front wheel turn in full as it slides along the curb?** It does, so its dashes stay a
+  turn apart there. It could drag as in a skid, and smear its paint.
+
 ## How to play
 
 Press on the road, with a mouse or a finger, and the front wheel heads for that spot. The pairs of
@@ -24,7 +33,8 @@ lines ahead of you show where the next dashes will fall. There's no clock.
 | Z, R, F, ? | Undo half a turn, start over, finish, help |
 
 W, A, S and D go by their places on a US keyboard, and the last row by its letters. Where a keyboard
-has both on one key, as a French one has Z, the letter wins.
+has both on one key, as a French one has Z, the letter wins. One with no Latin letters has to use the
+buttons in place of Z, R and F.
 
 A guide cell is covered if it has the right color on top. The score comes from two whole numbers:
 
@@ -54,11 +64,12 @@ tires on its own course, so these hold for every ride:
   wheel's bottom row, so paint never goes round a tire or across to the other. That row moves by
   one at most, the way that the wheel is going, and not at all for the rear wheel in a skid.
   (tire.stet, wheel.stet, bicycle.stet)
-- **It prints only when that part meets the road.** Whenever a wheel has gone a patch's length, each
-  patch in its bottom row meets the ground at its own place, in a skid too. A spill fills it, and
-  water washes it. On dry road it prints there if it has paint, out of the paint that it has. There
-  are no other marks, and none is in a puddle. A patch with less paint never prints more, and
-  each of its prints has less than the one before. (puddle.stet, tire.stet, wheel.stet, bicycle.stet, ride.stet)
+- **It prints only when that part meets the road.** Whenever a wheel is a patch's length ahead of
+  its last touch or behind it, each patch in its bottom row meets the ground at its own place, in a
+  skid too. A spill fills it, and water washes it. On dry road it prints there if it has paint, out
+  of the paint that it has. There are no other marks, and none is in a puddle. A patch with less
+  paint never prints more, and until it's refilled, each of its prints has less than the one before.
+  (puddle.stet, tire.stet, wheel.stet, bicycle.stet, ride.stet)
 - **Tires never lay down more than they picked up.** That holds for each tire and each color, and
   the marks on the road add up to just what the tires laid down. (tire.stet, ride.stet)
 - **Each guide cell scores once, by its top color.** The cells are those of the course's guides, and
@@ -88,13 +99,16 @@ The proofs stop there, and they don't rule out a panic. These are only tested:
   rear one cuts inside, where a rib is across its tire, which places a puddle covers, which cell a
   place is in, and which cells a guide and its margin have. So is a patch's lasting eight prints.
 - What the page does with the rules: which moves the keys, a mouse and fingers make, how far Undo
-  goes, that a ride comes back as it was left, even after a reload, and that the foreman's never
-  becomes the player's.
-- That the score reaches the browser's storage, and outlasts a reload or a ride in another tab.
-- The figures on the page, the colors on the canvases, the forecast, and that the foreman earns
-  three stars on every job.
+  goes, that a ride comes back as it was left, even after a reload or Start over, and that the
+  foreman's is off the square by the time that the player takes over.
+- That the saving function enters the score that it's given, and that this reaches the browser's
+  storage, and outlasts a reload or a ride in another tab.
+- The figures on the page, the colors on the canvases, the layout, that the forecast goes where the
+  controls do, and that the foreman earns three stars on every job.
 
-Nothing checks the pixels of the caption, or of the downloaded file.
+The tests see that the caption has writing, and that the downloaded file changes with the print, but
+they don't read either. Only the print's dialog keeps Undo and Start over from a ride that's handed
+in.
 
 ## The code
 
