@@ -11,15 +11,6 @@ It's a web page written in Stet, whose pages are experimental. It has only been 
     stet test           # the page tests need Chromium
     stet release        # writes the site to site/dist
 
-## Questions for the owner
-
-- **Should rides outlast the tab?** They outlast a reload, but go when the tab is closed, and a score
-  counts only once it's handed in. Keeping them for good needs a rule for two tabs on one job.
-- **Is six seconds long enough to take back Start over?** After that the ride is gone, and R is near
-  the riding keys. Undo could bring it back at any time, or Start over could ask first.
-- **Should the front wheel turn in full as it slides along the curb?** It does, so its dashes stay a
-  turn apart there. It could drag as in a skid, and smear its paint.
-
 ## How to play
 
 Press on the road, with a mouse or a finger, and the front wheel heads for that spot. The pairs of
@@ -35,6 +26,12 @@ lines ahead of you show where the next dashes will fall. There's no clock.
 W, A, S and D go by their places on a US keyboard, and the last row by its letters. Where a keyboard
 has both on one key, as a French one has Z, the letter wins. One with no Latin letters has to use the
 buttons in place of Z, R and F.
+
+Each job keeps every ride that's swept from it, by Start over or by a notice's "Bring it back". On a
+clean square, Undo brings back that job's most recently swept ride, whole, however long ago it went.
+A ride that comes back either way is no longer swept, and its notice goes. A held Z stops at the
+clean square, so bringing a ride back takes a fresh press, which does nothing more while it's held.
+Swept rides don't outlast a reload.
 
 A guide cell is covered if it has the right color on top. The score comes from two whole numbers:
 
@@ -52,8 +49,9 @@ Where the brief is silent, this is what was decided:
 - Another color replaces a patch's paint, and water washes it off.
 - Paint within two cells of a guide isn't stray. The wrong color on a guide is a miss, not a stray.
 - A skid slides on slowly for as long as it's held, even from a standstill, so that it's easy to aim.
-- At the curb, the front wheel turns by as far as it slides along. That can push the rear wheel
-  backward, and then it turns backward.
+- At the curb, the front wheel turns in full, by as far as it slides along, and doesn't drag or
+  smear. That can push the rear wheel backward, and then it turns backward.
+- Rides end with their tab, and a score counts only once it's handed in.
 
 ## The rules, and what's proved
 
