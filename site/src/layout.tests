@@ -1,5 +1,5 @@
-import test_tabs { css, wait }
-import ./playing { hold, open_job }
+import test_tabs { BoundingBox, BrowserTab, css, open_blank_tab, wait }
+import ./playing { canvas, hold, open_job }
 
 with test_tabs
 
@@ -31,4 +31,45 @@ test "at any size, the page fits the window's width, and a notice covers no butt
 
     tab.click("Dismiss")
   }
+}
+
+fn is_inside(part: BoundingBox, whole: BoundingBox) -> Bool {
+  part.x >= whole.x
+    and part.x + part.width <= whole.x + whole.width
+    and part.y >= whole.y
+    and part.y + part.height <= whole.y + whole.height
+}
+
+fn window_box(width: Int, height: Int) -> BoundingBox {
+  BoundingBox { x: 0, y: 0, width: F64(width), height: F64(height) }
+}
+
+// The whole page is in the window, so nothing has been scrolled to.
+fn expect_playable(tab: BrowserTab, width: Int, height: Int) {
+  parts = [canvas, css(".score"), "Hold to skid", "Undo", "Start over", "Finish"].map(
+    part => tab.bounding_box(part)
+  )
+  for at, part in parts {
+    expect is_inside(part, window_box(width, height))
+    expect not parts[..at].any(other => other.overlaps(part))
+  }
+
+  expect is_inside(tab.bounding_box(css(".app")), window_box(width, height))
+}
+
+fn open_on_phone(width: Int, height: Int) -> BrowserTab {
+  tab = open_blank_tab()
+  tab.add_touch_screen()
+  tab.resize(width, height)
+  tab.visit("/")
+  tab.set_frame_rate(10)
+  tab.tap("Double time")
+  wait(200ms)
+  tab
+}
+
+test "a phone on its side shows the square, the score and the four buttons together" {
+  set_time_limit(120s)
+  (width, height) = each((844, 390), (667, 375))
+  expect_playable(open_on_phone(width, height), width, height)
 }
