@@ -1,4 +1,5 @@
 import test_tabs { BoundingBox, BrowserTab, css, open_blank_tab, wait }
+import ./jobs { Job }
 import ./playing { canvas, hold, open_job }
 
 with test_tabs
@@ -72,4 +73,35 @@ test "a phone on its side shows the square, the score and the four buttons toget
   set_time_limit(120s)
   (width, height) = each((844, 390), (667, 375))
   expect_playable(open_on_phone(width, height), width, height)
+}
+
+// These are phones, tablets and laptops, and sizes on each side of where the layout changes.
+const wide_windows = [
+  (512, 288),
+  (568, 320),
+  (667, 375),
+  (740, 300),
+  (844, 390),
+  (932, 430),
+  (800, 600),
+  (700, 690),
+  (960, 704),
+  (960, 720),
+  (1024, 600),
+  (1024, 768),
+  (1130, 630),
+  (1280, 560),
+  (1366, 630),
+  (1920, 400),
+  (1920, 1080),
+]
+
+test "any window that's wider than it's tall shows all that a job needs, without scrolling" {
+  set_time_limit(120s)
+  tab = open_job(each(Job.all.filter(job => job.is_scored())).title)
+  for (width, height) in wide_windows {
+    tab.resize(width, height)
+    expect_playable(tab, width, height)
+    expect tab.bounding_box(canvas).height > 0.4 * F64(height)
+  }
 }
