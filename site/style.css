@@ -248,3 +248,51 @@ dialog.help { width: min(100vw - 2rem, 50rem); max-width: none; background: var(
 
   dialog.report { grid-template-columns: minmax(0, 1fr); padding: 0.75rem }
 }
+
+/* A low window, such as a phone on its side, has no room to spare. The page takes just its height,
+   and the picture of the tires and then the brief give way, so that the rest stays in view. */
+@media (orientation: landscape) and (max-height: 39rem),
+  (orientation: landscape) and (max-width: 72rem) and (max-height: 44rem) {
+  .app {
+    --board-width: calc((100dvh - 6.5rem) * var(--picture-ratio));
+    grid-template-rows: 2.25rem minmax(0, 1fr);
+    gap: 0.375rem;
+    max-width: calc(var(--board-width) + 26rem);
+    height: 100dvh;
+    padding: 0.375rem 0.5rem;
+  }
+
+  .app > header { flex-wrap: nowrap; gap: 0.75rem }
+  h1 { font-size: 1rem }
+  nav { align-self: start; padding-block: 0; scrollbar-width: thin }
+  nav button { min-height: 2.25rem; padding-block: 0; font-size: 0.8rem; outline-offset: -2px }
+
+  main {
+    grid-template: "board panel" auto "toolbar panel" minmax(0, 1fr) / min(var(--board-width), 100% - 13.5rem) minmax(0, 1fr);
+    gap: 0.375rem 0.5rem;
+  }
+
+  .toolbar button { min-width: 3rem; height: 2.75rem }
+  .toolbar .skid { flex: 1 }
+  .hint, .toolbar kbd { display: none }
+
+  aside { gap: 0.4rem; min-height: 0; padding: 0.9rem 0.6rem 0.5rem; font-size: 0.85rem }
+  aside h2 { font-size: 1.1rem }
+  aside .eyebrow { display: none }
+  aside > p { min-height: 0; overflow-y: auto; line-height: 1.3 }
+  aside footer { flex-wrap: nowrap }
+  aside footer button { padding-inline: 0.4rem }
+  aside .tires { display: flex; flex: 0 9999 auto; flex-direction: column; min-height: 1.6rem }
+  .tires canvas { min-height: 0; object-fit: contain }
+  .tires figcaption { padding-block: 0.2rem }
+  .scoreboard { gap: 0.3rem }
+  .score strong { font-size: 2rem }
+  .score .stars { font-size: 1.4rem }
+
+  .toasts { --toasts-inset: 3.25rem auto auto 0.75rem }
+}
+
+/* Here the picture of the tires would shrink to a speck. */
+@media (orientation: landscape) and (max-width: 48rem) and (max-height: 26rem) {
+  .tires canvas { display: none }
+}
