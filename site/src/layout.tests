@@ -105,3 +105,22 @@ test "any window that's wider than it's tall shows all that a job needs, without
     expect tab.bounding_box(canvas).height > 0.4 * F64(height)
   }
 }
+
+// The dialog scrolls by itself, so it can hide something that's within the window.
+fn expect_verdict_in_view(tab: BrowserTab, width: Int, height: Int) {
+  sheet = tab.bounding_box(css(".report"))
+  expect is_inside(sheet, window_box(width, height))
+  for part in tab.bounding_boxes(css(".report h2, .report .score")) {
+    expect is_inside(part, sheet)
+  }
+}
+
+test "on a phone on its side, the print opens with its verdict and the whole score in view" {
+  set_time_limit(120s)
+  (width, height) = each((844, 390), (667, 375))
+  tab = open_on_phone(width, height)
+  hold(tab, "up", 3s)
+  tab.tap("Finish")
+  expect tab.texts(css(".report h2, .report .score strong")) == ["The inspector sighs.", "13"]
+  expect_verdict_in_view(tab, width, height)
+}
