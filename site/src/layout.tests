@@ -1,6 +1,6 @@
 import test_tabs { BoundingBox, BrowserTab, css, open_blank_tab, wait }
 import ./jobs { Job }
-import ./playing { canvas, hold, open_job }
+import ./playing { canvas, hold, lead_to, open_job }
 
 with test_tabs
 
@@ -106,13 +106,13 @@ test "any window that's wider than it's tall shows all that a job needs, without
   }
 }
 
+const verdict_and_score = css(".report h2, .report .score")
+
 // The dialog scrolls by itself, so it can hide something that's within the window.
 fn expect_verdict_in_view(tab: BrowserTab, width: Int, height: Int) {
   sheet = tab.bounding_box(css(".report"))
   expect is_inside(sheet, window_box(width, height))
-  for part in tab.bounding_boxes(css(".report h2, .report .score")) {
-    expect is_inside(part, sheet)
-  }
+  for part in tab.bounding_boxes(verdict_and_score) { expect is_inside(part, sheet) }
 }
 
 test "on a phone on its side, the print opens with its verdict and the whole score in view" {
@@ -123,4 +123,29 @@ test "on a phone on its side, the print opens with its verdict and the whole sco
   tab.tap("Finish")
   expect tab.texts(css(".report h2, .report .score strong")) == ["The inspector sighs.", "13"]
   expect_verdict_in_view(tab, width, height)
+}
+
+const tall_windows = [
+  (280, 300), (320, 480), (320, 568), (390, 800), (500, 500), (990, 1000), (1024, 1366),
+]
+
+test "at any size, the print opens with its verdict and score in view, and clear of a notice" {
+  set_time_limit(120s)
+  sizes = each(wide_windows[..8], wide_windows[8..], tall_windows[..])
+  tab = open_job("Center line")
+  lead_to(tab, 890, 280, 9s)
+
+  // The notice for this short ride stays up, since the test lets no more time pass.
+  tab.press("r")
+  hold(tab, "up", 300ms)
+  tab.click("Bring it back")
+  for (width, height) in sizes {
+    tab.resize(width, height)
+    tab.press("f")
+    expect tab.is_visible("The mayor is delighted!") and tab.is_focused("Next: There and back")
+    expect_verdict_in_view(tab, width, height)
+    notice = tab.bounding_box(css(".toast"))
+    expect not tab.bounding_boxes(verdict_and_score).any(part => part.overlaps(notice))
+    tab.press("escape")
+  }
 }
