@@ -213,7 +213,7 @@ dialog.help { width: min(100vw - 2rem, 50rem); max-width: none; background: var(
 
 @media (max-width: 62rem) {
   .app { --panel-width: 15rem; padding-inline: 0.75rem }
-  .hint, .toolbar button:not(.skid) span { display: none }
+  .hint, .toast kbd, .toolbar button:not(.skid) span { display: none }
   .toolbar .skid { flex: 1 }
   dialog.report { grid-template-columns: minmax(0, 1fr) 15rem; width: calc(100vw - 2rem) }
 }
@@ -246,7 +246,10 @@ dialog.help { width: min(100vw - 2rem, 50rem); max-width: none; background: var(
   /* The toolbar can scroll this far up with the whole square still in view. */
   .toasts { --toasts-inset: auto auto 35dvh 1.5rem }
 
+  /* The verdict and the score come under the print, which has to leave them room. Notices go over it. */
   dialog.report { grid-template-columns: minmax(0, 1fr); padding: 0.75rem }
+  .report .print { justify-self: center; width: min(100%, (100dvh - 14rem) * 1.42) }
+  .app:has(.report) .toasts { --toasts-inset: 0.5rem auto auto 1.5rem }
 }
 
 /* A low window, such as a phone on its side, has no room to spare. The page takes just its height,
@@ -289,7 +292,22 @@ dialog.help { width: min(100vw - 2rem, 50rem); max-width: none; background: var(
   .score strong { font-size: 2rem }
   .score .stars { font-size: 1.4rem }
 
-  .toasts { --toasts-inset: 3.25rem auto auto 0.75rem }
+  /* Notices stay over the square, or over the print. */
+  .toasts { --toasts-inset: 3.25rem auto auto 0.75rem; max-width: calc(100vw - 18rem) }
+
+  dialog.report {
+    grid-template-columns: minmax(0, 1fr) 15.5rem;
+    gap: 0.75rem;
+    width: min(100vw - 1rem, (100dvh - 2.5rem) * 1.42 + 17.75rem);
+    max-height: calc(100dvh - 1rem);
+    padding: 0.75rem;
+  }
+
+  .report section { gap: 0.4rem; font-size: 0.85rem }
+  .report h2 { font-size: 1.15rem }
+  .choices { grid-template-columns: 1fr auto; gap: 0.4rem }
+  .choices button { padding-inline: 0.5rem }
+  .choices .primary { grid-column: 1 / -1 }
 }
 
 /* Here the picture of the tires would shrink to a speck. */
