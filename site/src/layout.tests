@@ -149,3 +149,11 @@ test "at any size, the print opens with its verdict and score in view, and clear
     tab.press("escape")
   }
 }
+
+test "on a phone, the help opens at its beginning" {
+  set_time_limit(120s)
+  (width, height) = each((844, 390), (320, 568))
+  tab = open_on_phone(width, height)
+  tab.tap("Help")
+  expect is_inside(tab.bounding_box(css(".help h2")), tab.bounding_box(css(".help")))
+}
