@@ -4,7 +4,10 @@ import ./commands
 import ./score { star_scores, strays_per_cell }
 
 pub view Help() {
-  <dialog.Dialog class="help" aria-label="How to play" on.close={commands.run(:close_help)}>
+  // If the dialog doesn't fit, the browser has scrolled to the focused button at its end.
+  task show_beginning { Window.scroll("help", 0, 0) }
+
+  <dialog.Dialog id="help" class="help" aria-label="How to play" on.close={commands.run(:close_help)}>
     <h2>"How to play"</h2>
     <div class="columns">
       <div>
