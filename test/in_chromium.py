@@ -1,0 +1,106 @@
+#!/usr/bin/env python3
+"""Tries the built site in Chromium, for what a page test can't do: press a key of another layout."""
+import functools
+import http.server
+import json
+import os
+import shutil
+import signal
+import subprocess
+import tempfile
+import threading
+import time
+
+SCORE = "document.querySelector('aside .score strong')?.textContent"
+PRINTED_SCORE = "document.querySelector('.report .score strong')?.textContent"
+
+
+class QuietHandler(http.server.SimpleHTTPRequestHandler):
+    def log_message(self, *_):
+        pass
+
+
+class Tab:
+    """Speaks the DevTools protocol, which Chromium reads on descriptor 3 and answers on 4."""
+
+    def __init__(self, browser, address):
+        self.browser, self.address = browser, address
+        self.session, self.last_id, self.unread = {}, 0, b""
+        target = self.call("Target.createTarget", url="about:blank")
+        self.session = self.call("Target.attachToTarget", flatten=True, **target)
+        self.call("Page.enable")
+
+    def call(self, method, **params):
+        self.last_id += 1
+        request = {"id": self.last_id, "method": method, "params": params, **self.session}
+        self.browser.stdin.write(json.dumps(request).encode() + b"\0")
+        while True:
+            while b"\0" not in self.unread:
+                self.unread += self.browser.stdout.read(65536) or exit("Chromium has gone")
+            message, self.unread = self.unread.split(b"\0", 1)
+            reply = json.loads(message)
+            if reply.get("id") == self.last_id:
+                assert "result" in reply, reply
+                return reply["result"]
+
+    def evaluate(self, code):
+        return self.call("Runtime.evaluate", expression=code, returnByValue=True)["result"].get("value")
+
+    def expect(self, code, wanted):
+        deadline = time.monotonic() + 20
+        while (found := self.evaluate(code)) != wanted:
+            assert time.monotonic() < deadline, f"{code} is {found!r}, and not {wanted!r}"
+            time.sleep(0.05)
+
+    def load(self, rides):
+        """Opens the page on rides that go straight ahead, given the number of moves in each."""
+        moves = {job: [{"heading": 0, "is_skidding": False}] * count for job, count in rides.items()}
+        saved = json.dumps(json.dumps({"moves": moves}))
+        self.call("Page.addScriptToEvaluateOnNewDocument", source=f"sessionStorage.rides = {saved}")
+        self.call("Page.navigate", url=self.address)
+        self.expect("document.querySelector('nav button') !== null", True)
+
+    def open_job(self, title):
+        self.evaluate(f"document.querySelector('nav [aria-label=\"{title}\"]').click()")
+        self.expect("document.querySelector('aside h2').textContent", title)
+        self.expect("document.activeElement.id", "board")
+
+    def press(self, key, code):
+        for kind in ["keyDown", "keyUp"]:
+            self.call("Input.dispatchKeyEvent", type=kind, key=key, code=code)
+
+
+def test_russian_keyboard(tab):
+    # Leading the bicycle to (600, 280) makes this many moves.
+    tab.load({"center_line": 251})
+    tab.open_job("Center line")
+    tab.expect(SCORE, "57")
+    for key, code, score in [("я", "KeyZ", "50"), ("к", "KeyR", "0")]:
+        tab.press(key, code)
+        tab.expect(SCORE, score)
+    tab.evaluate("document.querySelector('.toast button').click()")
+    tab.expect(SCORE, "50")
+    tab.press("а", "KeyF")
+    tab.expect(PRINTED_SCORE, "50")
+
+
+def main():
+    signal.signal(signal.SIGALRM, lambda *_: exit("this took over two minutes"))
+    signal.alarm(120)
+    names = [os.environ.get("CHROME"), os.environ.get("CHROME_PATH"), "chromium", "google-chrome"]
+    program = next(filter(None, map(shutil.which, filter(None, names))), None) or exit("no Chromium")
+    handler = functools.partial(QuietHandler, directory=os.environ["SITE"])
+    server = http.server.ThreadingHTTPServer(("127.0.0.1", 0), handler)
+    threading.Thread(target=server.serve_forever, daemon=True).start()
+    with tempfile.TemporaryDirectory(ignore_cleanup_errors=True) as profile:
+        flags = ["--headless", "--no-sandbox", "--remote-debugging-pipe", f"--user-data-dir={profile}"]
+        command = ["sh", "-c", 'exec "$@" 3<&0 4>&1 >/dev/null 2>&1', "sh", program, *flags]
+        with subprocess.Popen(command, bufsize=0, stdin=subprocess.PIPE, stdout=subprocess.PIPE) as browser:
+            try:
+                for test in [test_russian_keyboard]:
+                    test(Tab(browser, f"http://127.0.0.1:{server.server_port}/"))
+            finally:
+                browser.terminate()
+
+
+main()
