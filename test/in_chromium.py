@@ -58,7 +58,7 @@ class Tab:
         saved = json.dumps(json.dumps({"moves": moves}))
         self.call("Page.addScriptToEvaluateOnNewDocument", source=f"sessionStorage.rides = {saved}")
         self.call("Page.navigate", url=self.address)
-        self.expect("document.querySelector('nav button') !== null", True)
+        self.expect("document.querySelector('.welcoming') !== null", True)
 
     def open_job(self, title):
         self.evaluate(f"document.querySelector('nav [aria-label=\"{title}\"]').click()")
@@ -70,17 +70,47 @@ class Tab:
             self.call("Input.dispatchKeyEvent", type=kind, key=key, code=code)
 
 
-def test_russian_keyboard(tab):
+def open_ride_of_57(tab):
     # Leading the bicycle to (600, 280) makes this many moves.
     tab.load({"center_line": 251})
     tab.open_job("Center line")
     tab.expect(SCORE, "57")
-    for key, code, score in [("я", "KeyZ", "50"), ("к", "KeyR", "0")]:
-        tab.press(key, code)
-        tab.expect(SCORE, score)
-    tab.evaluate("document.querySelector('.toast button').click()")
-    tab.expect(SCORE, "50")
-    tab.press("а", "KeyF")
+
+
+# What each layout has in the places of Z, R and F.
+LAYOUTS = {
+    "Russian": "яка",
+    "Russian with Caps Lock": "ЯКА",
+    "Greek": "ζρφ",
+    "Hebrew": "\u05d6\u05e8\u05db",
+    "Arabic": "\u0626\u0642\u0628",
+    "Georgian": "ზრფ",
+    "Thai": "ผพด",
+    "Korean": "ㅋㄱㄹ",
+    "Hindi, whose vowels are marks": "\u0946\u0940\u093f",
+}
+
+
+def test_other_scripts_go_by_place(tab):
+    for layout, (z, r, f) in LAYOUTS.items():
+        print(layout)
+        open_ride_of_57(tab)
+        for key, code, score in [(z, "KeyZ", "50"), (r, "KeyR", "0")]:
+            tab.press(key, code)
+            tab.expect(SCORE, score)
+        tab.evaluate("document.querySelector('.toast button').click()")
+        tab.expect(SCORE, "50")
+        tab.press(f, "KeyF")
+        tab.expect(PRINTED_SCORE, "50")
+
+
+def test_latin_letters_go_by_letter(tab):
+    open_ride_of_57(tab)
+    for key in "yéıș;":
+        for code in ["KeyZ", "KeyR", "KeyF"]:
+            tab.press(key, code)
+    tab.press("z", "KeyY")
+    tab.press("f", "KeyY")
     tab.expect(PRINTED_SCORE, "50")
 
 
@@ -97,8 +127,11 @@ def main():
         command = ["sh", "-c", 'exec "$@" 3<&0 4>&1 >/dev/null 2>&1', "sh", program, *flags]
         with subprocess.Popen(command, bufsize=0, stdin=subprocess.PIPE, stdout=subprocess.PIPE) as browser:
             try:
-                for test in [test_russian_keyboard]:
-                    test(Tab(browser, f"http://127.0.0.1:{server.server_port}/"))
+                tab = Tab(browser, f"http://127.0.0.1:{server.server_port}/")
+                for name, test in globals().items():
+                    if name.startswith("test_"):
+                        print(name)
+                        test(tab)
             finally:
                 browser.terminate()
 
