@@ -24,8 +24,8 @@ lines ahead of you show where the next dashes will fall. There's no clock.
 | Z, R, F, ? | Undo half a turn, start over, finish, help |
 
 W, A, S and D go by their places on a US keyboard, and the last row by its letters. Where a keyboard
-has both on one key, as a French one has Z, the letter wins. One with no Latin letters has to use the
-buttons in place of Z, R and F.
+has both on one key, as a French one has Z, the letter wins. A key that gives a letter of another
+script, as on a Russian keyboard, goes by its place too.
 
 Each job keeps every ride that's swept from it, by Start over or by a notice's "Bring it back". On a
 clean square, Undo brings back that job's most recently swept ride, whole, however long ago it went.

@@ -71,8 +71,8 @@ class Tab:
 
 
 def open_ride_of_57(tab):
-    # Leading the bicycle to (600, 280) makes this many moves.
-    tab.load({"center_line": 251})
+    # This stops within a move of where leading the bicycle to (600, 280) does.
+    tab.load({"center_line": 250})
     tab.open_job("Center line")
     tab.expect(SCORE, "57")
 

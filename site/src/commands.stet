@@ -3,6 +3,7 @@ import widgets/shortcuts
 import ./controls
 import ./game
 import ./jobs { Job }
+import ./keyboard { in_latin }
 
 pub type Command =
   | open(Job)
@@ -34,7 +35,7 @@ pub fn is_available(command: Command) -> Bool {
 }
 
 pub fn press_key(event: KeyEvent) {
-  command = @listener.press(event, keyed.filter(it => is_available(it.id))) else return
+  command = @listener.press(in_latin(event), keyed.filter(it => is_available(it.id))) else return
 
   // Only Undo goes on while its key is held.
   if command == :undo or not event.repeat { run(command) }
