@@ -32,7 +32,12 @@ pub view Report() {
   // If the dialog doesn't fit, the browser has scrolled past the verdict to the focused button.
   task show_verdict { Window.scroll("report", 0, 0) }
 
-  <dialog.Dialog id="report" class="report" aria-label="Your print" on.close={commands.run(:keep_riding)}>
+  <dialog.Dialog
+    id="report"
+    class="report"
+    aria-label="Your print"
+    on.close={commands.run(:keep_riding)}
+  >
     <Zoomable class="print" label="The print" most={4.0}>
       <canvas
         id="print"

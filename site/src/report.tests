@@ -213,3 +213,16 @@ test "the file that's saved is the print, as it is at that moment" {
   // A PNG's width and height come after its first 16 bytes.
   expect plain.be32(16) == 1656 and plain.be32(20) == 1160
 }
+
+test "Z and R do nothing to a ride whose print is showing" {
+  tab = open_job("Center line")
+  lead_to(tab, 600, 280, 6s)
+  tab.click("Finish")
+  for key in ["z", "r"] { tab.press(key) }
+  expect tab.texts(css(".report .score strong")) == ["57"]
+
+  // The dialog is not all that's in their way.
+  expect tab.count(css(".toolbar button:disabled")) == 2
+  tab.click("Keep riding")
+  expect figures(tab)[0] == "57"
+}
