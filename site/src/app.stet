@@ -9,12 +9,16 @@ import ./panel { Stars, WorkOrder }
 import ./parking
 import ./records { Records }
 import ./report { Report }
+import ./ride { Ride, replay }
 import ./toolbar { Toolbar }
 import ./welcome { Welcome }
 
 // No handler saves anything but the score of a ride that's handed in, and this tab's rides.
 claim never uses Records.enter except [game.save_score]
 claim never uses Storage.set except [game.save_score, parking.save_rides]
+
+// Only time moves a ride on, and it's proved not to while the print is showing.
+claim never uses Ride.advance except [game.pass_time, replay]
 
 view Page() {
   <div class="app light" on.keydown={press_key(event)} on.keyup={controls.release_key(event)}>

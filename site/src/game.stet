@@ -120,6 +120,9 @@ task save_on_leaving {
 }
 
 fn show(take next: Ride) {
+  // A ride that's been handed in stays as it was scored, until its print is closed.
+  proved require @mode != :handed_in
+
   @rider = Rider(next.bicycle.pose)
   @ride = next
   @edition += 1

@@ -226,3 +226,20 @@ test "Z and R do nothing to a ride whose print is showing" {
   tab.click("Keep riding")
   expect figures(tab)[0] == "57"
 }
+
+test "wherever the focus is in the print, no key of the game's does anything" {
+  set_time_limit(120s)
+  tab = open_job("Center line")
+  lead_to(tab, 600, 280, 6s)
+  tab.click("Finish")
+  shown = tab.screen()
+  for control in ["Zoom in", "Show missed and stray cells", "Keep riding"] {
+    tab.focus(control)
+    for shortcut in commands.keyed { tab.press(shortcut.keys) }
+    hold(tab, "w", 1s)
+    expect tab.screen() == shown
+  }
+
+  tab.click("Keep riding")
+  expect figures(tab)[0] == "57"
+}
