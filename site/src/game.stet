@@ -38,7 +38,7 @@ pub live best_score = @records.best_for(@job)
 pub live plan = @job.plan()
 pub live tally = @ride.road.tally()
 pub live is_foreman_riding = @mode is :welcome | :watching
-pub live has_moved = not @is_foreman_riding and not @ride.moves.is_empty()
+pub live has_moved = @mode == :riding and not @ride.moves.is_empty()
 
 pub live is_skidding = if @mode == :riding {
   controls.held.is_skidding
@@ -128,22 +128,31 @@ fn show(take next: Ride) {
   @edition += 1
 }
 
-pub fn undo() { show(@ride.rewound(moves_per_undo)) }
+pub fn undo() {
+  proved require @mode == :riding
+
+  show(@ride.rewound(moves_per_undo))
+}
 
 pub fn start_over() {
   // The foreman's ride is never swept, or it would be offered back as the player's.
-  proved require @mode is not :welcome | :watching
+  proved require @mode == :riding
 
   swap_ride([], "The square is swept clean.")
 }
 
 // Puts other moves in place of the player's ride, and offers that ride back.
-action swap_ride(moves: List<Move>, notice: Text) {
+fn swap_ride(moves: [Move], notice: Str) {
+  proved require @mode == :riding
+
+  swept = copy @ride.moves
+  show(replay(@plan.course, moves))
+  if not swept.is_empty() { offer_back(@job, swept, notice) }
+}
+
+action offer_back(swept_job: Job, swept: List<Move>, notice: Text) {
   overlap if running
 
-  (swept_job, swept) = (@job, copy @ride.moves)
-  show(replay(@plan.course, moves))
-  if swept.is_empty() { return }
   if await toasts.show_with_button(notice, "Bring it back", duration: 6s) {
     open(swept_job)
     swap_ride(swept, "The other ride is swept away.")

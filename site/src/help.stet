@@ -7,7 +7,12 @@ pub view Help() {
   // If the dialog doesn't fit, the browser has scrolled to the focused button at its end.
   task show_beginning { Window.scroll("help", 0, 0) }
 
-  <dialog.Dialog id="help" class="help" aria-label="How to play" on.close={commands.run(:close_help)}>
+  <dialog.Dialog
+    id="help"
+    class="help"
+    aria-label="How to play"
+    on.close={commands.run(:close_help)}
+  >
     <h2>"How to play"</h2>
     <div class="columns">
       <div>
