@@ -10,12 +10,19 @@ import ./parking
 import ./records { Records }
 import ./report { Report }
 import ./ride { Ride, replay }
+import ./score { Tally }
 import ./toolbar { Toolbar }
 import ./welcome { Welcome }
 
 // No handler saves anything but the score of a ride that's handed in, and this tab's rides.
 claim never uses Records.enter except [game.save_score]
 claim never uses Storage.set except [game.save_score, parking.save_rides]
+
+// What's entered is a score as it was worked out, under a job that was found to have one. With
+// what `save_score` requires, those are the open job and its ride's score.
+claim before Records.enter(_, job, score) {
+  Job.is_scored(job) returned true and Tally.score returned score
+}
 
 // Only time moves a ride on, and it's proved not to while the print is showing.
 claim never uses Ride.advance except [game.pass_time, replay]

@@ -93,6 +93,9 @@ pub fn hand_in() {
   // The foreman's ride is never handed in as the player's.
   proved require @mode is not :welcome | :watching
 
+  // No score is too high or too low to count.
+  claim if old @job != :free_ride { save_score called }
+
   @mode = :handed_in
   controls.release_all()
   if @job.is_scored() { save_score(@job, @tally.score()) }
