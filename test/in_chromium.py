@@ -1,5 +1,6 @@
 #!/usr/bin/env python3
-"""Tries the built site in Chromium, for what a page test can't do: press a key of another layout."""
+"""Tries the built site in Chromium, for two things that a page test can't do: press a key of
+another layout, and read the words on a canvas."""
 import functools
 import http.server
 import json
@@ -112,6 +113,36 @@ def test_latin_letters_go_by_letter(tab):
     tab.press("z", "KeyY")
     tab.press("f", "KeyY")
     tab.expect(PRINTED_SCORE, "50")
+
+
+RECORD_CAPTION = """
+    const fillText = CanvasRenderingContext2D.prototype.fillText
+    CanvasRenderingContext2D.prototype.fillText = function (text, ...place) {
+      if (this.canvas.id == "print") (this.canvas.words ??= []).push(text)
+      fillText.call(this, text, ...place)
+    }
+"""
+
+
+def test_each_caption_has_its_own_job_and_figures(tab):
+    cases = [
+        ("center_line", "Center line", 425, ["★★★ 92", "100% covered, 36 stray cells"]),
+        ("there_and_back", "There and back", 1, ["0", "0% covered, 0 stray cells"]),
+        ("long_bend", "The long bend", 1, ["0", "0% covered, 0 stray cells"]),
+        ("double_time", "Double time", 150, ["13", "13% covered, 0 stray cells"]),
+        # This is as far as leading the bicycle to (280, 280).
+        ("top_coat", "Top coat", 103, ["20", "20% covered, 0 stray cells"]),
+        ("zebra", "Zebra crossing", 1, ["0", "0% covered, 0 stray cells"]),
+        ("roundabouts", "Roundabouts", 1, ["0", "0% covered, 0 stray cells"]),
+        ("free_ride", "Free ride", 1, []),
+    ]
+    tab.load({job: moves for job, _, moves, _ in cases})
+    tab.evaluate(RECORD_CAPTION)
+    for _, title, _, figures in cases:
+        tab.open_job(title)
+        tab.press("f", "KeyF")
+        words = "document.querySelector('#print')?.words?.map(text => text.trim())"
+        tab.expect(words, [title, "Wet Paint Bicycle", *figures])
 
 
 def main():

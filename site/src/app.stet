@@ -2,6 +2,7 @@ import widgets/toasts
 import ./board { Board }
 import ./commands
 import ./controls
+import ./draw/poster { draw_poster }
 import ./game
 import ./help { Help }
 import ./jobs { Job }
@@ -26,6 +27,9 @@ claim before Records.enter(_, job, score) {
 
 // Only time moves a ride on, and it's proved not to while the print is showing.
 claim never uses Ride.advance except [game.pass_time, replay]
+
+// The print is always the open job's.
+claim before draw_poster(_, job, _, _) { job == game.job }
 
 view Page() {
   <div class="app light" on.keydown={press_key(event)} on.keyup={controls.release_key(event)}>

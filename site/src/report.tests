@@ -243,3 +243,14 @@ test "wherever the focus is in the print, no key of the game's does anything" {
   tab.click("Keep riding")
   expect figures(tab)[0] == "57"
 }
+
+test "another job's print is saved under its own name, and leads on to the job after it" {
+  tab = open_job("Top coat")
+  lead_to(tab, 280, 280, 3s)
+  tab.click("Finish")
+  tab.click("Save the print")
+  expect becomes_true(5s, () => tab.downloads().size == 1)
+  expect tab.downloads()[0].name == "wet-paint-top-coat.png"
+  tab.click("Next: Zebra crossing")
+  expect tab.is_visible(role(:heading, "Zebra crossing"))
+}

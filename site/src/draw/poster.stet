@@ -29,7 +29,17 @@ pub fn draw_poster(pen: Pen, job: Job, ride: Ride, shows_faults: Bool) {
 
   // The figures underneath are this ride's.
   claim before describe(tally) { tally == ride.road.tally() }
-  claim if job != :free_ride { describe called }
+  claim if job != :free_ride { describe called and write_caption(align: :right) called }
+
+  // The caption has this job's title on the left, and those figures on the right.
+  claim write_caption(align: :left) called
+  claim before write_caption(_, align, _, headline, details) {
+    if align == :left {
+      headline == job.title
+    } else {
+      any describe(_) returned words { words.0 == headline and words.1 == details }
+    }
+  }
 
   (ground, paint) = (blank(picture.width, picture.height), blank(picture.width, picture.height))
   look_through(ground, picture)
