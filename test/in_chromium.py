@@ -96,11 +96,9 @@ def test_other_scripts_go_by_place(tab):
     for layout, (z, r, f) in LAYOUTS.items():
         print(layout)
         open_ride_of_57(tab)
-        for key, code, score in [(z, "KeyZ", "50"), (r, "KeyR", "0")]:
+        for key, code, score in [(z, "KeyZ", "50"), (r, "KeyR", "0"), (z, "KeyZ", "50")]:
             tab.press(key, code)
             tab.expect(SCORE, score)
-        tab.evaluate("document.querySelector('.toast button').click()")
-        tab.expect(SCORE, "50")
         tab.press(f, "KeyF")
         tab.expect(PRINTED_SCORE, "50")
 

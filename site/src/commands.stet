@@ -28,7 +28,8 @@ var listener = shortcuts.Listener()
 
 pub fn is_available(command: Command) -> Bool {
   match command {
-    :undo | :start_over | :hand_in => game.has_moved
+    :undo => game.can_undo
+    :start_over | :hand_in => game.has_moved
     :take_over => game.is_foreman_riding
     else => true
   }

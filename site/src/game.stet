@@ -12,6 +12,7 @@ import ./ride { Ride, replay }
 import ./rider { Rider }
 import ./route { moves_along }
 import ./score { Percent }
+import ./swept { SweptRides }
 import ./tire { sector_count }
 
 // Undo goes back half a turn of the front wheel.
@@ -27,6 +28,7 @@ pub var job = Job.free_ride
 pub var ride = Ride(Job.free_ride.plan().course)
 var rider = Rider(Job.free_ride.plan().course.start)
 var foreman = foreman_for(:free_ride)
+var swept = SweptRides()
 
 // This goes up whenever the ride is replaced, so that the board knows to paint it afresh.
 pub var edition = 0
@@ -39,6 +41,7 @@ pub live plan = @job.plan()
 pub live tally = @ride.road.tally()
 pub live is_foreman_riding = @mode is :welcome | :watching
 pub live has_moved = @mode == :riding and not @ride.moves.is_empty()
+pub live can_undo = @has_moved or (@mode == :riding and @swept.latest(@job) is not none)
 
 pub live is_skidding = if @mode == :riding {
   controls.held.is_skidding
@@ -134,7 +137,11 @@ fn show(take next: Ride) {
 pub fn undo() {
   proved require @mode == :riding
 
-  show(@ride.rewound(moves_per_undo))
+  if @has_moved {
+    show(@ride.rewound(moves_per_undo))
+  } else if @swept.latest(@job) is some(id) {
+    bring_back(id)
+  }
 }
 
 pub fn start_over() {
@@ -144,21 +151,28 @@ pub fn start_over() {
   swap_ride([], "The square is swept clean.")
 }
 
-// Puts other moves in place of the player's ride, and offers that ride back.
+fn bring_back(id: Size) {
+  proved require @mode == :riding
+
+  swap_ride(@swept.take_back(@job, id), "The other ride is swept away.")
+  offer_back.stop_for(id)
+}
+
+// Puts other moves in place of the player's ride, which is kept and offered back.
 fn swap_ride(moves: [Move], notice: Str) {
   proved require @mode == :riding
 
-  swept = copy @ride.moves
+  kept = if @has_moved { some(@swept.keep(@job, @ride.moves)) } else { none }
   show(replay(@plan.course, moves))
-  if not swept.is_empty() { offer_back(@job, swept, notice) }
+  if kept is some(id) { offer_back(id, @job, notice) }
 }
 
-action offer_back(swept_job: Job, swept: List<Move>, notice: Text) {
-  overlap if running
+action offer_back(id: Size, swept_job: Job, notice: Text) {
+  skip if running for id
 
   if await toasts.show_with_button(notice, "Bring it back", duration: 6s) {
     open(swept_job)
-    swap_ride(swept, "The other ride is swept away.")
+    bring_back(id)
   }
 }
 

@@ -41,6 +41,7 @@ pub view Help() {
         <p>
           "Press on the road, and the front wheel heads for your pointer. Press far ahead for a straight line, or drag just in front of the wheel for a curve."
         </p>
+        <p>"On a clean square, Undo brings back the ride that was last swept from this job."</p>
         <dl class="shortcuts">
           <div><dt>"Pedal"</dt><dd><kbd>"↑"</kbd></dd></div>
           <div><dt>"Pedal slowly"</dt><dd><kbd>"↓"</kbd></dd></div>

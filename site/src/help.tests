@@ -24,3 +24,11 @@ test "the help says how strays are charged, rounding and all" {
   tab.press("escape")
   expect not tab.is_visible(role(:dialog, "How to play"))
 }
+
+test "the help says that Undo brings back a swept ride" {
+  tab = open_job("Center line")
+  tab.click("Help")
+  expect tab.is_visible(
+    "On a clean square, Undo brings back the ride that was last swept from this job."
+  )
+}

@@ -2,7 +2,6 @@ import json
 import test_tabs { BrowserTab, css, open_blank_tab, wait }
 import ./playing { figures, hold, open_job }
 import ./route { moves_along }
-import ./bicycle { Move }
 
 with test_tabs
 
