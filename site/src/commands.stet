@@ -26,6 +26,9 @@ pub const keyed: List<shortcuts.Command<Command>> = [
 pub var shows_help = false
 var listener = shortcuts.Listener()
 
+// Whether Undo's key has had moves to take back ever since it went down.
+var is_rewinding = false
+
 pub fn is_available(command: Command) -> Bool {
   match command {
     :undo => game.can_undo
@@ -36,10 +39,14 @@ pub fn is_available(command: Command) -> Bool {
 }
 
 pub fn press_key(event: KeyEvent) {
-  command = @listener.press(in_latin(event), keyed.filter(it => is_available(it.id))) else return
+  command = @listener.press(in_latin(event), keyed) else return
 
-  // Only Undo goes on while its key is held.
-  if command == :undo or not event.repeat { run(command) }
+  // Only Undo goes on while its key is held, and only until it meets a clean square.
+  if command == :undo {
+    @is_rewinding = game.has_moved and (@is_rewinding or not event.repeat)
+  }
+
+  if not event.repeat or (command == :undo and @is_rewinding) { run(command) }
 }
 
 pub fn run(command: Command) {

@@ -1,5 +1,5 @@
-import test_tabs { css, wait }
-import ./playing { figures, open_job }
+import test_tabs { BrowserTab, css, wait }
+import ./playing { figures, lead_to, open_job }
 
 with test_tabs
 
@@ -39,4 +39,45 @@ test "of all the shortcuts, only Undo goes on while its key is held" {
   shortcut = keyed[each(0..keyed.size)]
   goes_on = after_key(shortcut.keys, true) != after_key(shortcut.keys, false)
   expect goes_on == (shortcut.id == :undo)
+}
+
+// Lets Z repeat for long enough to take back any of the rides below.
+fn repeat_z(tab: BrowserTab) {
+  for _ in 0..12 { tab.key_repeat("z") }
+}
+
+test "a held Z stops at the clean square, and a fresh one brings a ride back and no more" {
+  set_time_limit(120s)
+  tab = open_job("Center line")
+  lead_to(tab, 600, 280, 6s)
+  tab.press("r")
+  lead_to(tab, 310, 280, 3s)
+  expect figures(tab)[0] == "14"
+  tab.key_down("z")
+  repeat_z(tab)
+  expect tab.is_disabled("Start over") and tab.is_enabled("Undo")
+  tab.key_up("z")
+  tab.key_down("z")
+  expect figures(tab)[0] == "57"
+  repeat_z(tab)
+  expect figures(tab)[0] == "57"
+
+  // The next press goes back as usual, and goes on while it's held.
+  tab.key_up("z")
+  tab.key_down("z")
+  expect figures(tab)[0] == "50"
+  repeat_z(tab)
+  expect tab.is_disabled("Undo")
+}
+
+test "a Z that's held through Start over neither brings the ride back, nor eats it when it comes" {
+  tab = open_job("Center line")
+  lead_to(tab, 600, 280, 6s)
+  tab.key_down("z")
+  tab.click("Start over")
+  repeat_z(tab)
+  expect tab.is_disabled("Start over")
+  tab.click("Bring it back")
+  repeat_z(tab)
+  expect figures(tab)[0] == "50"
 }
