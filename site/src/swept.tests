@@ -1,4 +1,6 @@
-import test_tabs { BrowserTab, css, wait }
+import json
+import random
+import test_tabs { BrowserTab, css, role, wait }
 import ./playing { color_at, figures, is_white, lead_to, open_job }
 
 with test_tabs
@@ -53,4 +55,120 @@ test "a swept ride stays away while the foreman rides, and is gone after a reloa
   tab.reload()
   tab.click("Center line")
   expect tab.is_disabled("Undo")
+}
+
+// A plain model of the rules in README.md.
+data Offer { job: Job, moves: List<Move>, has_notice: Bool = true }
+
+data Model {
+  job: Job = :center_line,
+  rides: Map<Text, List<Move>> = Map(),
+  // The newest is first, as it is among the notices.
+  swept: List<Offer> = [],
+}
+
+fn Model.moves(self) -> List<Move> { @rides.get(@job.name) else [] }
+
+fn Model.start_over(edit self) {
+  if not @moves().is_empty() { @swept.insert(0, Offer { job: @job, moves: @moves() }) }
+  @rides[@job.name] = []
+}
+
+fn Model.bring_back(edit self, at: Int) {
+  offer = @swept.remove(at)
+  @job = offer.job
+  @start_over()
+  @rides[@job.name] = offer.moves
+}
+
+fn Model.undo(edit self) {
+  moves = @moves()
+  if not moves.is_empty() {
+    @rides[@job.name] = moves[..max(0, moves.size - 24)]
+  } else if @swept.find_where(offer => offer.job == @job) is some(at) {
+    @bring_back(at)
+  }
+}
+
+// Hiding a tab saves its rides, which shows them move for move.
+fn rides_in(tab: BrowserTab) -> Map<Text, List<Move>> {
+  tab.hide()
+  tab.show()
+  saved = tab.stored(:session, "rides") else panic("the rides are saved")
+  json.decode<Map<Text, Map<Text, List<Move>>>>(saved)["moves"]
+}
+
+fn take_random_step(tab: BrowserTab, edit model: Model, edit rng: random.Rng) {
+  offered = List.filled_by(model.swept.size, at => at).filter(at => model.swept[at].has_notice)
+  match rng.below(10) {
+    0..=2 => {
+      // The steering and the skids tell the rides apart.
+      keys = ["up", rng.choice(["left", "right", "space"]) else panic("there are three")]
+      for key in keys { tab.key_down(key) }
+      wait(100ms * (4 + rng.below(3)))
+      for key in keys { tab.key_up(key) }
+
+      // Opening the job again stops the bicycle dead.
+      tab.click(model.job.title)
+      ridden = rides_in(tab)[model.job.name]
+      expect ridden.size > model.moves().size and ridden[..model.moves().size] == model.moves()
+      model.rides[model.job.name] = ridden
+    }
+    3 | 4 => {
+      tab.press("r")
+      model.start_over()
+    }
+    5 | 6 => {
+      tab.press("z")
+      model.undo()
+    }
+    7 => {
+      model.job = if model.job == :center_line { :free_ride } else { :center_line }
+      tab.click(model.job.title)
+    }
+    else => if not offered.is_empty() {
+      // A notice can be pressed over the print, or over the foreman's ride.
+      detour = rng.below(3)
+      if detour == 1 { tab.press("f") } else if detour == 2 { tab.click("Show me") }
+      position = rng.below(offered.size)
+      tab.click(css(".toast:nth-child({position + 1}) button", text: "Bring it back"))
+      model.bring_back(offered[position])
+    }
+  }
+}
+
+test "whatever the player does, each ride is where a plain model says, move for move" {
+  set_time_limit(120s)
+  var rng = random.new(each(1, 2, 3, 4)), model = Model {}
+  tab = open_job("Center line")
+
+  // A round is too short for any of its notices to go by itself.
+  for _ in 0..5 {
+    for _ in 0..9 {
+      take_random_step(tab, edit model, edit rng)
+      expect tab.is_visible(role(:heading, model.job.title)) and tab.count(css("dialog")) == 0
+      expect rides_in(tab)[model.job.name] == model.moves()
+      expect tab.count(css(".toast")) == model.swept.count(offer => offer.has_notice)
+      can_undo = not model.moves().is_empty() or model.swept.any(offer => offer.job == model.job)
+      expect tab.is_enabled("Undo") == can_undo
+    }
+
+    // A notice stays for as long as the pointer is on it.
+    tab.hover(css("h1"))
+    wait(7s)
+    for edit offer in model.swept { offer.has_notice = false }
+  }
+
+  // No ride has been lost, so Undo alone gets through every one that's still swept.
+  for job in [Job.center_line, :free_ride] {
+    tab.click(job.title)
+    model.job = job
+    while tab.is_enabled("Undo") {
+      tab.press("z")
+      model.undo()
+      expect rides_in(tab)[job.name] == model.moves()
+    }
+  }
+
+  expect model.swept.is_empty()
 }
