@@ -8,13 +8,14 @@ It's a web page written in Stet, whose pages are experimental. It has only been 
 
     stet run --watch    # serves it at http://127.0.0.1:8080
     stet prove
-    stet test           # the page tests need Chromium
+    stet test --scripts # the page tests need Chromium, and the script Python too
     stet release        # writes the site to site/dist
 
 ## How to play
 
 Press on the road, with a mouse or a finger, and the front wheel heads for that spot. The pairs of
-lines ahead of you show where the next dashes will fall. There's no clock.
+lines ahead of you show where the next dashes will fall. There's no clock. On a phone on its side,
+the square, the score and the buttons all fit the screen, and the row of jobs scrolls sideways.
 
 | Key | What it does |
 |-|-|
@@ -52,6 +53,8 @@ Where the brief is silent, this is what was decided:
 - At the curb, the front wheel turns in full, by as far as it slides along, and doesn't drag or
   smear. That can push the rear wheel backward, and then it turns backward.
 - Rides end with their tab, and a score counts only once it's handed in.
+- Nothing changes a ride while its print is showing. A notice's "Bring it back" still works then,
+  but closes the print first.
 
 ## The rules, and what's proved
 
@@ -77,19 +80,24 @@ tires on its own course, so these hold for every ride:
 - The coverage, the cost, the score and the stars are exactly as given above. Rounding moves the
   score by less than a point, and coverage is 100 only if every guide cell is covered. (score.stet)
 - Going back some moves leaves the ride that the earlier ones made, skids and all. (ride.stet)
+- A swept ride that's been kept stays as it was until it's taken back, which gives just its moves and
+  leaves the others alone. The one that's found for a job is that job's newest. (swept.stet)
 
 These are proved of the page, by Stet's model of pages, which is experimental:
 
-- Nothing can be handed in while the foreman is riding, and time doesn't move a ride that's been
-  handed in. (game.stet)
-- While the foreman is riding, Start over can't run, and no ride is put by for later. A ride is only
-  put by under the job that's open. (game.stet, parking.stet)
-- One function alone saves the records. It's only ever given the open job and the score of the
-  counts that are shown, once a ride is handed in, and never the free ride. Entering a score never
-  lowers a record. The only other thing that saves anything writes to the tab's own storage, where
-  the records aren't. (app.stet, game.stet, records.stet, parking.stet)
-- The print draws every mark, oldest first, and its caption is made from the ride's own counts. The
-  board draws the marks that are new to it in that order too. (draw/poster.stet, draw/layers.stet)
+- Nothing can be handed in while the foreman is riding. While a print is showing, time doesn't move
+  its ride, and Undo, Start over and the one function that replaces a ride can't run, whatever keys
+  get past the dialog. (app.stet, game.stet)
+- While the foreman is riding, Undo and Start over can't run, and no ride is put by for later. A
+  ride is only put by under the job that's open. (game.stet, parking.stet)
+- One function alone saves the records, and it's called whenever a scored job is handed in. It's
+  only ever given the open job and the score of the counts that are shown, and never the free ride.
+  Any score that it enters is one that was just worked out, unchanged. Entering a score leaves the
+  higher of it and the old record. The only other thing that saves anything writes to the tab's own
+  storage, where the records aren't. (app.stet, game.stet, records.stet, parking.stet)
+- The print is the open job's. It draws every mark, oldest first, and its caption is given that job's
+  title and words that are made from the ride's own counts. The board draws the marks that are new
+  to it in that order too. (app.stet, draw/poster.stet, draw/layers.stet)
 
 The proofs stop there, and they don't rule out a panic. These are only tested:
 
@@ -97,26 +105,27 @@ The proofs stop there, and they don't rule out a panic. These are only tested:
   rear one cuts inside, where a rib is across its tire, which places a puddle covers, which cell a
   place is in, and which cells a guide and its margin have. So is a patch's lasting eight prints.
 - What the page does with the rules: which moves the keys, a mouse and fingers make, how far Undo
-  goes, that a ride comes back as it was left, even after a reload or Start over, and that the
+  and a held Z go, that a ride comes back as it was left, even after a reload, and that the
   foreman's is off the square by the time that the player takes over.
-- That the saving function enters the score that it's given, and that this reaches the browser's
-  storage, and outlasts a reload or a ride in another tab.
-- The figures on the page, the colors on the canvases, the layout, that the forecast goes where the
-  controls do, and that the foreman earns three stars on every job.
+- That Start over and "Bring it back" keep the ride that they sweep, that the right one comes back,
+  and that its notice goes. These are compared with a plain model, move for move.
+- That the saving function does enter its score, and that this reaches the browser's storage, and
+  outlasts a reload or a ride in another tab.
+- The figures on the page, the caption's wording, the colors on the canvases, the layout, that the
+  forecast goes where the controls do, and that the foreman earns three stars on every job.
 
-The tests see that the caption has writing, and that the downloaded file changes with the print, but
-they don't read either. Only the print's dialog keeps Undo and Start over from a ride that's handed
-in.
+The tests see that the downloaded file changes with the print, but they don't read it.
 
 ## The code
 
-It's all in site/src, with each file's tests beside it.
+It's all in site/src, with each file's tests beside it. A page test can't press a key of another
+layout or read the words on a canvas, so test/in_chromium.py does those on the built site.
 
 | | |
 |-|-|
-| The rules | paint, tire, wheel, bicycle, puddle, guide, road, score, ride, records |
+| The rules | paint, tire, wheel, bicycle, puddle, guide, road, score, ride, records, swept |
 | The jobs, and making moves | jobs, route, playback, rider, forecast |
-| The page's state | game, parking, controls, commands |
+| The page's state | game, parking, controls, keyboard, commands |
 | The views | app, board, panel, toolbar, tires, welcome, report, help |
 | Drawing | draw/, and camera |
 
