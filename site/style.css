@@ -289,6 +289,7 @@ dialog.help { width: min(100vw - 2rem, 50rem); max-width: none; background: var(
   .tires canvas { min-height: 0; object-fit: contain }
   .tires figcaption { padding-block: 0.2rem }
   .scoreboard { gap: 0.3rem }
+  .scoreboard :is(dt, dd, small) { font-size: 0.75rem }
   .score strong { font-size: 2rem }
   .score .stars { font-size: 1.4rem }
 
