@@ -2,7 +2,8 @@
 
 The town has spilled its road paint. Ride through a spill, and the wet patch on each tire prints a
 dash with every turn of the wheel. Steer so that the dashes land on the guides, and finish for an
-overhead print with a score. There are seven jobs, a foreman who will show you each, and a free ride.
+overhead print with a score. There are seven jobs, a foreman who will show you each, a free ride,
+and a workshop where you can make jobs of your own and send them as links.
 
 It's a web page written in Stet, whose pages are experimental. It has only been tried in Chromium.
 
@@ -42,7 +43,9 @@ A guide cell is covered if it has the right color on top. The score comes from t
 
 So a few strays can be free. With all of 112 cells covered, four strays score 100, and five score 99.
 Stars come at 50, 75 and 90. The browser keeps your best scores. Each tab keeps its own rides until
-it's closed, and has room for about half an hour of riding to outlast a reload.
+it's closed, and has room for about half an hour of riding to outlast a reload. A reload returns to
+the job that was open, and a new tab opens on the welcome. A print that scores under 50 opens with
+its missed and stray cells shown.
 
 Where the brief is silent, this is what was decided:
 
@@ -55,6 +58,41 @@ Where the brief is silent, this is what was decided:
 - Rides end with their tab, and a score counts only once it's handed in.
 - Nothing changes a ride while its print is showing. A notice's "Bring it back" still works then,
   but closes the print first.
+- A pointer that's inside the bicycle's tightest turn can't be reached. The bicycle goes round until
+  it's abreast of the pointer, and stops there.
+
+## Making jobs, and sending them
+
+The workshop switches between laying out puddles and riding through them, with no score. It holds up
+to 12 round puddles, each of one color or water, and 40, 80 or 160 across. Their centers snap to
+multiples of 8, at least a radius from the curb, and the last that was added is on top. Any change
+rides the same moves again, and a swept ride comes back onto the present layout. Each tab keeps its
+own layout, as it does its rides.
+
+"Make it a job" needs a name of 1 to 30 characters once trimmed, at least 40 painted cells, and at
+most 2,400 moves. Each painted cell becomes a guide cell that orders its top color, with a margin of
+two cells, diagonals included. The street follows the ride, and the foreman rides it. The job plays
+as the town's do, but its print offers no next job. Later work in the workshop never changes it.
+
+"Your jobs" lists made and received jobs, newest first. The browser keeps up to 30, for all its tabs,
+and refuses more. Removing one asks first, and takes its best and its rides too. "Copy link" gives an
+address of at most 8,000 characters, with the whole job and no scores, and shows it if it can't be
+copied. Opening a link adds its job and opens it. One that's cut short, garbled or beyond the limits
+says so, and changes nothing.
+
+The same puddles and moves are the same job, so making or receiving it again opens the one that's
+kept, with its name and best. Different jobs may share a name, and never share a ride or a best.
+
+Where the ticket is silent, this is what was decided:
+
+- The workshop opens on laying out, except that a reload leaves it as it was. It has no foreman and
+  no print. Undo is off while laying out, since it would take back moves and not puddles.
+- Steering in the workshop is rounded to a 32,768th of a circle, as it's ridden.
+- A name's characters are Unicode's, so an accent that's typed separately counts as one.
+- The order in which puddles were added tells two jobs apart only where different paints may overlap.
+- A job that's made or received again keeps its place in the list, and the ride that it had.
+- Removing a job closes it in every tab, which goes on to the town's first job without a star.
+- A link is taken out of the address once it's been read, so a reload doesn't open it again.
 
 ## The rules, and what's proved
 
