@@ -73,3 +73,29 @@ test "each puddle reaches just to the shore that's drawn, and none hides another
     }
   }
 }
+
+// These sums are from before there was a workshop. They change with any mark's place or paint.
+test "the town's jobs give the marks and counts that they always have" {
+  found = Job.all.map(job => {
+    course = job.plan().course
+    ride = replay(course, moves_along(course.start, job.plan().route))
+    sum = ride.marks.sum(mark => {
+      place = (mark.at.x * 1000.0 + mark.at.y * 7000.0).to_int() else panic("it's finite")
+      place * (Int(mark.dab.color) + 1) + mark.dab.amount
+    })
+
+    tally = ride.road.tally()
+    (ride.marks.size, sum, tally.ordered, tally.covered, tally.stray)
+  })
+
+  expect found == [
+    (1095, 2740302174, 112, 112, 0),
+    (1732, 7093403350, 176, 176, 0),
+    (2240, 9135414921, 224, 224, 1),
+    (877, 4449559187, 180, 180, 0),
+    (1503, 11512290966, 120, 120, 3),
+    (2619, 6387134483, 432, 432, 13),
+    (2306, 11847501194, 328, 318, 36),
+    (14389, 97575532397, 0, 0, 4717),
+  ]
+}

@@ -39,6 +39,7 @@ pub fn Puddle.shore(self) -> List<Vector> {
   })
 }
 
+// Where puddles overlap, the last is on top, as it is when they're drawn in order.
 pub fn ground_at(puddles: [Puddle], point: Vector) -> Ground {
   claim (result == :dry) == every puddle in puddles { not puddle.covers(point) }
   claim if result == :water {
@@ -49,7 +50,14 @@ pub fn ground_at(puddles: [Puddle], point: Vector) -> Ground {
     any puddle in puddles { puddle.covers(point) and puddle.paint == color }
   }
 
-  puddle = puddles.first_where(it => it.covers(point)) else return :dry
+  // A puddle that no later one hides is the one that a tire meets.
+  claim every at, puddle in puddles {
+    if puddle.covers(point) and every later in at + 1..puddles.size { not puddles[later].covers(point) } {
+      if puddle.paint is some(color) { result == :spill(color) } else { result == :water }
+    }
+  }
+
+  puddle = puddles.last_where(it => it.covers(point)) else return :dry
   if puddle.paint is some(color) { :spill(color) } else { :water }
 }
 
@@ -60,4 +68,11 @@ test "the shore that's drawn is the edge of the paint" {
     expect ground_at([puddle], point - outward) == :spill(:red)
     expect ground_at([puddle], point + outward) == :dry
   }
+}
+
+test "where puddles overlap, a tire meets the last" {
+  (large, small) = (spill(:white, xy(160, 280), 80, 80), water(xy(160, 280), 40, 40))
+  expect ground_at([large, small], xy(160, 280)) == :water
+  expect ground_at([large, small], xy(190, 280)) == :spill(:white)
+  expect ground_at([small, large], xy(160, 280)) == :spill(:white)
 }
