@@ -181,3 +181,21 @@ test "after a long ride, Undo uncovers the color that was under the last dash" {
   wait(200ms)
   expect color_at(tab, 218, 282).r > 200 and color_at(tab, 218, 282).g < 130
 }
+
+test "a pointer that's held just behind the bicycle doesn't make it circle for ever" {
+  set_time_limit(120s)
+  tab = open_job("Center line")
+  point_to(tab, 60, 280)
+  tab.pointer_down()
+  wait(10s)
+  stopped = picture_round_start(tab)
+  expect tab.is_enabled("Undo")
+  for _ in 0..3 {
+    wait(1700ms)
+    expect picture_round_start(tab) == stopped
+  }
+}
+
+fn picture_round_start(tab: BrowserTab) -> List<TestColor> {
+  List.filled_by(49, i => color_at(tab, 20.0 + 15.0 * F64(i % 7), 235.0 + 15.0 * F64(i / 7)))
+}

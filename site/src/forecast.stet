@@ -2,7 +2,7 @@
 // presses where the pointer is.
 import ./bicycle { Bicycle, Move }
 import ./puddle { Puddle }
-import ./rider { heading_for, is_stopped_by_curb, turn_to_straighten }
+import ./rider { heading_for, is_abreast_of, is_stopped_by_curb, turn_to_straighten }
 import ./tire { sector_count }
 import ./vector { Vector }
 import ./wheel { Mark }
@@ -23,6 +23,7 @@ pub fn Forecast.new(take bicycle: Bicycle, aim: Aim, puddles: [Puddle]) -> Forec
   for _ in 0..moves_ahead {
     // Once it has reached the pointer, it goes straight on.
     if lead is some(place) and heading_for(place, bicycle.pose) is some(way) {
+      if is_abreast_of(place, bicycle.pose) { break }
       heading = way
     } else {
       lead = none

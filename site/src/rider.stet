@@ -1,7 +1,7 @@
 // The rider turns what the player is pressing, and the time that passes, into moves.
 import math { pi }
-import ./bicycle { Move, Pose }
-import ./vector { Vector, turn_between }
+import ./bicycle { Move, Pose, full_lock, wheelbase }
+import ./vector { Vector, polar, turn_between }
 import ./wheel { patch_length }
 
 // Speeds are in the square's units a second, and turns are in radians a second.
@@ -21,6 +21,9 @@ const nearly_straight = 0.07
 
 // The bicycle stops this far short of a pointer that's leading it.
 pub const lead_gap = 8.0
+
+// The radius of the front wheel's circle, at full lock.
+const tightest_radius = wheelbase / full_lock.sin()
 
 pub data Controls {
   // This is -1 for left, 1 for right, and otherwise 0.
@@ -51,6 +54,11 @@ pub fn Rider.ride_for(edit self, seconds: F64, controls: Controls, pose: Pose) -
 
   var moves = List<Move>(), reached = copy pose
   while @extra_distance >= patch_length {
+    if controls.is_as_near_as_it_gets(reached) {
+      (@speed, @extra_distance) = (0.0, 0.0)
+      break
+    }
+
     @extra_distance -= patch_length
 
     // Pushing at the curb isn't a move, or Undo would have to take back a lot of standing still.
@@ -66,8 +74,24 @@ pub fn is_stopped_by_curb(pose: Pose, heading: F64) -> Bool {
   (pose.steered(heading).rolled(patch_length).front - pose.front).length() < patch_length / 4.0
 }
 
+// A place that's inside the tightest turn can't be reached, and would be circled for ever. This is
+// whether it's on that turn's radius to the front wheel, which passes all such places in one lap.
+pub fn is_abreast_of(place: Vector, pose: Pose) -> Bool {
+  (offset, frame) = (place - pose.front, pose.frame_angle())
+  turn = turn_between(frame, offset.angle())
+  if turn.abs() <= full_lock { return false }
+  inward = polar(frame + turn.sign() * (full_lock + pi / 2.0), 1)
+  (offset - inward * offset.dot(inward).clamp(0.0, tightest_radius)).length() <= lead_gap
+}
+
+// A skid or a slow pedal goes on for as long as it's held, wherever the pointer is.
+fn Controls.is_as_near_as_it_gets(self, pose: Pose) -> Bool {
+  not @is_skidding and not @is_creeping and @lead is some(place) and is_abreast_of(place, pose)
+}
+
 fn wanted_speed(controls: Controls, pose: Pose) -> F64 {
   if controls.is_skidding or controls.is_creeping { return slow_speed }
+  if controls.is_as_near_as_it_gets(pose) { return 0.0 }
   if controls.lead is some(place) {
     return (2.5 * ((place - pose.front).length() - lead_gap)).clamp(0.0, top_speed)
   }

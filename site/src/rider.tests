@@ -51,3 +51,52 @@ test "the pointer can lead the bicycle out of a corner" {
   expect cornered.front.length() < 20.0
   expect pose_after(cornered, 6, Controls { lead: xy(300, 280) }).front.x > 280.0
 }
+
+// Holds a pointer for a minute, with a tremble. Returns how far the frame turned in all, and the
+// time of the last move that didn't bring it up to the pointer, since those can be very slow.
+fn hold_pointer(from: Pose, place: Vector, tremble: F64, frames_a_second: Int) -> (F64, F64) {
+  var pose = copy from, rider = Rider(from), turned = 0.0, last_moved = 0.0
+  for frame in 0..60 * frames_a_second {
+    controls = Controls { lead: place + polar(F64(frame), tremble) }
+    for move in rider.ride_for(1.0 / F64(frames_a_second), controls, pose) {
+      next = pose.steered(move.heading).rolled(patch_length)
+      turned += turn_between(pose.frame_angle(), next.frame_angle())
+      pose = next
+      if (place - pose.front).length() > lead_gap + patch_length {
+        last_moved = F64(frame) / F64(frames_a_second)
+      }
+    }
+  }
+
+  (turned.abs(), last_moved)
+}
+
+test "a pointer that's held anywhere near the bicycle stops it within a lap, even if it trembles" {
+  set_time_limit(120s)
+  (tremble, rate) = each((0.0, 10), (0.0, 60), (1.0, 30))
+  from = Pose(xy(480, 280), 0)
+  for x in 360..=560 by 7 {
+    for y in 280..=400 by 7 {
+      (turned, last_moved) = hold_pointer(from, xy(F64(x), F64(y)), tremble, rate)
+      expect turned < 2.0 * pi and last_moved < 10.0
+    }
+  }
+}
+
+test "by the curb too, a held pointer stops the bicycle within a lap" (
+  at: (u8, u8),
+  turn: i8,
+  pointer: (u8, u8),
+) {
+  from = Pose(xy(12.0 + F64(at.0) / 2.0, 12.0 + F64(at.1) / 2.0), F64(turn) / 40.0)
+  (turned, last_moved) = hold_pointer(from, xy(F64(pointer.0), F64(pointer.1)) - xy(48, 48), 0, 20)
+
+  // A pointer on the sidewalk can slide it along a whole side of the square, which takes 25 seconds.
+  expect turned < 2.0 * pi and last_moved < 30.0
+}
+
+test "a pointer that's behind the bicycle, but outside its tightest turn, is still reached" {
+  place = xy(380, 310)
+  pose = pose_after(Pose(xy(480, 280), 0), 10, Controls { lead: place })
+  expect (pose.front - place).length().is_near(lead_gap, patch_length)
+}
