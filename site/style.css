@@ -170,7 +170,7 @@ dialog.report {
   grid-template-columns: minmax(0, 1fr) 18rem;
   align-items: center;
   gap: 1.25rem;
-  width: min(100vw - 2rem, 82rem, (100dvh - 6rem) * 1.42 + 22rem);
+  width: min(100vw - 2rem, 82rem, (100dvh - 6rem) * 1.42 + 24.5rem);
   max-width: none;
   padding: 1.25rem;
   background: #f1e9d8;
@@ -179,9 +179,10 @@ dialog.report {
 dialog.report[open] { display: grid }
 .report > * { margin: 0 }
 .report canvas { display: block; width: 100% }
-.report .print { box-shadow: 0 3px 14px rgb(60 45 20 / 0.35) }
-/* At the bottom, the zoom buttons would cover the print's caption. */
-.report .print :has(> button) { inset: 4.5% 3.2% auto auto }
+.report .zoomable-frame { height: auto; box-shadow: 0 3px 14px rgb(60 45 20 / 0.35) }
+/* The zoom buttons stand beside the picture, so that they cover none of it. */
+.report .print { display: grid; grid-template-columns: minmax(0, 1fr) auto; gap: 0.4rem }
+.report .print :has(> button) { position: static; flex-direction: column }
 .report .print button { background: var(--paper) }
 .report section { display: flex; flex-direction: column; align-self: stretch; gap: 0.9rem }
 .report :is(h2, p, dl) { margin: 0 }
@@ -248,8 +249,14 @@ dialog.help { width: min(100vw - 2rem, 50rem); max-width: none; background: var(
 
   /* The verdict and the score come under the print, which has to leave them room. Notices go over it. */
   dialog.report { grid-template-columns: minmax(0, 1fr); padding: 0.75rem }
-  .report .print { justify-self: center; width: min(100%, (100dvh - 14rem) * 1.42) }
+  .report .print { justify-self: center; width: min(100%, (100dvh - 14rem) * 1.42 + 2.4rem) }
   .app:has(.report) .toasts { --toasts-inset: 0.5rem auto auto 1.5rem }
+}
+
+/* A phone that's upright has no width to spare, so the zoom buttons go under the picture. */
+@media (max-width: 30rem) and (min-height: 34rem) {
+  .report .print { grid-template-columns: minmax(0, 1fr); width: min(100%, (100dvh - 16.5rem) * 1.42) }
+  .report .print :has(> button) { flex-direction: row; justify-self: end }
 }
 
 /* A low window, such as a phone on its side, has no room to spare. The page takes just its height,
@@ -299,7 +306,7 @@ dialog.help { width: min(100vw - 2rem, 50rem); max-width: none; background: var(
   dialog.report {
     grid-template-columns: minmax(0, 1fr) 15.5rem;
     gap: 0.75rem;
-    width: min(100vw - 1rem, (100dvh - 2.5rem) * 1.42 + 17.75rem);
+    width: min(100vw - 1rem, (100dvh - 2.5rem) * 1.42 + 20.15rem);
     max-height: calc(100dvh - 1rem);
     padding: 0.75rem;
   }

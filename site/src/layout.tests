@@ -157,3 +157,20 @@ test "on a phone, the help opens at its beginning" {
   tab.tap("Help")
   expect is_inside(tab.bounding_box(css(".help h2")), tab.bounding_box(css(".help")))
 }
+
+test "at any size, no zoom button lies over the print, even when it's zoomed in" {
+  set_time_limit(120s)
+  tab = open_job("Top coat")
+  lead_to(tab, 280, 280, 3s)
+  tab.press("f")
+  for is_zoomed in [false, true] {
+    if is_zoomed { tab.click("Zoom in") }
+    for (width, height) in wide_windows[..] + tall_windows + [(1366, 768)] {
+      tab.resize(width, height)
+      picture = tab.bounding_box(css(if is_zoomed { ".zoomable-frame" } else { "#print" }))
+      for label in ["Zoom in", "Zoom out", "Show all"] {
+        expect not tab.bounding_box(label).overlaps(picture)
+      }
+    }
+  }
+}
