@@ -19,7 +19,8 @@ table verdict(stars: Int) -> Str {
 }
 
 pub view Report() {
-  var shows_faults = false
+  // A ride that earned no star may have left the street empty, so its print shows what was missed.
+  var shows_faults = game.job.is_scored() and stars_for(game.tally.score()) == 0
 
   task redraw {
     restart on @shows_faults

@@ -4,6 +4,8 @@ import ./playing { figures, hold, is_dark, is_white, lead_to, open_job }
 
 with test_tabs
 
+const missed = TestColor { r: 53, g: 208, b: 176, a: 255 }
+
 fn print_color(tab: BrowserTab, x: F64, y: F64) -> TestColor {
   scale = tab.bounding_box(css("#print")).width / poster.width
   (left, top) = (36.0 + 1.5 * (x + sidewalk), 36.0 + 1.5 * (y + sidewalk))
@@ -24,7 +26,7 @@ test "the print shows the ride, its score, and the cells that it missed" {
   expect is_white(print_color(tab, 258, 282)) and is_dark(print_color(tab, 642, 282))
   tab.click("Show missed and stray cells")
   expect is_white(print_color(tab, 258, 282))
-  expect print_color(tab, 642, 282) == TestColor { r: 53, g: 208, b: 176, a: 255 }
+  expect print_color(tab, 642, 282) == missed
   tab.click("Save the print")
   expect becomes_true(5s, () => tab.downloads().size == 1)
   expect tab.downloads()[0].name == "wet-paint-center-line.png"
@@ -110,10 +112,10 @@ test "where a dash is printed over, the print shows the color that's scored" {
   lead_to(tab, 150, 280, 5s)
   tab.press("f")
   expect tab.is_visible("48 of 120 cells")
+  expect print_color(tab, 218, 282) == missed
+  tab.click("Show missed and stray cells")
   faint = print_color(tab, 218, 281)
   expect faint.g > 150 and faint.r < faint.g + 10
-  tab.click("Show missed and stray cells")
-  expect print_color(tab, 218, 282) == TestColor { r: 53, g: 208, b: 176, a: 255 }
 }
 
 test "the best score that's saved has the cost of strays taken off" {
@@ -253,4 +255,18 @@ test "another job's print is saved under its own name, and leads on to the job a
   expect tab.downloads()[0].name == "wet-paint-top-coat.png"
   tab.click("Next: Zebra crossing")
   expect tab.is_visible(role(:heading, "Zebra crossing"))
+}
+
+test "a print opens with its missed cells shown under 50, and not at 50" {
+  set_time_limit(120s)
+  tab = open_job("Center line")
+  lead_to(tab, 600, 280, 6s)
+  for score in ["50", "42"] {
+    tab.press("z")
+    tab.press("f")
+    expect tab.texts(css(".report .score strong")) == [score]
+    expect tab.is_checked("Show missed and stray cells") == (score == "42")
+    expect (print_color(tab, 642, 282) == missed) == (score == "42")
+    tab.click("Keep riding")
+  }
 }
