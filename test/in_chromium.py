@@ -57,7 +57,8 @@ class Tab:
         """Opens the page on rides that go straight ahead, given the number of moves in each."""
         moves = {job: [{"heading": 0, "is_skidding": False}] * count for job, count in rides.items()}
         saved = json.dumps(json.dumps({"moves": moves}))
-        self.call("Page.addScriptToEvaluateOnNewDocument", source=f"sessionStorage.rides = {saved}")
+        source = f"sessionStorage.clear(); sessionStorage.rides = {saved}"
+        self.call("Page.addScriptToEvaluateOnNewDocument", source=source)
         self.call("Page.navigate", url=self.address)
         self.expect("document.querySelector('.welcoming') !== null", True)
 

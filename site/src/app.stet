@@ -15,9 +15,9 @@ import ./score { Tally }
 import ./toolbar { Toolbar }
 import ./welcome { Welcome }
 
-// No handler saves anything but the score of a ride that's handed in, and this tab's rides.
+// No handler saves anything but the score of a ride that's handed in, and this tab's own things.
 claim never uses Records.enter except [game.save_score]
-claim never uses Storage.set except [game.save_score, parking.save_rides]
+claim never uses Storage.set except [game.save_score, parking.save_rides, parking.save_open_job]
 
 // What's entered is a score as it was worked out, under a job that was found to have one. With
 // what `save_score` requires, those are the open job and its ride's score.

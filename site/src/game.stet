@@ -66,9 +66,13 @@ fn foreman_for(choice: Job) -> Playback {
   Playback(moves_along(choice.plan().course.start, choice.plan().route), foreman_speed)
 }
 
-// The page opens partway through the foreman's ride, so that there's paint to see at once. For
+task begin {
+  if parking.job_left_open() is some(left) { open(left) } else { skip_ahead() }
+}
+
+// The welcome opens partway through the foreman's ride, so that there's paint to see at once. For
 // someone who has asked for less motion, it opens at the end.
-task skip_ahead {
+fn skip_ahead() {
   head_start = if Window.matches_media("(prefers-reduced-motion: reduce)") { 600.0 } else { 38.0 }
   pass_time(head_start)
 }
@@ -121,6 +125,7 @@ task save_on_leaving {
   loop {
     await Window.wait_for(["pagehide", "visibilitychange"])
     park()
+    if @mode != :welcome { parking.save_open_job(@job) }
     parking.save_rides()
   }
 }

@@ -126,8 +126,9 @@ test "whatever is showing at a reload, the player's rides come back, and none of
   tab.click(detour)
   wait(500ms)
 
-  // The second reload comes during the foreman's welcome.
   for _ in 0..2 { tab.reload() }
+  expect tab.texts(css("aside h2")) == [if detour == "Free ride" { detour } else { "Top coat" }]
+  expect tab.count(css("dialog")) == 0 and tab.is_visible("Show me")
   for (job, cells) in [("Double time", "84 of 180 cells"), ("Top coat", "24 of 120 cells")] {
     tab.click(job)
     expect tab.is_visible(cells)
@@ -147,4 +148,26 @@ test "each tab keeps its own ride of a job" {
     tab.click("Center line")
     expect figures(tab)[0] == score
   }
+}
+
+test "a reload returns to the job that was open, and a new tab opens on the welcome" {
+  set_time_limit(120s)
+  tab = open_job("Top coat")
+  lead_to(tab, 280, 280, 3s)
+  tab.reload()
+  expect tab.is_visible(role(:heading, "Top coat")) and figures(tab)[0] == "20"
+  expect not tab.is_visible("Start riding")
+
+  // The keys work at once, Space too.
+  tab.key_down("space")
+  expect tab.attribute("Hold to skid", "aria-pressed") == "true"
+  expect open_tab("/").is_visible("Start riding")
+}
+
+test "a reload during the welcome shows it again, and keeps none of the foreman's ride" {
+  tab = open_tab("/")
+  tab.reload()
+  expect tab.is_visible("Start riding")
+  tab.click("Free ride")
+  expect tab.is_disabled("Finish")
 }

@@ -32,3 +32,13 @@ pub fn save_rides() {
     toasts.show("This browser couldn't save your rides, so a reload would set them back.")
   }
 }
+
+// The job that was open before a reload. A new tab has none.
+pub fn job_left_open() -> Job? { Job.from_name(try Storage.get(:session, "open_job")) }
+
+pub fn save_open_job(job: Job) {
+  claim before Storage.set(area, _, _) { area == :session }
+
+  // If this fails, so does saving the rides, which tells the player.
+  _ = Storage.set(:session, "open_job", job.name)
+}

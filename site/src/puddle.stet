@@ -52,7 +52,8 @@ pub fn ground_at(puddles: [Puddle], point: Vector) -> Ground {
 
   // A puddle that no later one hides is the one that a tire meets.
   claim every at, puddle in puddles {
-    if puddle.covers(point) and every later in at + 1..puddles.size { not puddles[later].covers(point) } {
+    if puddle.covers(point)
+        and every later in at + 1..puddles.size { not puddles[later].covers(point) } {
       if puddle.paint is some(color) { result == :spill(color) } else { result == :water }
     }
   }

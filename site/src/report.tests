@@ -44,8 +44,9 @@ test "the best score outlasts a worse ride and a reload" {
   expect tab.texts(css(".report .score strong")) == ["57"] and tab.is_visible("Your best is 85.")
   tab.reload()
   expect first_jobs_stars(tab) == "2 stars"
-  tab.click("Start riding")
-  expect tab.is_visible(role(:heading, "There and back"))
+  other = open_tab("/")
+  other.click("Start riding")
+  expect other.is_visible(role(:heading, "There and back"))
 }
 
 test "finishing while pedaling stops the bicycle, and Escape gives it back standing still" {

@@ -91,7 +91,8 @@ test "by the curb too, a held pointer stops the bicycle within a lap" (
   from = Pose(xy(12.0 + F64(at.0) / 2.0, 12.0 + F64(at.1) / 2.0), F64(turn) / 40.0)
   (turned, last_moved) = hold_pointer(from, xy(F64(pointer.0), F64(pointer.1)) - xy(48, 48), 0, 20)
 
-  // A pointer on the sidewalk can slide it along a whole side of the square, which takes 25 seconds.
+  // A pointer on the sidewalk can slide it along a whole side of the square, which takes 25
+  // seconds.
   expect turned < 2.0 * pi and last_moved < 30.0
 }
 
