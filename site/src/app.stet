@@ -5,7 +5,7 @@ import ./controls
 import ./draw/poster { draw_poster }
 import ./game
 import ./help { Help }
-import ./jobs { Job }
+import ./town { TownJob }
 import ./panel { Stars, WorkOrder }
 import ./parking
 import ./records { Records }
@@ -22,7 +22,7 @@ claim never uses Storage.set except [game.save_score, parking.save_rides, parkin
 // What's entered is a score as it was worked out, under a job that was found to have one. With
 // what `save_score` requires, those are the open job and its ride's score.
 claim before Records.enter(_, job, score) {
-  Job.is_scored(job) returned true and Tally.score returned score
+  TownJob.is_scored(job) returned true and Tally.score returned score
 }
 
 // Only time moves a ride on, and it's proved not to while the print is showing.
@@ -36,7 +36,7 @@ view Page() {
     <header>
       <h1><span>"Wet Paint"</span>" Bicycle"</h1>
       <nav aria-label="Jobs">
-        for job in Job.all { <JobButton job={job}/> }
+        for job in TownJob.all { <JobButton job={job}/> }
       </nav>
     </header>
     <main class.welcoming={game.mode == :welcome}>
@@ -63,7 +63,7 @@ fn press_key(event: KeyEvent) {
   }
 }
 
-view JobButton(job: Job) {
+view JobButton(job: TownJob) {
   <button
     class="plain"
     aria-label={job.title}

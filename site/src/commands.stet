@@ -2,11 +2,11 @@
 import widgets/shortcuts
 import ./controls
 import ./game
-import ./jobs { Job }
+import ./town { TownJob }
 import ./keyboard { in_latin }
 
 pub type Command =
-  | open(Job)
+  | open(TownJob)
   | undo
   | start_over
   | watch

@@ -1,12 +1,12 @@
 import ./bicycle { Pose }
-import ./jobs { Job }
+import ./town { TownJob }
 import ./ride { replay }
 import ./rider { Controls, Rider }
 import ./route { moves_along }
 import ./vector { xy }
 
 test "after a skid, the forecast has just the marks that riding on makes" {
-  course = Job.double_time.plan().course
+  course = TownJob.double_time.plan().course
   var ride = replay(course, moves_along(course.start, [:ahead(140), :skid(30)]))
   forecast = Forecast(ride.bicycle, Aim { heading: 0.2 }, course.puddles)
   printed = ride.marks.size
@@ -16,7 +16,7 @@ test "after a skid, the forecast has just the marks that riding on makes" {
 }
 
 test "the forecast goes through water and fresh paint as the ride does" {
-  course = Job.top_coat.plan().course
+  course = TownJob.top_coat.plan().course
   var ride = replay(course, moves_along(course.start, [:ahead(500)]))
   forecast = Forecast(ride.bicycle, Aim { heading: 0 }, course.puddles)
   printed = ride.marks.size

@@ -4,7 +4,7 @@ import widgets/toasts
 import ./bicycle { Move }
 import ./controls
 import ./forecast { Aim }
-import ./jobs { Job }
+import ./town { TownJob }
 import ./parking
 import ./playback { Playback }
 import ./records { Records }
@@ -24,9 +24,9 @@ const foreman_speed = 170.0
 pub type Mode = welcome | riding | watching | handed_in
 
 pub var mode = Mode.welcome
-pub var job = Job.free_ride
-pub var ride = Ride(Job.free_ride.plan().course)
-var rider = Rider(Job.free_ride.plan().course.start)
+pub var job = TownJob.free_ride
+pub var ride = Ride(TownJob.free_ride.plan().course)
+var rider = Rider(TownJob.free_ride.plan().course.start)
 var foreman = foreman_for(:free_ride)
 var swept = SweptRides()
 
@@ -62,7 +62,7 @@ pub fn aim() -> Aim? {
   Aim { heading: @rider.heading, lead: controls.held.lead else controls.hovering }
 }
 
-fn foreman_for(choice: Job) -> Playback {
+fn foreman_for(choice: TownJob) -> Playback {
   Playback(moves_along(choice.plan().course.start, choice.plan().route), foreman_speed)
 }
 
@@ -77,7 +77,7 @@ fn skip_ahead() {
   pass_time(head_start)
 }
 
-pub fn open(choice: Job) {
+pub fn open(choice: TownJob) {
   park()
   @mode = :riding
   @job = choice
@@ -109,7 +109,7 @@ pub fn hand_in() {
 }
 
 // This is the only way to change the records.
-pub fn save_score(finished: Job, score: Percent) {
+pub fn save_score(finished: TownJob, score: Percent) {
   proved require @mode == :handed_in and finished == @job and finished != :free_ride
   proved require if @tally.score() returns earned { score == earned }
 
@@ -172,7 +172,7 @@ fn swap_ride(moves: [Move], notice: Str) {
   if kept is some(id) { offer_back(id, @job, notice) }
 }
 
-action offer_back(id: Size, swept_job: Job, notice: Text) {
+action offer_back(id: Size, swept_job: TownJob, notice: Text) {
   skip if running for id
 
   if await toasts.show_with_button(notice, "Bring it back", duration: 6s) {

@@ -1,5 +1,5 @@
 import test_tabs { BoundingBox, BrowserTab, css, open_blank_tab, wait }
-import ./jobs { Job }
+import ./town { TownJob }
 import ./playing { canvas, hold, lead_to, open_job }
 
 with test_tabs
@@ -98,7 +98,7 @@ const wide_windows = [
 
 test "any window that's wider than it's tall shows all that a job needs, without scrolling" {
   set_time_limit(120s)
-  tab = open_job(each(Job.all.filter(job => job.is_scored())).title)
+  tab = open_job(each(TownJob.all.filter(job => job.is_scored())).title)
   for (width, height) in wide_windows {
     tab.resize(width, height)
     expect_playable(tab, width, height)

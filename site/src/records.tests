@@ -5,7 +5,7 @@ import ./route { moves_along }
 
 with test_tabs
 
-fn best_in_list(tab: BrowserTab, job: Job) -> Text? {
+fn best_in_list(tab: BrowserTab, job: TownJob) -> Text? {
   tab.attribute(css(`nav [aria-label="` + job.title + `"]`), "aria-description")
 }
 
@@ -38,7 +38,7 @@ test "however a ride's score goes, the best is the highest that has been handed 
 
 test "on every job, a better ride replaces the best with just its score, and touches no other" {
   set_time_limit(120s)
-  jobs = Job.all.filter(job => job.is_scored())
+  jobs = TownJob.all.filter(job => job.is_scored())
   rides = Map.of(jobs, job => (job.name, moves_along(job.plan().course.start, job.plan().route)))
   var best = Map.of(jobs, job => (job.name, 89))
   tab = open_blank_tab()

@@ -7,7 +7,7 @@ import widgets/toasts
 import ./commands
 import ./draw/poster { draw_poster }
 import ./game
-import ./jobs { Job }
+import ./town { TownJob }
 import ./panel { Scoreboard }
 import ./score { stars_for }
 
@@ -73,7 +73,7 @@ pub view Report() {
 }
 
 view Choices() {
-  live next = Job.all.get(Int(game.job) + 1)
+  live next = TownJob.all.get(Int(game.job) + 1)
 
   <div class="choices">
     <button on.click={await save_print()}><Icon name={icons.download}/>"Save the print"</button>

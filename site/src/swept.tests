@@ -58,10 +58,10 @@ test "a swept ride stays away while the foreman rides, and is gone after a reloa
 }
 
 // A plain model of the rules in README.md.
-data Offer { job: Job, moves: List<Move>, has_notice: Bool = true }
+data Offer { job: TownJob, moves: List<Move>, has_notice: Bool = true }
 
 data Model {
-  job: Job = :center_line,
+  job: TownJob = :center_line,
   rides: Map<Text, List<Move>> = Map(),
   // The newest is first, as it is among the notices.
   swept: List<Offer> = [],
@@ -160,7 +160,7 @@ test "whatever the player does, each ride is where a plain model says, move for 
   }
 
   // No ride has been lost, so Undo alone gets through every one that's still swept.
-  for job in [Job.center_line, :free_ride] {
+  for job in [TownJob.center_line, :free_ride] {
     tab.click(job.title)
     model.job = job
     while tab.is_enabled("Undo") {

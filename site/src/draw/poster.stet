@@ -2,7 +2,7 @@
 import browser
 import ../camera { Camera, picture_height, picture_width }
 import ../guide { cell_size }
-import ../jobs { Job }
+import ../town { TownJob }
 import ../ride { Ride }
 import ../road { Road }
 import ../score { Tally, stars_for }
@@ -19,7 +19,7 @@ const caption_height = 104.0
 pub const width = picture.width + 2.0 * border
 pub const height = picture.height + 2.0 * border + caption_height
 
-pub fn draw_poster(pen: Pen, job: Job, ride: Ride, shows_faults: Bool) {
+pub fn draw_poster(pen: Pen, job: TownJob, ride: Ride, shows_faults: Bool) {
   // Every mark is drawn, oldest first, so that the color on top is the one that's scored.
   claim before draw_mark(_, mark) {
     ride.marks.get(draw_mark.calls.size) is some(due) and identical(mark, due)
@@ -66,7 +66,7 @@ fn draw_faults(pen: Pen, road: Road) {
   }
 }
 
-fn draw_caption(pen: Pen, job: Job, tally: Tally) {
+fn draw_caption(pen: Pen, job: TownJob, tally: Tally) {
   write_caption(pen, :left, border, job.title, "Wet Paint Bicycle")
   if not job.is_scored() { return }
   (headline, details) = describe(tally)

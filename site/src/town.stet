@@ -9,18 +9,18 @@ import ./route { Leg, track_of }
 import ./vector { Vector, polar, xy }
 import ./wheel { circumference }
 
-pub table Job    | title: Str {
-  center_line    | "Center line"
-  there_and_back | "There and back"
-  long_bend      | "The long bend"
-  double_time    | "Double time"
-  top_coat       | "Top coat"
-  zebra          | "Zebra crossing"
-  roundabouts    | "Roundabouts"
-  free_ride      | "Free ride"
+pub table TownJob | title: Str {
+  center_line     | "Center line"
+  there_and_back  | "There and back"
+  long_bend       | "The long bend"
+  double_time     | "Double time"
+  top_coat        | "Top coat"
+  zebra           | "Zebra crossing"
+  roundabouts     | "Roundabouts"
+  free_ride       | "Free ride"
 }
 
-pub fn Job.is_scored(self) -> Bool { self != :free_ride }
+pub fn TownJob.is_scored(self) -> Bool { self != :free_ride }
 
 // A word of advice that's chalked on the road.
 pub data Note { text: Text, at: Vector }
@@ -32,7 +32,7 @@ pub fn Plan.street(self) -> List<Vector> {
   if @course.guides.is_empty() { [] } else { track_of(@course.start, @route) }
 }
 
-pub fn Job.plan(self) -> Plan {
+pub fn TownJob.plan(self) -> Plan {
   match self {
     :center_line => center_line()
     :there_and_back => there_and_back()

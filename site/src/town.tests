@@ -5,19 +5,19 @@ import ./rider { Controls, Rider }
 import ./route { moves_along }
 import ./score { Tally, stars_for }
 
-fn tally_of(job: Job, route: [Leg]) -> Tally {
+fn tally_of(job: TownJob, route: [Leg]) -> Tally {
   course = job.plan().course
   replay(course, moves_along(course.start, route)).road.tally()
 }
 
 test "the foreman earns three stars on every job" {
-  for job in Job.all.filter(it => it.is_scored()) {
+  for job in TownJob.all.filter(it => it.is_scored()) {
     expect stars_for(tally_of(job, job.plan().route).score()) == 3
   }
 }
 
 test "no guide is under a puddle, where it couldn't be printed" {
-  for job in Job.all {
+  for job in TownJob.all {
     course = job.plan().course
     for guide in course.guides {
       for cell in guide.cells() { expect ground_at(course.puddles, cell.center()) == :dry }
@@ -30,12 +30,12 @@ test "without a skid, only 8 of Double time's 15 dashes get printed" {
 }
 
 test "riding too far back in Top coat loses the red dashes" {
-  route = Job.top_coat.plan().route + [Leg.ahead(280)]
+  route = TownJob.top_coat.plan().route + [Leg.ahead(280)]
   expect tally_of(:top_coat, route).coverage() == 40
 }
 
 // Leads the bicycle along the street with a pointer that wavers from side to side, as a hand does.
-fn score_by_hand(job: Job, waver: F64) -> Int {
+fn score_by_hand(job: TownJob, waver: F64) -> Int {
   plan = job.plan()
   var ride = Ride(plan.course), rider = Rider(plan.course.start)
   for step, place in plan.street()[1..] {
@@ -49,7 +49,13 @@ fn score_by_hand(job: Job, waver: F64) -> Int {
 }
 
 test "the controls are forgiving enough for a wavering hand, until the last job" {
-  for job in [Job.center_line, Job.there_and_back, Job.long_bend, Job.top_coat, Job.zebra] {
+  for job in [
+    TownJob.center_line,
+    TownJob.there_and_back,
+    TownJob.long_bend,
+    TownJob.top_coat,
+    TownJob.zebra,
+  ] {
     expect stars_for(score_by_hand(job, 5)) == 3
   }
 
@@ -58,7 +64,7 @@ test "the controls are forgiving enough for a wavering hand, until the last job"
 
 // A shore strays from its oval by 7% at most.
 test "each puddle reaches just to the shore that's drawn, and none hides another" {
-  for job in Job.all {
+  for job in TownJob.all {
     puddles = job.plan().course.puddles
     for puddle in puddles {
       ground: Ground = if puddle.paint is some(color) { :spill(color) } else { :water }
@@ -76,7 +82,7 @@ test "each puddle reaches just to the shore that's drawn, and none hides another
 
 // These sums are from before there was a workshop. They change with any mark's place or paint.
 test "the town's jobs give the marks and counts that they always have" {
-  found = Job.all.map(job => {
+  found = TownJob.all.map(job => {
     course = job.plan().course
     ride = replay(course, moves_along(course.start, job.plan().route))
     sum = ride.marks.sum(mark => {
