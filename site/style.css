@@ -33,7 +33,10 @@ body { background: none }
   flex-wrap: wrap;
   align-items: center;
   justify-content: space-between;
+  justify-self: center;
   gap: 0.5rem 1.5rem;
+  /* It reaches past a narrow square before it takes a second line. */
+  width: max(100%, min(100vw - 2.5rem, 74rem));
 }
 
 h1 {
@@ -67,7 +70,7 @@ nav button {
   gap: 0;
   width: auto;
   min-height: 2.6rem;
-  padding: 0.2rem 0.65rem;
+  padding: 0.2rem 0.5rem;
   border-radius: 8px;
   font-size: 0.85rem;
   font-weight: 600;
@@ -160,6 +163,9 @@ aside h2 { font-size: 1.5rem; font-weight: 800; line-height: 1.15 }
 .tires canvas { display: block; width: 100% }
 .tires figcaption { display: flex; justify-content: space-between; gap: 1rem; margin: 0; padding: 0.3rem 0.7rem; color: inherit; font-size: 0.8rem }
 .tires span:last-child { text-align: end }
+
+.counts { display: flex; flex-wrap: wrap; justify-content: space-between; gap: 0 0.75rem; margin: 0; padding: 0; list-style: none; font-variant-numeric: tabular-nums; font-weight: 600 }
+.counts li { margin: 0 }
 
 aside footer { display: flex; flex-wrap: wrap; gap: 0.5rem; margin-top: auto }
 aside footer button { flex: 1 1 auto; min-height: 2.6rem }

@@ -1,11 +1,12 @@
 import widgets/toasts
+import ./bench { Bench }
 import ./board { Board }
 import ./commands
 import ./controls
 import ./draw/poster { draw_poster }
 import ./game
 import ./help { Help }
-import ./town { TownJob }
+import ./jobs { Job, fixed_jobs }
 import ./panel { Stars, WorkOrder }
 import ./parking
 import ./records { Records }
@@ -17,33 +18,39 @@ import ./welcome { Welcome }
 
 // No handler saves anything but the score of a ride that's handed in, and this tab's own things.
 claim never uses Records.enter except [game.save_score]
-claim never uses Storage.set except [game.save_score, parking.save_rides, parking.save_open_job]
+claim never uses Storage.set except [game.save_score, parking.save_rides, parking.save_place]
 
 // What's entered is a score as it was worked out, under a job that was found to have one. With
 // what `save_score` requires, those are the open job and its ride's score.
 claim before Records.enter(_, job, score) {
-  TownJob.is_scored(job) returned true and Tally.score returned score
+  Job.is_scored(job) returned true and Tally.score returned score
 }
 
 // Only time moves a ride on, and it's proved not to while the print is showing.
 claim never uses Ride.advance except [game.pass_time, replay]
 
 // The print is always the open job's.
-claim before draw_poster(_, job, _, _) { job == game.job }
+claim before draw_poster(_, job, _, _, _) { job == game.job }
 
 view Page() {
   <div class="app light" on.keydown={press_key(event)} on.keyup={controls.release_key(event)}>
     <header>
       <h1><span>"Wet Paint"</span>" Bicycle"</h1>
       <nav aria-label="Jobs">
-        for job in TownJob.all { <JobButton job={job}/> }
+        for job in fixed_jobs() key job.key() { <JobButton job={job}/> }
       </nav>
     </header>
     <main class.welcoming={game.mode == :welcome}>
       <Board/>
       <Toolbar/>
       <aside>
-        if game.mode == :welcome { <Welcome/> } else { <WorkOrder/> }
+        if game.mode == :welcome {
+          <Welcome/>
+        } else if game.job == :workshop {
+          <Bench/>
+        } else {
+          <WorkOrder/>
+        }
       </aside>
     </main>
     if game.mode == :handed_in { <Report/> }
@@ -63,15 +70,15 @@ fn press_key(event: KeyEvent) {
   }
 }
 
-view JobButton(job: TownJob) {
+view JobButton(job: Job) {
   <button
     class="plain"
-    aria-label={job.title}
+    aria-label={job.title()}
     aria-description={game.records.best_for(job).map(best => "Your best is {best}.")}
     aria-current={job == game.job and game.mode != :welcome}
     on.click={commands.run(:open(job))}
   >
-    <span>{job.title}</span>
+    <span>{job.title()}</span>
     if job.is_scored() { <Stars count={game.records.stars(job)}/> }
   </button>
 }

@@ -2,11 +2,11 @@
 import widgets/shortcuts
 import ./controls
 import ./game
-import ./town { TownJob }
+import ./jobs { Job }
 import ./keyboard { in_latin }
 
 pub type Command =
-  | open(TownJob)
+  | open(Job)
   | undo
   | start_over
   | watch
@@ -32,7 +32,8 @@ var is_rewinding = false
 pub fn is_available(command: Command) -> Bool {
   match command {
     :undo => game.can_undo
-    :start_over | :hand_in => game.has_moved
+    :start_over => game.has_moved
+    :hand_in => game.has_moved and game.job != :workshop
     :take_over => game.is_foreman_riding
     else => true
   }

@@ -4,16 +4,18 @@ import widgets/toasts
 import ./bicycle { Move }
 import ./controls
 import ./forecast { Aim }
-import ./town { TownJob }
+import ./jobs { Job, Plan, fixed_jobs }
 import ./parking
 import ./playback { Playback }
 import ./records { Records }
 import ./ride { Ride, replay }
 import ./rider { Rider }
-import ./route { moves_along }
 import ./score { Percent }
+import ./step { rounded }
 import ./swept { SweptRides }
 import ./tire { sector_count }
+import ./town { TownJob }
+import ./workshop
 
 // Undo goes back half a turn of the front wheel.
 const moves_per_undo = sector_count / 2
@@ -24,10 +26,10 @@ const foreman_speed = 170.0
 pub type Mode = welcome | riding | watching | handed_in
 
 pub var mode = Mode.welcome
-pub var job = TownJob.free_ride
+pub var job = Job.town(:free_ride)
 pub var ride = Ride(TownJob.free_ride.plan().course)
 var rider = Rider(TownJob.free_ride.plan().course.start)
-var foreman = foreman_for(:free_ride)
+var foreman = foreman_for(TownJob.free_ride.plan())
 var swept = SweptRides()
 
 // This goes up whenever the ride is replaced, so that the board knows to paint it afresh.
@@ -37,7 +39,7 @@ live saved = storage.slot("records", Records {})
 
 pub live records = @saved.value
 pub live best_score = @records.best_for(@job)
-pub live plan = @job.plan()
+pub live plan = @job.plan(workshop.layout)
 pub live tally = @ride.road.tally()
 pub live is_foreman_riding = @mode is :welcome | :watching
 pub live has_moved = @mode == :riding and not @ride.moves.is_empty()
@@ -62,12 +64,15 @@ pub fn aim() -> Aim? {
   Aim { heading: @rider.heading, lead: controls.held.lead else controls.hovering }
 }
 
-fn foreman_for(choice: TownJob) -> Playback {
-  Playback(moves_along(choice.plan().course.start, choice.plan().route), foreman_speed)
-}
+fn foreman_for(orders: Plan) -> Playback { Playback(orders.moves(), foreman_speed) }
 
 task begin {
-  if parking.job_left_open() is some(left) { open(left) } else { skip_ahead() }
+  key = parking.key_left_open()
+  if fixed_jobs().first_where(it => it.key() == key) is some(left) {
+    open(left)
+  } else {
+    skip_ahead()
+  }
 }
 
 // The welcome opens partway through the foreman's ride, so that there's paint to see at once. For
@@ -77,7 +82,7 @@ fn skip_ahead() {
   pass_time(head_start)
 }
 
-pub fn open(choice: TownJob) {
+pub fn open(choice: Job) {
   park()
   @mode = :riding
   @job = choice
@@ -87,7 +92,7 @@ pub fn open(choice: TownJob) {
 pub fn watch_foreman() {
   park()
   @mode = :watching
-  @foreman = foreman_for(@job)
+  @foreman = foreman_for(@plan)
   show(Ride(@plan.course))
 }
 
@@ -101,7 +106,7 @@ pub fn hand_in() {
   proved require @mode is not :welcome | :watching
 
   // No score is too high or too low to count.
-  claim if old @job != :free_ride { save_score called }
+  claim if (old @job).is_scored() { save_score called }
 
   @mode = :handed_in
   controls.release_all()
@@ -109,8 +114,8 @@ pub fn hand_in() {
 }
 
 // This is the only way to change the records.
-pub fn save_score(finished: TownJob, score: Percent) {
-  proved require @mode == :handed_in and finished == @job and finished != :free_ride
+pub fn save_score(finished: Job, score: Percent) {
+  proved require @mode == :handed_in and finished == @job and finished.is_scored()
   proved require if @tally.score() returns earned { score == earned }
 
   @saved.change(it => it.enter(finished, score))
@@ -125,7 +130,7 @@ task save_on_leaving {
   loop {
     await Window.wait_for(["pagehide", "visibilitychange"])
     park()
-    if @mode != :welcome { parking.save_open_job(@job) }
+    if @mode != :welcome { parking.save_place(@job, workshop.layout) }
     parking.save_rides()
   }
 }
@@ -172,7 +177,7 @@ fn swap_ride(moves: [Move], notice: Str) {
   if kept is some(id) { offer_back(id, @job, notice) }
 }
 
-action offer_back(id: Size, swept_job: TownJob, notice: Text) {
+action offer_back(id: Size, swept_job: Job, notice: Text) {
   skip if running for id
 
   if await toasts.show_with_button(notice, "Bring it back", duration: 6s) {
@@ -191,5 +196,8 @@ pub fn pass_time(seconds: F64) {
     :handed_in => return
   }
 
-  for move in moves { @ride.advance(move) }
+  // What the workshop prints is then just what a job that's made of it will order.
+  for move in moves {
+    @ride.advance(if @job == :workshop { rounded(move) } else { move })
+  }
 }

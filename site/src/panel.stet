@@ -10,13 +10,13 @@ pub view WorkOrder() {
     <p class="eyebrow">
       if game.mode == :watching {
         "The foreman's ride"
-      } else if game.job.is_scored() {
-        "Work order {Int(game.job) + 1}"
+      } else if game.job is :town(job) and job.is_scored() {
+        "Work order {Int(job) + 1}"
       } else {
         "Day off"
       }
     </p>
-    <h2>{game.job.title}</h2>
+    <h2>{game.job.title()}</h2>
   </hgroup>
   <p class="brief">{game.plan.brief}</p>
   if game.job.is_scored() { <Scoreboard tally={game.tally}/> }

@@ -3,23 +3,24 @@ import json { Json }
 import widgets/toasts
 import ./bicycle { Move }
 import ./game
-import ./town { TownJob }
+import ./jobs { Job }
+import ./puddle_layout { Layout }
 
-// The keys are the jobs' names, so that what's saved can still be read if a job is dropped.
+// The keys are the jobs' own, so that what's saved can still be read if a job is dropped.
 data Rides { moves: Map<Text, List<Move>> = Map() }
 Rides is Json { is_saved = true }
 
 // Each tab keeps its own, so that a ride in one never replaces a ride in another.
 var rides = json.try_decode<Rides>(Storage.get(:session, "rides") else "") else Rides {}
 
-pub fn moves_for(job: TownJob) -> List<Move> { @rides.moves.get(job.name) else [] }
+pub fn moves_for(job: Job) -> List<Move> { @rides.moves.get(job.key()) else [] }
 
-pub fn leave(job: TownJob, take moves: List<Move>) {
+pub fn leave(job: Job, take moves: List<Move>) {
   // The foreman's ride is never kept as the player's, and no ride is kept under another job.
   proved require game.mode is not :welcome | :watching
   proved require job == game.job
 
-  @rides.moves[job.name] = moves
+  @rides.moves[job.key()] = moves
 }
 
 // This is not a slot, since a claim can't tell which area a slot writes to.
@@ -33,12 +34,18 @@ pub fn save_rides() {
   }
 }
 
-// The job that was open before a reload. A new tab has none.
-pub fn job_left_open() -> TownJob? { TownJob.from_name(try Storage.get(:session, "open_job")) }
+// The key of the job that was open before a reload. A new tab has none.
+pub fn key_left_open() -> Text? { Storage.get(:session, "open_job") }
 
-pub fn save_open_job(job: TownJob) {
+pub fn layout_left() -> Layout {
+  json.try_decode<Layout>(Storage.get(:session, "layout") else "") else Layout {}
+}
+
+// These are apart from the rides, which can grow too long to save.
+pub fn save_place(job: Job, layout: Layout) {
   claim before Storage.set(area, _, _) { area == :session }
 
-  // If this fails, so does saving the rides, which tells the player.
-  _ = Storage.set(:session, "open_job", job.name)
+  // If these fail, so does saving the rides, which tells the player.
+  _ = Storage.set(:session, "open_job", job.key())
+  _ = Storage.set(:session, "layout", json.encode(layout))
 }

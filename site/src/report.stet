@@ -7,7 +7,6 @@ import widgets/toasts
 import ./commands
 import ./draw/poster { draw_poster }
 import ./game
-import ./town { TownJob }
 import ./panel { Scoreboard }
 import ./score { stars_for }
 
@@ -27,7 +26,7 @@ pub view Report() {
 
     await next_draw()
     pen = document.element("canvas#print").get_context("2d") else return
-    draw_poster(pen, game.job, game.ride, @shows_faults)
+    draw_poster(pen, game.job, game.plan, game.ride, @shows_faults)
   }
 
   // If the dialog doesn't fit, the browser has scrolled past the verdict to the focused button.
@@ -73,13 +72,13 @@ pub view Report() {
 }
 
 view Choices() {
-  live next = TownJob.all.get(Int(game.job) + 1)
+  live next = game.job.next()
 
   <div class="choices">
     <button on.click={await save_print()}><Icon name={icons.download}/>"Save the print"</button>
     <button autofocus={@next is none} on.click={commands.run(:keep_riding)}>"Keep riding"</button>
     if @next is some(job) {
-      <button class="primary" autofocus on.click={commands.run(:open(job))}>
+      <button class="primary" autofocus on.click={commands.run(:open(:town(job)))}>
         "Next: {job.title}"
       </button>
     }
@@ -87,7 +86,7 @@ view Choices() {
 }
 
 fn save_print() {
-  name = "wet-paint-{game.job.name.replace("_", "-")}.png"
+  name = "wet-paint-{game.job.key().replace("_", "-")}.png"
   if await document.element("canvas#print").blob("image/png") is some(picture) {
     Files.download(File([picture], name, type: "image/png"))
   } else {

@@ -123,6 +123,16 @@ pub fn Road.paint(edit self, cell: Cell, color: Color) {
   @cells[cell] = after
 }
 
+// The top color of each cell that has paint.
+pub fn Road.painted(self) -> Map<Cell, Color> {
+  var painted = Map<Cell, Color>()
+  for cell, surface in @cells {
+    if surface.top is some(color) { painted[cell] = color }
+  }
+
+  painted
+}
+
 pub fn Road.tally(self) -> Tally {
   claim result.ordered == @cells.values().count(it => it.order is :guide(_))
   claim result.covered == @cells.values().count(it => it.is_covered())

@@ -34,9 +34,9 @@ pub fn moves_along(start: Pose, route: [Leg]) -> List<Move> {
 }
 
 // The places that the front wheel passes through.
-pub fn track_of(start: Pose, route: [Leg]) -> List<Vector> {
+pub fn track_of(start: Pose, moves: [Move]) -> List<Vector> {
   var track: List<Vector> = [start.rear], pose = copy start
-  for move in moves_along(start, route) {
+  for move in moves {
     pose = pose.steered(move.heading).rolled(patch_length)
     track.push(pose.front)
   }

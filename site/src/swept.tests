@@ -2,6 +2,7 @@ import json
 import random
 import test_tabs { BrowserTab, css, role, wait }
 import ./playing { color_at, figures, is_white, lead_to, open_job }
+import ./town { TownJob }
 
 with test_tabs
 

@@ -2,10 +2,11 @@
 import math { pi, tau }
 import ./bicycle { Pose }
 import ./guide { Guide, curved, straight }
+import ./jobs { Note, Plan }
 import ./paint { Color }
 import ./puddle { Puddle, spill, water }
 import ./ride { Course }
-import ./route { Leg, track_of }
+import ./route { Leg }
 import ./vector { Vector, polar, xy }
 import ./wheel { circumference }
 
@@ -21,16 +22,6 @@ pub table TownJob | title: Str {
 }
 
 pub fn TownJob.is_scored(self) -> Bool { self != :free_ride }
-
-// A word of advice that's chalked on the road.
-pub data Note { text: Text, at: Vector }
-
-pub data Plan { brief: Text, course: Course, route: List<Leg>, notes: List<Note> = [] }
-
-// The line of fresh tar that the markings go on. A square with no guides has none.
-pub fn Plan.street(self) -> List<Vector> {
-  if @course.guides.is_empty() { [] } else { track_of(@course.start, @route) }
-}
 
 pub fn TownJob.plan(self) -> Plan {
   match self {
@@ -79,11 +70,13 @@ fn ring(
 // A loop that comes back along the line that it left by.
 fn about_turn() -> List<Leg> { [:left(56, 60), :right(56, 300), :left(56, 60)] }
 
+pub const center_line_start = Pose(xy(90, 280), 0)
+
 fn center_line() -> Plan {
   Plan {
     brief: "Ride straight through the white spill. Its patch comes round once in every turn of the wheel. Stop after the last guide.",
     course: Course {
-      start: Pose(xy(90, 280), 0),
+      start: center_line_start,
       puddles: [spill(:white, xy(160, 280), 40, 38)],
       guides: lane(:white, xy(256, 280), 7),
     },

@@ -3,7 +3,7 @@ import browser
 import math { pi }
 import ../camera { Camera }
 import ../guide { Guide }
-import ../town { Note }
+import ../jobs { Note }
 import ../puddle { Puddle }
 import ../vector { Vector, xy }
 import ./pen { Pen, line, oval, placed, trace_path }

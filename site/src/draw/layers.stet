@@ -1,7 +1,7 @@
 // The parts of the picture that are too costly to draw in every frame.
 import browser
 import ../camera { Camera }
-import ../town { Plan }
+import ../jobs { Plan }
 import ../wheel { Mark }
 import ./course { draw_guide, draw_note, draw_puddle }
 import ./marks { draw_mark }

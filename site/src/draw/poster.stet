@@ -2,7 +2,7 @@
 import browser
 import ../camera { Camera, picture_height, picture_width }
 import ../guide { cell_size }
-import ../town { TownJob }
+import ../jobs { Job, Plan }
 import ../ride { Ride }
 import ../road { Road }
 import ../score { Tally, stars_for }
@@ -19,7 +19,7 @@ const caption_height = 104.0
 pub const width = picture.width + 2.0 * border
 pub const height = picture.height + 2.0 * border + caption_height
 
-pub fn draw_poster(pen: Pen, job: TownJob, ride: Ride, shows_faults: Bool) {
+pub fn draw_poster(pen: Pen, job: Job, plan: Plan, ride: Ride, shows_faults: Bool) {
   // Every mark is drawn, oldest first, so that the color on top is the one that's scored.
   claim before draw_mark(_, mark) {
     ride.marks.get(draw_mark.calls.size) is some(due) and identical(mark, due)
@@ -29,13 +29,13 @@ pub fn draw_poster(pen: Pen, job: TownJob, ride: Ride, shows_faults: Bool) {
 
   // The figures underneath are this ride's.
   claim before describe(tally) { tally == ride.road.tally() }
-  claim if job != :free_ride { describe called and write_caption(align: :right) called }
+  claim if job.is_scored() { describe called and write_caption(align: :right) called }
 
   // The caption has this job's title on the left, and those figures on the right.
   claim write_caption(align: :left) called
   claim before write_caption(_, align, _, headline, details) {
     if align == :left {
-      headline == job.title
+      headline == job.title()
     } else {
       any describe(_) returned words { words.0 == headline and words.1 == details }
     }
@@ -44,7 +44,7 @@ pub fn draw_poster(pen: Pen, job: TownJob, ride: Ride, shows_faults: Bool) {
   (ground, paint) = (blank(picture.width, picture.height), blank(picture.width, picture.height))
   look_through(ground, picture)
   look_through(paint, picture)
-  draw_scenery(ground, job.plan().street())
+  draw_scenery(ground, plan.street())
   for puddle in ride.course.puddles { draw_puddle(ground, puddle) }
   for mark in ride.marks { draw_mark(paint, mark) }
   if shows_faults { draw_faults(paint, ride.road) }
@@ -66,8 +66,8 @@ fn draw_faults(pen: Pen, road: Road) {
   }
 }
 
-fn draw_caption(pen: Pen, job: TownJob, tally: Tally) {
-  write_caption(pen, :left, border, job.title, "Wet Paint Bicycle")
+fn draw_caption(pen: Pen, job: Job, tally: Tally) {
+  write_caption(pen, :left, border, job.title(), "Wet Paint Bicycle")
   if not job.is_scored() { return }
   (headline, details) = describe(tally)
   write_caption(pen, :right, width - border, headline, details)

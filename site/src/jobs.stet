@@ -1,0 +1,66 @@
+// All that can be open on the square.
+import ./bicycle { Move }
+import ./puddle_layout { Layout }
+import ./ride { Course }
+import ./route { Leg, moves_along, track_of }
+import ./town { TownJob, center_line_start }
+import ./vector { Vector }
+
+pub type Job = town(TownJob) | workshop
+
+pub fn Job.title(self) -> Str {
+  match self {
+    :town(job) => job.title
+    :workshop => "Workshop"
+  }
+}
+
+// A job's ride and its best are saved under this.
+pub fn Job.key(self) -> Text {
+  match self {
+    :town(job) => job.name
+    :workshop => "workshop"
+  }
+}
+
+// What the row of jobs offers.
+pub fn fixed_jobs() -> List<Job> { TownJob.all.map(job => Job.town(job)) + [Job.workshop] }
+
+pub fn Job.is_scored(self) -> Bool {
+  claim result == (self != :town(:free_ride) and self != :workshop)
+
+  match self {
+    :town(job) => job.is_scored()
+    :workshop => false
+  }
+}
+
+// The job that a print leads on to.
+pub fn Job.next(self) -> TownJob? {
+  if self is :town(job) { TownJob.all.get(Int(job) + 1) } else { none }
+}
+
+// Only the workshop has the layout's puddles.
+pub fn Job.plan(self, layout: Layout) -> Plan {
+  match self {
+    :town(job) => job.plan()
+    :workshop => Plan {
+      brief: "Spill some paint, ride through it, and make a job of what you print.",
+      course: Course { start: center_line_start, puddles: layout.poured(), guides: [] },
+      route: [],
+    }
+  }
+}
+
+// A word of advice that's chalked on the road.
+pub data Note { text: Text, at: Vector }
+
+pub data Plan { brief: Text, course: Course, route: List<Leg>, notes: List<Note> = [] }
+
+// What the foreman rides.
+pub fn Plan.moves(self) -> List<Move> { moves_along(@course.start, @route) }
+
+// The line of fresh tar that the markings go on. A square with no guides has none.
+pub fn Plan.street(self) -> List<Vector> {
+  if @course.guides.is_empty() { [] } else { track_of(@course.start, @moves()) }
+}
