@@ -164,11 +164,35 @@ aside h2 { font-size: 1.5rem; font-weight: 800; line-height: 1.15 }
 .tires figcaption { display: flex; justify-content: space-between; gap: 1rem; margin: 0; padding: 0.3rem 0.7rem; color: inherit; font-size: 0.8rem }
 .tires span:last-child { text-align: end }
 
-.counts { display: flex; flex-wrap: wrap; justify-content: space-between; gap: 0 0.75rem; margin: 0; padding: 0; list-style: none; font-variant-numeric: tabular-nums; font-weight: 600 }
-.counts li { margin: 0 }
-
 aside footer { display: flex; flex-wrap: wrap; gap: 0.5rem; margin-top: auto }
 aside footer button { flex: 1 1 auto; min-height: 2.6rem }
+
+/* The workshop */
+
+.bench-title { display: flex; flex-wrap: wrap; align-items: center; justify-content: space-between; gap: 0.3rem }
+.bench-title button { padding-inline: 0.6rem }
+.puddle-tools { display: flex; flex-wrap: wrap; gap: 0.6rem }
+.puddle-tools > div { display: flex; flex: 1 1 auto }
+.puddle-tools button { flex: 1 1 auto; padding-inline: 0.4rem }
+.puddle-tools :is(.swatches, .edits) { gap: 0.35rem }
+.puddle-tools .swatches { min-width: 11.5rem }
+.puddle-tools .segmented { min-width: 8rem }
+.puddle-tools :is(.edits, p) { width: 100% }
+.puddle-tools p { display: flex; flex-wrap: wrap; justify-content: space-between; gap: 0 0.5rem; color: var(--muted-foreground); font-size: 0.8rem }
+
+.swatches button {
+  display: grid;
+  flex-basis: 0;
+  place-content: center;
+  min-height: 2.25rem;
+  border-radius: 8px;
+  box-shadow: inset 0 0 0 1px rgb(43 47 58 / 0.3);
+  color: var(--paper);
+}
+
+.swatches [aria-pressed="true"] { box-shadow: inset 0 0 0 3px var(--asphalt), inset 0 0 0 5px white }
+.counts { display: flex; flex-wrap: wrap; justify-content: space-between; gap: 0 0.5rem; margin: 0; padding: 0; list-style: none; font-variant-numeric: tabular-nums; font-weight: 600 }
+.counts li { margin: 0 }
 
 /* The finished print */
 

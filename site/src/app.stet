@@ -1,6 +1,6 @@
 import widgets/toasts
 import ./bench { Bench }
-import ./board { Board }
+import ./board { Board, press_layout_key }
 import ./commands
 import ./controls
 import ./draw/poster { draw_poster }
@@ -62,7 +62,9 @@ view Page() {
 fn press_key(event: KeyEvent) {
   // Space belongs to a button that has the focus. The board hears it for itself.
   if event.code == "Space" and not event.target_is_self { return }
-  if controls.press_key(event) {
+  if game.mode == :laying_out {
+    if not press_layout_key(event) { commands.press_key(event) }
+  } else if controls.press_key(event) {
     if game.is_foreman_riding and not event.repeat { game.take_over() }
     Window.focus("board")
   } else {

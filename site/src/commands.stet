@@ -13,6 +13,8 @@ pub type Command =
   | take_over
   | hand_in
   | keep_riding
+  | lay_out
+  | ride
   | help
   | close_help
 
@@ -35,6 +37,7 @@ pub fn is_available(command: Command) -> Bool {
     :start_over => game.has_moved
     :hand_in => game.has_moved and game.job != :workshop
     :take_over => game.is_foreman_riding
+    :lay_out | :ride => game.job == :workshop
     else => true
   }
 }
@@ -60,6 +63,8 @@ pub fn run(command: Command) {
     :take_over => game.take_over()
     :hand_in => game.hand_in()
     :keep_riding => game.open(game.job)
+    :lay_out => game.set_laying_out(true)
+    :ride => game.set_laying_out(false)
     :help => {
       controls.release_all()
       @shows_help = true

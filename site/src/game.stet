@@ -23,7 +23,8 @@ const moves_per_undo = sector_count / 2
 const foreman_speed = 170.0
 
 // The foreman rides to welcome the player, and again when the player asks to watch.
-pub type Mode = welcome | riding | watching | handed_in
+// Only the workshop has laying out.
+pub type Mode = welcome | riding | laying_out | watching | handed_in
 
 pub var mode = Mode.welcome
 pub var job = Job.town(:free_ride)
@@ -42,8 +43,8 @@ pub live best_score = @records.best_for(@job)
 pub live plan = @job.plan(workshop.layout)
 pub live tally = @ride.road.tally()
 pub live is_foreman_riding = @mode is :welcome | :watching
-pub live has_moved = @mode == :riding and not @ride.moves.is_empty()
-pub live can_undo = @has_moved or (@mode == :riding and @swept.latest(@job) is not none)
+pub live has_moved = @mode is :riding | :laying_out and not @ride.moves.is_empty()
+pub live can_undo = @mode == :riding and (@has_moved or @swept.latest(@job) is not none)
 
 pub live is_skidding = if @mode == :riding {
   controls.held.is_skidding
@@ -70,6 +71,7 @@ task begin {
   key = parking.key_left_open()
   if fixed_jobs().first_where(it => it.key() == key) is some(left) {
     open(left)
+    if left == :workshop { set_laying_out(parking.was_laying_out()) }
   } else {
     skip_ahead()
   }
@@ -84,9 +86,25 @@ fn skip_ahead() {
 
 pub fn open(choice: Job) {
   park()
-  @mode = :riding
+  is_riding_it = choice == @job and @mode == :riding
+  @mode = if choice == :workshop and not is_riding_it { :laying_out } else { :riding }
   @job = choice
   show(replay(@plan.course, parking.moves_for(choice)))
+}
+
+pub fn set_laying_out(is_laying_out: Bool) {
+  proved require @job == :workshop
+
+  @mode = if is_laying_out { :laying_out } else { :riding }
+  @rider = Rider(@ride.bicycle.pose)
+  controls.release_all()
+}
+
+// Makes the same moves on the workshop's present layout.
+pub fn ride_again() {
+  proved require @mode == :laying_out
+
+  show(replay(@plan.course, @ride.moves))
 }
 
 pub fn watch_foreman() {
@@ -130,7 +148,7 @@ task save_on_leaving {
   loop {
     await Window.wait_for(["pagehide", "visibilitychange"])
     park()
-    if @mode != :welcome { parking.save_place(@job, workshop.layout) }
+    if @mode != :welcome { parking.save_place(@job, workshop.layout, @mode == :laying_out) }
     parking.save_rides()
   }
 }
@@ -156,13 +174,13 @@ pub fn undo() {
 
 pub fn start_over() {
   // The foreman's ride is never swept, or it would be offered back as the player's.
-  proved require @mode == :riding
+  proved require @mode is :riding | :laying_out
 
   swap_ride([], "The square is swept clean.")
 }
 
 fn bring_back(id: Size) {
-  proved require @mode == :riding
+  proved require @mode is :riding | :laying_out
 
   swap_ride(@swept.take_back(@job, id), "The other ride is swept away.")
   offer_back.stop_for(id)
@@ -170,7 +188,7 @@ fn bring_back(id: Size) {
 
 // Puts other moves in place of the player's ride, which is kept and offered back.
 fn swap_ride(moves: [Move], notice: Str) {
-  proved require @mode == :riding
+  proved require @mode is :riding | :laying_out
 
   kept = if @has_moved { some(@swept.keep(@job, @ride.moves)) } else { none }
   show(replay(@plan.course, moves))
@@ -193,7 +211,7 @@ pub fn pass_time(seconds: F64) {
   moves = match @mode {
     :riding => @rider.ride_for(seconds, controls.held, @ride.bicycle.pose)
     :welcome | :watching => @foreman.play_for(seconds)
-    :handed_in => return
+    :laying_out | :handed_in => return
   }
 
   // What the workshop prints is then just what a job that's made of it will order.

@@ -45,7 +45,7 @@ pub fn Job.plan(self, layout: Layout) -> Plan {
   match self {
     :town(job) => job.plan()
     :workshop => Plan {
-      brief: "Spill some paint, ride through it, and make a job of what you print.",
+      brief: "Ride through your paint. There's no score, and whatever you print can become a job.",
       course: Course { start: center_line_start, puddles: layout.poured(), guides: [] },
       route: [],
     }

@@ -37,15 +37,18 @@ pub fn save_rides() {
 // The key of the job that was open before a reload. A new tab has none.
 pub fn key_left_open() -> Text? { Storage.get(:session, "open_job") }
 
+pub fn was_laying_out() -> Bool { Storage.get(:session, "is_laying_out") == "true" }
+
 pub fn layout_left() -> Layout {
   json.try_decode<Layout>(Storage.get(:session, "layout") else "") else Layout {}
 }
 
 // These are apart from the rides, which can grow too long to save.
-pub fn save_place(job: Job, layout: Layout) {
+pub fn save_place(job: Job, layout: Layout, is_laying_out: Bool) {
   claim before Storage.set(area, _, _) { area == :session }
 
   // If these fail, so does saving the rides, which tells the player.
   _ = Storage.set(:session, "open_job", job.key())
   _ = Storage.set(:session, "layout", json.encode(layout))
+  _ = Storage.set(:session, "is_laying_out", "{is_laying_out}")
 }

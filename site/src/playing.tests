@@ -52,3 +52,29 @@ pub fn lead_to(tab: BrowserTab, x: F64, y: F64, time: Duration) {
 
 // The score, the coverage and the cost of stray marks.
 pub fn figures(tab: BrowserTab) -> List<Text> { tab.texts(css(".score strong, .scoreboard dd")) }
+
+// The workshop's painted cells and moves.
+pub fn counts(tab: BrowserTab) -> List<Text> { tab.texts(css(".counts li")) }
+
+pub fn drag_on_square(tab: BrowserTab, from: (F64, F64), to: (F64, F64)) {
+  point_to(tab, from.0, from.1)
+  tab.pointer_down()
+  point_to(tab, to.0, to.1)
+  tab.pointer_up()
+}
+
+// It's spilled in a corner and dragged from there, so that it can go on top of another.
+pub fn add_puddle(tab: BrowserTab, paint: Str, across: Int, x: F64, y: F64) {
+  tab.click(paint)
+  tab.click("{across} across")
+  drag_on_square(tab, (940, 20), (x, y))
+}
+
+// Rides through a small white puddle in the workshop, as far as a place on the center line.
+pub fn ride_dashes(x: F64) -> BrowserTab {
+  tab = open_job("Workshop")
+  add_puddle(tab, "White", 40, 160, 280)
+  tab.click("Ride")
+  lead_to(tab, x, 280, 8s)
+  tab
+}

@@ -5,6 +5,8 @@ import ./vector { Vector, polar, xy }
 // An oval of paint or water, with a slightly wavy shore. It never runs out.
 pub data Puddle { center: Vector, half_size: Vector, paint: Color? }
 
+pub const water_css: Literal = "#3d5a70"
+
 // The shore strays from the oval by no more than this part of its size.
 const waviness = 0.07
 

@@ -11,7 +11,13 @@ pub view Toolbar() {
     <Tool command={:start_over} label="Start over" shortcut="R">
       <Icon name={icons.rotate_ccw}/>
     </Tool>
-    <p class="hint">"Press on the road to lead the bicycle, or use the arrow keys."</p>
+    <p class="hint">
+      if game.mode == :laying_out {
+        "The arrow keys move the ringed puddle, and Delete removes it."
+      } else {
+        "Press on the road to lead the bicycle, or use the arrow keys."
+      }
+    </p>
     <Tool command={:help} label="Help" shortcut="?"><Icon name={icons.life_buoy}/></Tool>
   </div>
 }
@@ -32,6 +38,7 @@ view Tool(command: Command, label: Str, shortcut: Str, children: view()) {
 view SkidButton() {
   <button
     class="skid"
+    disabled={game.mode == :laying_out}
     aria-pressed={game.is_skidding}
     on.keydown={_ = controls.press_key(event)}
     on.contextmenu={event.prevent_default()}

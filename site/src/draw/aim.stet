@@ -1,6 +1,8 @@
 // The forecast: a faint line for each wheel, and a pair of rails where the next dashes will fall.
 import browser
+import math { tau }
 import ../forecast { Forecast }
+import ../puddle_layout { RoundPuddle }
 import ../rider { lead_gap }
 import ../tire { rib_count }
 import ../vector { Vector }
@@ -38,4 +40,17 @@ fn draw_track(pen: Pen, track: [Vector], color: Str) {
 pub fn draw_lead(pen: Pen, place: Vector) {
   disc(pen, "rgb(255 255 255 / 0.14)", place, lead_gap)
   disc(pen, frame_color, place, 2)
+}
+
+// Rings the puddle that's selected in the workshop.
+pub fn draw_selection(pen: Pen, puddle: RoundPuddle) {
+  pen.save()
+  pen.stroke_style = frame_color
+  pen.line_width = 3
+  pen.line_cap = :butt
+  pen.set_line_dash([8, 5])
+  pen.begin_path()
+  pen.arc(puddle.center().x, puddle.center().y, puddle.radius() * 1.07 + 5.0, 0, tau)
+  pen.stroke()
+  pen.restore()
 }

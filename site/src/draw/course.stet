@@ -4,7 +4,7 @@ import math { pi }
 import ../camera { Camera }
 import ../guide { Guide }
 import ../jobs { Note }
-import ../puddle { Puddle }
+import ../puddle { Puddle, water_css }
 import ../vector { Vector, xy }
 import ./pen { Pen, line, oval, placed, trace_path }
 
@@ -31,7 +31,7 @@ pub fn draw_puddle(pen: Pen, puddle: Puddle) {
   pen.stroke_style = "rgb(10 14 24 / 0.35)"
   pen.line_width = 4
   pen.stroke()
-  pen.fill_style = puddle.paint?.css else "#3d5a70"
+  pen.fill_style = puddle.paint?.css else water_css
   pen.fill()
   pen.clip()
   if puddle.paint is none { draw_ripples(pen, puddle) } else { draw_gloss(pen, puddle) }

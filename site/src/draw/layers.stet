@@ -14,11 +14,17 @@ pub fn Layers.new(camera: Camera, plan: Plan) -> Layers {
   (ground, paint) = (blank(camera.width, camera.height), blank(camera.width, camera.height))
   look_through(ground, camera)
   look_through(paint, camera)
-  draw_scenery(ground, plan.street())
-  for guide in plan.course.guides { draw_guide(ground, guide) }
-  for puddle in plan.course.puddles { draw_puddle(ground, puddle) }
-  for note in plan.notes { draw_note(ground, note, camera) }
-  Layers { camera, ground, paint }
+  layers = Layers { camera, ground, paint }
+  layers.lay_ground(plan)
+  layers
+}
+
+// This covers whatever ground was there before.
+pub fn Layers.lay_ground(self, plan: Plan) {
+  draw_scenery(@ground, plan.street())
+  for guide in plan.course.guides { draw_guide(@ground, guide) }
+  for puddle in plan.course.puddles { draw_puddle(@ground, puddle) }
+  for note in plan.notes { draw_note(@ground, note, @camera) }
 }
 
 // Draws the marks that have been added to the list since the last call.
