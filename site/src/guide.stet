@@ -1,4 +1,5 @@
 // The markings that the town orders, and the grid of cells that they're scored on.
+import ./outline { outlines_of }
 import ./paint { Color }
 import ./vector { Vector, polar, xy }
 
@@ -18,11 +19,19 @@ fn index_at(distance: F64) -> Int {
 
 pub fn Cell.center(self) -> Vector { xy(F64(@column) + 0.5, F64(@row) + 0.5) * cell_size }
 
+pub fn Cell.toward(self, way: (Int, Int)) -> Cell {
+  Cell { column: @column + way.0, row: @row + way.1 }
+}
+
+// The town's guides are bands, and a player's are the cells that a ride painted.
+pub data Guide { color: Color, shape: Shape }
+pub type Shape = band(Band) | traced(Set<Cell>)
+
 // One dash or bar: a band with square ends, which follows a line through some points.
-pub data Guide { color: Color, spine: List<Vector>, width: F64 = guide_width }
+pub data Band { spine: List<Vector>, width: F64 = guide_width }
 
 pub fn straight(color: Color, from: Vector, to: Vector, width: F64 = guide_width) -> Guide {
-  Guide { color, spine: [from, to], width }
+  Guide { color, shape: :band(Band { spine: [from, to], width }) }
 }
 
 pub fn curved(color: Color, center: Vector, radius: F64, from: F64, to: F64) -> Guide {
@@ -31,11 +40,32 @@ pub fn curved(color: Color, center: Vector, radius: F64, from: F64, to: F64) -> 
     center + polar(from + (to - from) * F64(i) / F64(pieces), radius)
   })
 
-  Guide { color, spine }
+  Guide { color, shape: :band(Band { spine }) }
 }
 
-// The cells whose centers are in the band, once it's grown by a margin on every side.
+// The cells whose centers are in the guide, once it's grown by a margin on every side.
 pub fn Guide.cells(self, margin: F64 = 0.0) -> Set<Cell> {
+  match @shape {
+    :band(band) => band.cells(margin)
+    :traced(cells) => if margin == 0.0 { cells } else { grown(cells, index_at(margin)) }
+  }
+}
+
+// Growing them across and then down takes in the diagonals.
+fn grown(cells: Set<Cell>, reach: Int) -> Set<Cell> {
+  var wider = Set<Cell>(), taller = Set<Cell>()
+  for cell in cells {
+    for shift in -reach..=reach { wider.add(cell.toward((shift, 0))) }
+  }
+
+  for cell in wider {
+    for shift in -reach..=reach { taller.add(cell.toward((0, shift))) }
+  }
+
+  taller
+}
+
+fn Band.cells(self, margin: F64) -> Set<Cell> {
   var cells = Set<Cell>()
   for i in 1..@spine.size {
     // Pieces overlap a little where they join, so that a bend leaves no gap between them.
@@ -67,8 +97,15 @@ fn cells_beside(from: Vector, to: Vector, reach: F64) -> List<Cell> {
   cells
 }
 
+pub fn Guide.outlines(self) -> List<List<Vector>> {
+  match @shape {
+    :band(band) => [band.outline()]
+    :traced(cells) => outlines_of(cells)
+  }
+}
+
 // The corners of the band, up its left side and back down its right.
-pub fn Guide.outline(self) -> List<Vector> {
+fn Band.outline(self) -> List<Vector> {
   var left = List<Vector>(), right = List<Vector>()
   for i, point in @spine {
     along = @spine[min(i + 1, @spine.size - 1)] - @spine[max(i - 1, 0)]

@@ -21,7 +21,8 @@ test "a curved guide has no gaps" {
 
 expect cell_at(xy(-0.5, 7.9)) == Cell { column: -1, row: 1 }
 
-expect straight(:red, xy(0, 4), xy(32, 4)).outline() == [xy(0, 0), xy(32, 0), xy(32, 8), xy(0, 8)]
+expect straight(:red, xy(0, 4), xy(32, 4)).outlines()
+  == [[xy(0, 0), xy(32, 0), xy(32, 8), xy(0, 8)]]
 
 // This tries each cell in a wide square round the guide, and skips those that are just on its edge.
 test "at any slant, a guide has the cells whose centers are in its band" (x: u8, y: u8, turn: u8) {
@@ -35,6 +36,21 @@ test "at any slant, a guide has the cells whose centers are in its band" (x: u8,
       (ahead, aside) = (dx * angle.cos() + dy * angle.sin(), dy * angle.cos() - dx * angle.sin())
       outside = max((ahead - 15.0).abs() - 15.0, aside.abs() - 4.0) - margin
       if outside.abs() > 1e-6 { expect cells.has(Cell { column, row }) == (outside < 0.0) }
+    }
+  }
+}
+
+type Near = Int where -6 <= it <= 6
+
+test "a traced guide's margin is two cells, diagonals included" (places: List<(Near, Near)>) {
+  cells = Set.of(places.map(((column, row)) => Cell { column, row }))
+  guide = Guide { color: :red, shape: :traced(cells) }
+  with_margin = guide.cells(margin: leeway)
+  expect guide.cells() == cells
+  for row in -10..=10 {
+    for column in -10..=10 {
+      is_near = places.any(place => max((place.0 - column).abs(), (place.1 - row).abs()) <= 2)
+      expect with_margin.has(Cell { column, row }) == is_near
     }
   }
 }

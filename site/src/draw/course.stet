@@ -10,8 +10,13 @@ import ./pen { Pen, line, oval, placed, trace_path }
 
 pub fn draw_guide(pen: Pen, guide: Guide) {
   pen.save()
-  trace_path(pen, guide.outline())
-  pen.close_path()
+  pen.begin_path()
+  for outline in guide.outlines() {
+    pen.move_to(outline[0].x, outline[0].y)
+    for point in outline[1..] { pen.line_to(point.x, point.y) }
+    pen.close_path()
+  }
+
   pen.fill_style = guide.color.css
   pen.global_alpha = 0.15
   pen.fill()
