@@ -89,7 +89,7 @@ Where the ticket is silent, this is what was decided:
   no print. Undo is off while laying out, since it would take back moves and not puddles.
 - Steering in the workshop is rounded to a 32,768th of a circle, as it's ridden.
 - A name's characters are Unicode's, so an accent that's typed separately counts as one.
-- The order in which puddles were added tells two jobs apart only where different paints may overlap.
+- The order in which puddles were added tells two jobs apart only where they overlap, or nearly do.
 - A job that's made or received again keeps its place in the list, and the ride that it had.
 - Removing a job closes it in every tab, which goes on to the town's first job without a star.
 - A link is taken out of the address once it's been read, so a reload doesn't open it again.

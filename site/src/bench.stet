@@ -28,7 +28,7 @@ pub view Bench() {
     <Tires/>
   }
   <ul class="counts">
-    <li>{game.ride.road.painted().size.with_noun("painted cell", "painted cells")}</li>
+    <li>{game.ride.painted_cells().with_noun("painted cell", "painted cells")}</li>
     <li>{game.ride.moves.size.with_noun("move", "moves")}</li>
   </ul>
 }

@@ -1,9 +1,10 @@
 // All that can be open on the square.
 import ./bicycle { Move }
+import ./design { bare_course }
 import ./puddle_layout { Layout }
 import ./ride { Course }
 import ./route { Leg, moves_along, track_of }
-import ./town { TownJob, center_line_start }
+import ./town { TownJob }
 import ./vector { Vector }
 
 pub type Job = town(TownJob) | workshop
@@ -46,7 +47,7 @@ pub fn Job.plan(self, layout: Layout) -> Plan {
     :town(job) => job.plan()
     :workshop => Plan {
       brief: "Ride through your paint. There's no score, and whatever you print can become a job.",
-      course: Course { start: center_line_start, puddles: layout.poured(), guides: [] },
+      course: bare_course(layout),
       route: [],
     }
   }

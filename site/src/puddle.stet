@@ -31,6 +31,12 @@ pub fn Puddle.covers(self, point: Vector) -> Bool {
   distance <= 1.0 + waviness and distance <= @reach(offset.angle())
 }
 
+// If this is false, no place is in both.
+pub fn Puddle.may_overlap(self, other: Puddle) -> Bool {
+  radii = max(@half_size.x, @half_size.y) + max(other.half_size.x, other.half_size.y)
+  (@center - other.center).length() <= radii * (1.0 + waviness)
+}
+
 // Points along the shore, for drawing it just where `covers` has it.
 pub fn Puddle.shore(self) -> List<Vector> {
   count = 60

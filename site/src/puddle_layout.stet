@@ -77,3 +77,16 @@ pub fn Layout.grabbed(self, place: Vector, reach: F64, selected: Size?) -> Size?
   could_be_hidden = @puddles[at].radius() <= @puddles[top].radius()
   if could_be_hidden and @puddles[at].poured().covers(place) { at } else { top }
 }
+
+// The same puddles, in an order that depends on when they were added only where they overlap.
+pub fn Layout.sorted(self) -> Layout {
+  var left = copy @puddles, sorted = Layout {}
+  while not left.is_empty() {
+    lowest = List.filled_by(left.size, at => at)
+      .filter(at => not left[..at].any(under => under.poured().may_overlap(left[at].poured())))
+    first = lowest.min_by(at => (left[at].x, left[at].y)) else panic("nothing is under the first")
+    _ = sorted.add(left.remove(first))
+  }
+
+  sorted
+}

@@ -1,4 +1,5 @@
 import json
+import ./puddle { ground_at }
 
 fn white(breadth: Breadth, x: F64, y: F64) -> RoundPuddle {
   RoundPuddle.near(:white, breadth, xy(x, y))
@@ -49,5 +50,29 @@ test "a saved layout is refused if a puddle is off the grid or over the curb" {
   for (x, is_read) in [(24, true), (16, false), (25, false), (936, true), (944, false)] {
     saved = `{"puddles":[{"breadth":"small","y":280,"x":` + "{x}" + `}]}`
     expect (json.try_decode<Layout>(saved) is not none) == is_read
+  }
+}
+
+type Few = List<(Color?, Breadth, u8, u8)> where it.size <= 12
+
+test "sorting a layout changes no ground, and undoes a swap of puddles that are apart" (few: Few) {
+  layout = Layout {
+    puddles: few.map(((paint, breadth, x, y)) => RoundPuddle.near(paint, breadth, xy(2.0 * F64(x), F64(y)))),
+  }
+
+  sorted = layout.sorted()
+  expect sorted.puddles.size == few.size and sorted.sorted() == sorted
+  (before, after) = (layout.poured(), sorted.poured())
+  for puddle in before {
+    for point in puddle.shore() {
+      place = point + (puddle.center - point) * 0.01
+      expect ground_at(after, place) == ground_at(before, place)
+    }
+  }
+
+  for at in 1..few.size {
+    var swapped = copy layout
+    swapped.puddles.swap(at - 1, at)
+    if not before[at - 1].may_overlap(before[at]) { expect swapped.sorted() == sorted }
   }
 }

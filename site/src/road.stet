@@ -123,14 +123,14 @@ pub fn Road.paint(edit self, cell: Cell, color: Color) {
   @cells[cell] = after
 }
 
-// The top color of each cell that has paint.
-pub fn Road.painted(self) -> Map<Cell, Color> {
-  var painted = Map<Cell, Color>()
+// The cells that have a color on top.
+pub fn Road.cells_topped(self, color: Color) -> Set<Cell> {
+  var found = Set<Cell>()
   for cell, surface in @cells {
-    if surface.top is some(color) { painted[cell] = color }
+    if surface.top == color { found.add(cell) }
   }
 
-  painted
+  found
 }
 
 pub fn Road.tally(self) -> Tally {

@@ -1,0 +1,55 @@
+// What a player's job is made of. Its guides aren't kept, but come from riding its moves again.
+import unicode
+import ./bicycle { Move }
+import ./guide { Guide }
+import ./paint { Color }
+import ./puddle_layout { Layout }
+import ./ride { Course, replay }
+import ./step { Step, move_of }
+import ./town { center_line_start }
+
+pub const longest_name = 30
+pub const least_cells = 40
+pub const most_moves = 2400
+
+// Two jobs are the same job if their designs are equal.
+pub data Design { layout: Layout, steps: List<Step> } where steps.size <= most_moves
+
+pub type Name = Text where 1 <= it.char_count() <= longest_name
+
+// A job that's been made or received, and is ready to keep.
+pub data Draft { name: Name, design: Design }
+
+pub fn bare_course(layout: Layout) -> Course {
+  Course { start: center_line_start, puddles: layout.poured(), guides: [] }
+}
+
+pub fn Design.moves(self) -> List<Move> { @steps.map(step => move_of(step)) }
+
+// Each cell that the moves paint is a guide cell, which orders its top color.
+pub fn Design.course(self) -> Course {
+  bare = bare_course(@layout)
+  road = replay(bare, @moves()).road
+  guides = Color.all.map(color => Guide { color, shape: :traced(road.cells_topped(color)) })
+  Course { ..bare, guides }
+}
+
+pub type Fault = no_name | long_name | little_paint | long_ride
+
+// All that stands in the way of making a job.
+pub fn faults_of(typed_name: Str, painted_cells: Int, moves: Int) -> List<Fault> {
+  length = unicode.trim(typed_name).char_count()
+  var faults = List<Fault>()
+  if length == 0 { faults.push(:no_name) }
+  if length > longest_name { faults.push(:long_name) }
+  if painted_cells < least_cells { faults.push(:little_paint) }
+  if moves > most_moves { faults.push(:long_ride) }
+  faults
+}
+
+// Every job comes from here, whether it's made in the workshop or read from a link.
+pub fn draft_of(typed_name: Str, layout: Layout, steps: [Step]) -> Draft? {
+  ride = replay(bare_course(layout), steps.map(step => move_of(step)))
+  if not faults_of(typed_name, ride.painted_cells(), steps.size).is_empty() { return none }
+  Draft { name: unicode.trim(typed_name), design: Design { layout: layout.sorted(), steps } }
+}

@@ -1,0 +1,102 @@
+import random
+import ./guide { Cell }
+import ./puddle_layout { Breadth, RoundPuddle }
+import ./road { Order }
+import ./score { Tally }
+import ./step { step_nearest }
+import ./vector { xy }
+
+pub fn layout_of(puddles: [(Color?, Breadth, Int, Int)]) -> Layout {
+  Layout { puddles: puddles.map(((paint, breadth, x, y)) => RoundPuddle { paint, breadth, x, y }) }
+}
+
+pub fn dashes_layout() -> Layout { layout_of([(:white, :small, 160, 280)]) }
+
+pub fn straight_on(moves: Size) -> List<Step> {
+  List.filled(moves, step_nearest(Move { heading: 0 }))
+}
+
+// Twelve puddles, and a ride with curves and skids that soon meets the curb and slides along it.
+pub fn tangle(seed: Int, moves: Size) -> (Layout, List<Step>) {
+  var rng = random.new(seed), layout = Layout {}
+  _ = layout.add(RoundPuddle.near(:yellow, :medium, xy(160, 280)))
+  for i in 1..12 {
+    place = xy(rng.float() * 960.0, rng.float() * 560.0)
+    _ = layout.add(RoundPuddle.near(Color.all.get(i % 5), Breadth.all[rng.below(3)], place))
+  }
+
+  var steps = straight_on(100), heading = 0.0, turn = 0.0, is_skidding = false
+  while steps.size < moves {
+    if steps.size % 50 == 0 {
+      (turn, is_skidding) = ((rng.float() - 0.5) / 20.0, rng.below(5) == 0)
+    }
+
+    heading += turn
+    steps.push(step_nearest(Move { heading, is_skidding }))
+  }
+
+  (layout, steps)
+}
+
+fn design_of(layout: Layout, steps: [Step]) -> Design {
+  (draft_of("A job", layout, steps) else panic("it's within the limits")).design
+}
+
+fn tally_after(design: Design, moves: Size) -> Tally {
+  replay(design.course(), straight_on(moves).map(step => move_of(step))).road.tally()
+}
+
+test "Dashes has 160 guide cells in four dashes, and two more dashes are 80 strays" {
+  dashes = design_of(dashes_layout(), straight_on(251))
+  expect dashes.course().guides.sum(guide => guide.outlines().size) == 4
+  expect tally_after(dashes, 156) == Tally { ordered: 160, covered: 80, stray: 0 }
+  expect tally_after(dashes, 346) == Tally { ordered: 160, covered: 160, stray: 80 }
+}
+
+test "red on top of white orders 80 cells of each" {
+  layout = layout_of([(:white, :medium, 160, 280), (:red, :small, 160, 280)])
+  guides = design_of(layout, straight_on(156)).course().guides
+  expect guides.map(guide => (guide.color, guide.cells().size))
+    == [(:white, 80), (:yellow, 0), (:blue, 0), (:red, 80)]
+}
+
+test "a job needs 40 painted cells, and at most 2,400 moves" {
+  expect [39, 40].map(cells => faults_of("a", cells, 2400)) == [[:little_paint], []]
+  expect faults_of("", 0, 2401) == [:no_name, :little_paint, :long_ride]
+  for (moves, is_made) in [(0, false), (61, false), (106, true), (2400, true), (2401, false)] {
+    expect (draft_of("a", dashes_layout(), straight_on(moves)) is not none) == is_made
+  }
+}
+
+fn name_from(typed: Str) -> Text? { draft_of(typed, dashes_layout(), straight_on(106))?.name }
+
+expect name_from(" Ёж & <b>#1 ") == "Ёж & <b>#1"
+expect name_from("   ") is none and name_from("\u{3000}\u{a0}\t") is none
+expect name_from("a".repeat(31)) is none and name_from(" {"😀".repeat(30)} ") == "😀".repeat(30)
+
+test "the same puddles make the same job in any order, unless that changes which is on top" {
+  white = (some(Color.white), Breadth.medium, 160, 280)
+  red = (some(Color.red), Breadth.small, 160, 280)
+  far = (some(Color.blue), Breadth.small, 80, 80)
+  designs = [[white, red, far], [white, far, red], [far, white, red], [red, white, far]].map(
+    puddles => design_of(layout_of(puddles), straight_on(156))
+  )
+  expect designs.map(design => design == designs[0]) == [true, true, true, false]
+}
+
+test "a job orders just what the workshop's ride painted, and its foreman scores 100" {
+  set_time_limit(120s)
+  (layout, steps) = tangle(each(0..12), 2400)
+  design = design_of(layout, steps)
+  in_workshop = replay(bare_course(layout), design.moves())
+  foreman = replay(design.course(), design.moves())
+  expect foreman.marks == in_workshop.marks
+
+  var tops = Map<Cell, Color>()
+  for mark in in_workshop.marks { tops[guide.cell_at(mark.at)] = mark.dab.color }
+  expect in_workshop.painted_cells() == tops.size
+  expect foreman.road.tally() == Tally { ordered: tops.size, covered: tops.size, stray: 0 }
+  for cell, color in tops {
+    expect foreman.road.surface(cell).order == Order.guide(color)
+  }
+}
