@@ -87,7 +87,8 @@ Where the ticket is silent, this is what was decided:
 
 - The workshop opens on laying out, except that a reload leaves it as it was. It has no foreman and
   no print. Undo is off while laying out, since it would take back moves and not puddles.
-- Steering in the workshop is rounded to a 32,768th of a circle, as it's ridden.
+- Steering is rounded to a 32,768th of a circle as it's ridden, in the workshop and on made jobs.
+  Otherwise a waver that's too small to see could tip a straight line's marks into the next cells.
 - A name's characters are Unicode's, so an accent that's typed separately counts as one.
 - The order in which puddles were added tells two jobs apart only where they overlap, or nearly do.
 - A job that's made or received again keeps its place in the list, and the ride that it had.

@@ -138,7 +138,7 @@ aside {
 }
 
 aside :is(h2, p, dl) { margin: 0 }
-aside h2 { font-size: 1.5rem; font-weight: 800; line-height: 1.15 }
+aside h2 { overflow-wrap: anywhere; font-size: 1.5rem; font-weight: 800; line-height: 1.15 }
 .eyebrow { font-size: 0.72rem; font-weight: 700; letter-spacing: 0.12em; text-transform: uppercase }
 
 .scoreboard { display: grid; gap: 0.5rem; font-variant-numeric: tabular-nums }
@@ -193,6 +193,9 @@ aside footer button { flex: 1 1 auto; min-height: 2.6rem }
 .swatches [aria-pressed="true"] { box-shadow: inset 0 0 0 3px var(--asphalt), inset 0 0 0 5px white }
 .counts { display: flex; flex-wrap: wrap; justify-content: space-between; gap: 0 0.5rem; margin: 0; padding: 0; list-style: none; font-variant-numeric: tabular-nums; font-weight: 600 }
 .counts li { margin: 0 }
+
+dialog.naming { width: min(100vw - 2rem, 26rem); background: var(--paper) }
+.naming :is(h2, p) { margin: 0 }
 
 /* The finished print */
 

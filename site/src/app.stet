@@ -7,6 +7,7 @@ import ./draw/poster { draw_poster }
 import ./game
 import ./help { Help }
 import ./jobs { Job, fixed_jobs }
+import ./naming { Naming }
 import ./panel { Stars, WorkOrder }
 import ./parking
 import ./records { Records }
@@ -15,10 +16,12 @@ import ./ride { Ride, replay }
 import ./score { Tally }
 import ./toolbar { Toolbar }
 import ./welcome { Welcome }
+import ./your_jobs
 
-// No handler saves anything but the score of a ride that's handed in, and this tab's own things.
+// No handler saves anything but the score of a ride that's handed in, a job that's kept,
+// and this tab's own things.
 claim never uses Records.enter except [game.save_score]
-claim never uses Storage.set except [game.save_score, parking.save_rides, parking.save_place]
+claim never uses Storage.set except [game.save_score, parking.save_rides, parking.save_place, your_jobs.keep_and_open]
 
 // What's entered is a score as it was worked out, under a job that was found to have one. With
 // what `save_score` requires, those are the open job and its ride's score.
@@ -54,7 +57,8 @@ view Page() {
       </aside>
     </main>
     if game.mode == :handed_in { <Report/> }
-    if commands.shows_help { <Help/> }
+    if commands.dialog == :help { <Help/> }
+    if commands.dialog == :naming and game.job == :workshop { <Naming/> }
     <toasts.ToastList/>
   </div>
 }

@@ -1,6 +1,7 @@
 // The workshop's panel, beside the square.
 import icons { Icon }
 import ./commands
+import ./design { most_moves }
 import ./game
 import ./paint { Color }
 import ./puddle { water_css }
@@ -29,8 +30,13 @@ pub view Bench() {
   }
   <ul class="counts">
     <li>{game.ride.painted_cells().with_noun("painted cell", "painted cells")}</li>
-    <li>{game.ride.moves.size.with_noun("move", "moves")}</li>
+    <li class.danger={game.ride.moves.size > most_moves}>{game.ride.moves.size.with_noun("move", "moves")}</li>
   </ul>
+  <footer>
+    <button class="primary" on.click={commands.run(:name_job)}>
+      <Icon name={icons.clipboard_list}/>"Make it a job"
+    </button>
+  </footer>
 }
 
 view PuddleTools() {

@@ -114,11 +114,11 @@ fn animate(canvas: HTMLCanvasElement) {
   pen = canvas.get_context("2d") else return
   var last_frame = await Window.next_frame()
   loop {
-    (camera, job) = (camera_for(canvas), game.job)
+    (camera, job) = (camera_for(canvas), game.job.key())
     canvas.width = camera.width
     canvas.height = camera.height
     var layers = Layers(camera, game.plan), drawn: Scene? = none
-    while camera == camera_for(canvas) and job == game.job {
+    while camera == camera_for(canvas) and job == game.job.key() {
       if drawn is some(last) and last.layout != @scene.layout { layers.lay_ground(game.plan) }
       if drawn?.edition != @scene.edition { layers.wipe_paint() }
       if drawn != @scene { draw(pen, edit layers, @scene) }

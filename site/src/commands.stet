@@ -15,8 +15,9 @@ pub type Command =
   | keep_riding
   | lay_out
   | ride
+  | name_job
   | help
-  | close_help
+  | close_dialog
 
 pub const keyed: List<shortcuts.Command<Command>> = [
   shortcuts.Command { id: :undo, label: "Undo half a turn", keys: "z" },
@@ -25,7 +26,10 @@ pub const keyed: List<shortcuts.Command<Command>> = [
   shortcuts.Command { id: :help, label: "Show this help", keys: "?" },
 ]
 
-pub var shows_help = false
+// The print is a dialog too, but that goes by the game's mode.
+pub type Dialog = help | naming
+
+pub var dialog: Dialog? = none
 var listener = shortcuts.Listener()
 
 // Whether Undo's key has had moves to take back ever since it went down.
@@ -37,7 +41,7 @@ pub fn is_available(command: Command) -> Bool {
     :start_over => game.has_moved
     :hand_in => game.has_moved and game.job != :workshop
     :take_over => game.is_foreman_riding
-    :lay_out | :ride => game.job == :workshop
+    :lay_out | :ride | :name_job => game.job == :workshop
     else => true
   }
 }
@@ -56,7 +60,10 @@ pub fn press_key(event: KeyEvent) {
 pub fn run(command: Command) {
   if not is_available(command) { return }
   match command {
-    :open(job) => game.open(job)
+    :open(job) => {
+      @dialog = none
+      game.open(job)
+    }
     :undo => game.undo()
     :start_over => game.start_over()
     :watch => game.watch_foreman()
@@ -65,13 +72,16 @@ pub fn run(command: Command) {
     :keep_riding => game.open(game.job)
     :lay_out => game.set_laying_out(true)
     :ride => game.set_laying_out(false)
-    :help => {
-      controls.release_all()
-      @shows_help = true
-    }
-    :close_help => @shows_help = false
+    :name_job => show(:naming)
+    :help => show(:help)
+    :close_dialog => @dialog = none
   }
 
   // If the focus stayed on a button, Space would press it again in place of a skid.
   Window.focus("board")
+}
+
+fn show(choice: Dialog) {
+  controls.release_all()
+  @dialog = choice
 }

@@ -16,6 +16,7 @@ import ./swept { SweptRides }
 import ./tire { sector_count }
 import ./town { TownJob }
 import ./workshop
+import ./your_jobs
 
 // Undo goes back half a turn of the front wheel.
 const moves_per_undo = sector_count / 2
@@ -69,7 +70,8 @@ fn foreman_for(orders: Plan) -> Playback { Playback(orders.moves(), foreman_spee
 
 task begin {
   key = parking.key_left_open()
-  if fixed_jobs().first_where(it => it.key() == key) is some(left) {
+  jobs = fixed_jobs() + your_jobs.all.map(made => Job.made(made))
+  if jobs.first_where(it => it.key() == key) is some(left) {
     open(left)
     if left == :workshop { set_laying_out(parking.was_laying_out()) }
   } else {
@@ -214,8 +216,8 @@ pub fn pass_time(seconds: F64) {
     :laying_out | :handed_in => return
   }
 
-  // What the workshop prints is then just what a job that's made of it will order.
+  // What the workshop prints is then just what its job will order, and the same line prints it again.
   for move in moves {
-    @ride.advance(if @job == :workshop { rounded(move) } else { move })
+    @ride.advance(if @job is :town(_) { move } else { rounded(move) })
   }
 }

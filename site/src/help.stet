@@ -11,7 +11,7 @@ pub view Help() {
     id="help"
     class="help"
     aria-label="How to play"
-    on.close={commands.run(:close_help)}
+    on.close={commands.run(:close_dialog)}
   >
     <h2>"How to play"</h2>
     <div class="columns">
@@ -51,6 +51,6 @@ pub view Help() {
         <shortcuts.Sheet commands={commands.keyed}/>
       </div>
     </div>
-    <footer><button class="primary" on.click={commands.run(:close_help)}>"Got it"</button></footer>
+    <footer><button class="primary" on.click={commands.run(:close_dialog)}>"Got it"</button></footer>
   </dialog.Dialog>
 }

@@ -3,16 +3,18 @@ import ./bicycle { Move }
 import ./design { bare_course }
 import ./puddle_layout { Layout }
 import ./ride { Course }
-import ./route { Leg, moves_along, track_of }
+import ./route { Route, track_of }
+import ./shelf { MadeJob }
 import ./town { TownJob }
 import ./vector { Vector }
 
-pub type Job = town(TownJob) | workshop
+pub type Job = town(TownJob) | workshop | made(MadeJob)
 
 pub fn Job.title(self) -> Str {
   match self {
     :town(job) => job.title
     :workshop => "Workshop"
+    :made(job) => job.name
   }
 }
 
@@ -21,6 +23,7 @@ pub fn Job.key(self) -> Text {
   match self {
     :town(job) => job.name
     :workshop => "workshop"
+    :made(job) => "made_{job.number}"
   }
 }
 
@@ -33,6 +36,7 @@ pub fn Job.is_scored(self) -> Bool {
   match self {
     :town(job) => job.is_scored()
     :workshop => false
+    :made(_) => true
   }
 }
 
@@ -48,7 +52,12 @@ pub fn Job.plan(self, layout: Layout) -> Plan {
     :workshop => Plan {
       brief: "Ride through your paint. There's no score, and whatever you print can become a job.",
       course: bare_course(layout),
-      route: [],
+      route: :recorded([]),
+    }
+    :made(job) => Plan {
+      brief: "This order was traced from a ride. Follow the street through the spills, and print each guide in its color.",
+      course: job.design.course(),
+      route: :recorded(job.design.moves()),
     }
   }
 }
@@ -56,10 +65,10 @@ pub fn Job.plan(self, layout: Layout) -> Plan {
 // A word of advice that's chalked on the road.
 pub data Note { text: Text, at: Vector }
 
-pub data Plan { brief: Text, course: Course, route: List<Leg>, notes: List<Note> = [] }
+pub data Plan { brief: Text, course: Course, route: Route, notes: List<Note> = [] }
 
 // What the foreman rides.
-pub fn Plan.moves(self) -> List<Move> { moves_along(@course.start, @route) }
+pub fn Plan.moves(self) -> List<Move> { @route.moves(@course.start) }
 
 // The line of fresh tar that the markings go on. A square with no guides has none.
 pub fn Plan.street(self) -> List<Vector> {

@@ -12,6 +12,8 @@ pub view WorkOrder() {
         "The foreman's ride"
       } else if game.job is :town(job) and job.is_scored() {
         "Work order {Int(job) + 1}"
+      } else if game.job is :made(_) {
+        "One of your jobs"
       } else {
         "Day off"
       }

@@ -1,6 +1,9 @@
 // Steps and questions that the page tests share.
+import json
 import test_tabs { BrowserTab, TestColor, css, open_tab, wait }
 import ./camera { picture_width, sidewalk }
+import ./puddle_layout { Layout }
+import ./step { Step, move_of }
 
 pub const canvas = css("#board")
 
@@ -77,4 +80,28 @@ pub fn ride_dashes(x: F64) -> BrowserTab {
   tab.click("Ride")
   lead_to(tab, x, 280, 8s)
   tab
+}
+
+pub fn make_job(tab: BrowserTab, name: Str) {
+  tab.click("Make it a job")
+  tab.type("Name", name)
+  tab.click("Make the job")
+  wait(200ms)
+}
+
+pub fn make_dashes() -> BrowserTab {
+  tab = ride_dashes(600)
+  make_job(tab, "Dashes")
+  tab
+}
+
+pub fn title(tab: BrowserTab) -> Text { tab.texts(css("aside h2"))[0] }
+
+// Opens the workshop on a layout and a ride, which would take too long to make by hand.
+pub fn open_workshop_on(tab: BrowserTab, layout: Layout, steps: [Step]) {
+  tab.store(:session, "layout", json.encode(layout))
+  tab.store(:session, "rides", json.fill(`{"moves":{"workshop":?}}`, steps.map(step => move_of(step))))
+  tab.visit("/")
+  tab.set_frame_rate(10)
+  tab.click("Workshop")
 }

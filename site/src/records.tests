@@ -1,7 +1,6 @@
 import json
 import test_tabs { BrowserTab, css, open_blank_tab, wait }
 import ./playing { figures, hold, open_job }
-import ./route { moves_along }
 
 with test_tabs
 
@@ -39,7 +38,7 @@ test "however a ride's score goes, the best is the highest that has been handed 
 test "on every job, a better ride replaces the best with just its score, and touches no other" {
   set_time_limit(120s)
   jobs = TownJob.all.filter(job => job.is_scored())
-  rides = Map.of(jobs, job => (job.name, moves_along(job.plan().course.start, job.plan().route)))
+  rides = Map.of(jobs, job => (job.name, job.plan().moves()))
   var best = Map.of(jobs, job => (job.name, 89))
   tab = open_blank_tab()
   tab.store(:session, "rides", `{"moves":` + json.encode(rides) + `}`)

@@ -1,12 +1,14 @@
 // What the player sees on handing in a ride: the print, and the inspector's verdict.
 import browser
 import icons { Icon }
+import unicode
 import extra/zoomable { Zoomable }
 import widgets/dialog
 import widgets/toasts
 import ./commands
 import ./draw/poster { draw_poster }
 import ./game
+import ./jobs { Job }
 import ./panel { Scoreboard }
 import ./score { stars_for }
 
@@ -86,10 +88,17 @@ view Choices() {
 }
 
 fn save_print() {
-  name = "wet-paint-{game.job.key().replace("_", "-")}.png"
+  name = file_name(game.job)
   if await document.element("canvas#print").blob("image/png") is some(picture) {
     Files.download(File([picture], name, type: "image/png"))
   } else {
     toasts.show("This browser couldn't make the picture.", kind: :error)
   }
+}
+
+// A player's name for a job can have anything in it, so only its words go in the file's.
+fn file_name(job: Job) -> Text {
+  name = if job is :made(made) { unicode.lower(made.name) } else { job.key() }
+  words = unicode.split_where(name, char => char == '_' or not unicode.is_word_char(char))
+  "wet-paint-{words.filter(word => not word.is_empty()).join("-")}.png"
 }

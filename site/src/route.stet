@@ -11,6 +11,16 @@ pub type Leg =
   | right(radius: F64, degrees: F64)
   | toward(Vector)
 
+// The town gives its foreman directions, and a player's job has the very moves that made it.
+pub type Route = legs(List<Leg>) | recorded(List<Move>)
+
+pub fn Route.moves(self, start: Pose) -> List<Move> {
+  match self {
+    :legs(legs) => moves_along(start, legs)
+    :recorded(moves) => moves
+  }
+}
+
 pub fn moves_along(start: Pose, route: [Leg]) -> List<Move> {
   var moves = List<Move>(), pose = copy start, heading = start.heading
   for leg in route {

@@ -80,7 +80,7 @@ fn center_line() -> Plan {
       puddles: [spill(:white, xy(160, 280), 40, 38)],
       guides: lane(:white, xy(256, 280), 7),
     },
-    route: [:ahead(806)],
+    route: :legs([:ahead(806)]),
     notes: [
       Note { text: "through here", at: xy(160, 216) },
       Note { text: "stop", at: xy(884, 216) },
@@ -100,13 +100,13 @@ fn there_and_back() -> Plan {
       ],
       guides: lane(:white, xy(304, 180), 5) + lane(:yellow, xy(128, 380), 6),
     },
-    route: [
+    route: :legs([
       :toward(xy(150, 172)),
       :toward(xy(186, 180)),
       :toward(xy(800, 180)),
       :right(100, 180),
       :toward(xy(62, 380)),
-    ],
+    ]),
     notes: [Note { text: "wash", at: xy(796, 100) }],
   }
 }
@@ -126,7 +126,7 @@ fn long_bend() -> Plan {
       guides: ring(:blue, center, radius, blue, 1, 8, 28)
         + ring(:white, center, radius, white, 1, 8, 28),
     },
-    route: [:right(radius, 144)],
+    route: :legs([:right(radius, 144)]),
   }
 }
 
@@ -138,7 +138,7 @@ fn double_time() -> Plan {
       puddles: [spill(:yellow, xy(144, 280), 30, 40)],
       guides: lane(:yellow, xy(240, 280), 15, length: 24, spacing: 48),
     },
-    route: [:ahead(140), :skid(48), :ahead(664)],
+    route: :legs([:ahead(140), :skid(48), :ahead(664)]),
     notes: [Note { text: "skid about here", at: xy(236, 216) }],
   }
 }
@@ -155,7 +155,7 @@ fn top_coat() -> Plan {
       ],
       guides: lane(:red, xy(216, 280), 3, length: 48) + lane(:white, xy(504, 280), 2, length: 48),
     },
-    route: [Leg.ahead(710)] + about_turn() + [Leg.toward(xy(452, 280))],
+    route: :legs([Leg.ahead(710)] + about_turn() + [Leg.toward(xy(452, 280))]),
     notes: [Note { text: "turn round", at: xy(840, 150) }],
   }
 }
@@ -174,7 +174,7 @@ fn zebra() -> Plan {
         + [water(xy(130, 280), 216, 200), water(xy(830, 280), 216, 200)],
       guides: lane(:white, xy(360, 280), 6, length: 24, width: 48, spacing: 48),
     },
-    route,
+    route: :legs(route),
   }
 }
 
@@ -200,7 +200,7 @@ fn roundabouts() -> Plan {
   Plan {
     brief: "The rear wheel cuts inside the front. Ride each outer ring counterclockwise, so each tire finds its own spill. Go a little wide, and round twice.",
     course,
-    route: [:ahead(170), :left(outer, 720), :ahead(460), :left(outer, 630)],
+    route: :legs([:ahead(170), :left(outer, 720), :ahead(460), :left(outer, 630)]),
   }
 }
 
@@ -222,6 +222,6 @@ fn free_ride() -> Plan {
   Plan {
     brief: "No guides and no score. Loop through the colors, skid, wash, and make a print of your own.",
     course: Course { start: Pose(center + xy(0, 60), -pi / 2.0), puddles, guides: [] },
-    route: route + [Leg.ahead(220)],
+    route: :legs(route + [Leg.ahead(220)]),
   }
 }

@@ -2,12 +2,12 @@ import ./paint { Ground }
 import ./puddle { ground_at }
 import ./ride { Ride, replay }
 import ./rider { Controls, Rider }
-import ./route { moves_along }
+import ./route { Route }
 import ./score { Tally, stars_for }
 
-fn tally_of(job: TownJob, route: [Leg]) -> Tally {
+fn tally_of(job: TownJob, route: Route) -> Tally {
   course = job.plan().course
-  replay(course, moves_along(course.start, route)).road.tally()
+  replay(course, route.moves(course.start)).road.tally()
 }
 
 test "the foreman earns three stars on every job" {
@@ -26,12 +26,12 @@ test "no guide is under a puddle, where it couldn't be printed" {
 }
 
 test "without a skid, only 8 of Double time's 15 dashes get printed" {
-  expect tally_of(:double_time, [:ahead(850)]).coverage() == 100 * 8 / 15
+  expect tally_of(:double_time, :legs([:ahead(850)])).coverage() == 100 * 8 / 15
 }
 
 test "riding too far back in Top coat loses the red dashes" {
-  route = TownJob.top_coat.plan().route + [Leg.ahead(280)]
-  expect tally_of(:top_coat, route).coverage() == 40
+  :legs(legs) = TownJob.top_coat.plan().route else panic("the town gives directions")
+  expect tally_of(:top_coat, :legs(legs + [Leg.ahead(280)])).coverage() == 40
 }
 
 // Leads the bicycle along the street with a pointer that wavers from side to side, as a hand does.
@@ -83,8 +83,7 @@ test "each puddle reaches just to the shore that's drawn, and none hides another
 // These sums are from before there was a workshop. They change with any mark's place or paint.
 test "the town's jobs give the marks and counts that they always have" {
   found = TownJob.all.map(job => {
-    course = job.plan().course
-    ride = replay(course, moves_along(course.start, job.plan().route))
+    ride = replay(job.plan().course, job.plan().moves())
     sum = ride.marks.sum(mark => {
       place = (mark.at.x * 1000.0 + mark.at.y * 7000.0).to_int() else panic("it's finite")
       place * (Int(mark.dab.color) + 1) + mark.dab.amount

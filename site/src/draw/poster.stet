@@ -19,6 +19,9 @@ const caption_height = 104.0
 pub const width = picture.width + 2.0 * border
 pub const height = picture.height + 2.0 * border + caption_height
 
+// A longer title is squeezed, to leave room for the score.
+const widest_headline = picture.width - 360.0
+
 pub fn draw_poster(pen: Pen, job: Job, plan: Plan, ride: Ride, shows_faults: Bool) {
   // Every mark is drawn, oldest first, so that the color on top is the one that's scored.
   claim before draw_mark(_, mark) {
@@ -86,7 +89,7 @@ fn write_caption(pen: Pen, align: CanvasTextAlign, x: F64, headline: Str, detail
   pen.text_align = align
   pen.fill_style = "#2b2f3a"
   pen.font = "800 52px system-ui, sans-serif"
-  pen.fill_text(headline, x, height - 72.0)
+  pen.fill_text(headline, x, height - 72.0, widest_headline)
   pen.fill_style = "#6b665c"
   pen.font = "28px system-ui, sans-serif"
   pen.fill_text(details, x, height - 32.0)
