@@ -30,17 +30,15 @@ body { background: none }
 
 .app > header {
   display: flex;
-  flex-wrap: wrap;
   align-items: center;
-  justify-content: space-between;
   justify-self: center;
-  gap: 0.5rem 1.5rem;
-  /* It reaches past a narrow square before it takes a second line. */
-  width: max(100%, min(100vw - 2.5rem, 74rem));
+  gap: 0.25rem 0.5rem;
+  /* It reaches past a narrow square before its row of jobs has to scroll. */
+  width: max(100%, min(100vw - 2.5rem, 77rem));
 }
 
 h1 {
-  margin: 0;
+  margin: 0 auto 0 0;
   font-size: 1.45rem;
   font-weight: 800;
   white-space: nowrap;
@@ -78,7 +76,8 @@ nav button {
 }
 
 nav button:hover { background: rgb(0 0 0 / 0.06) }
-nav button[aria-current="true"] { background: var(--asphalt); color: var(--paper) }
+.your-jobs { flex: none; padding-inline: 0.6rem; background: var(--paper); box-shadow: 0 1px 2px rgb(60 45 20 / 0.25); font-size: 0.85rem; font-weight: 600 }
+:is(nav button, .your-jobs)[aria-current="true"] { background: var(--asphalt); color: var(--paper) }
 
 main {
   display: grid;
@@ -197,6 +196,20 @@ aside footer button { flex: 1 1 auto; min-height: 2.6rem }
 dialog.naming { width: min(100vw - 2rem, 26rem); background: var(--paper) }
 .naming :is(h2, p) { margin: 0 }
 
+/* Your jobs */
+
+dialog.job-list { width: min(100vw - 2rem, 34rem); max-width: none; background: var(--paper) }
+.job-list header { display: flex; align-items: center; justify-content: space-between; gap: 1rem }
+.job-list h2 { margin: 0 }
+.job-list small { color: var(--muted-foreground); font-size: 0.85rem; font-weight: 400 }
+.job-list ul { margin-bottom: 0; padding: 0; list-style: none; outline: none }
+.job-list li { display: flex; align-items: center; gap: 0.4rem; margin: 0; padding-block: 0.3rem; border-top: 1px solid rgb(60 45 20 / 0.12) }
+.job-list li > button { flex: none }
+.job-list li > .plain { display: grid; flex: 1; gap: 0; min-width: 0; padding: 0.3rem 0.5rem; border-radius: 8px; overflow-wrap: anywhere; white-space: normal }
+.job-list .plain:is(:hover, [aria-current="true"]) { background: rgb(0 0 0 / 0.06) }
+.job-list .stars { margin-inline-end: 0.5rem }
+dialog.confirm, .toast { overflow-wrap: anywhere }
+
 /* The finished print */
 
 dialog.report {
@@ -241,6 +254,12 @@ dialog.help { width: min(100vw - 2rem, 50rem); max-width: none; background: var(
   :root { --font-size: 18px; font-size: 19px }
 }
 
+/* The row of jobs takes a line of its own. */
+@media (max-width: 76rem) and (min-height: 44.01rem), (orientation: portrait) and (max-width: 62rem) {
+  .app > header { flex-wrap: wrap }
+  nav { order: 1; width: 100% }
+}
+
 @media (max-width: 78rem) {
   .toolbar kbd { display: none }
 }
@@ -255,7 +274,7 @@ dialog.help { width: min(100vw - 2rem, 50rem); max-width: none; background: var(
 /* On an upright screen the square is turned on its side, and the work order goes round it. */
 @media (orientation: portrait) and (max-width: 62rem) {
   .app { align-content: start; gap: 0.4rem; max-width: none }
-  .app > header { gap: 0.25rem 1rem }
+  .your-jobs { min-height: 2rem; height: auto }
   h1 { font-size: 1.15rem }
 
   main { display: flex; flex-direction: column; gap: 0.5rem }
@@ -305,7 +324,7 @@ dialog.help { width: min(100vw - 2rem, 50rem); max-width: none; background: var(
     padding: 0.375rem 0.5rem;
   }
 
-  .app > header { flex-wrap: nowrap; gap: 0.75rem }
+  .your-jobs svg { display: none }
   h1 { font-size: 1rem }
   nav { align-self: start; padding-block: 0; scrollbar-width: thin }
   nav button { min-height: 2.25rem; padding-block: 0; font-size: 0.8rem; outline-offset: -2px }

@@ -1,3 +1,5 @@
+import icons { Icon }
+import widgets/dialog
 import widgets/toasts
 import ./bench { Bench }
 import ./board { Board, press_layout_key }
@@ -6,6 +8,7 @@ import ./controls
 import ./draw/poster { draw_poster }
 import ./game
 import ./help { Help }
+import ./job_list { JobList }
 import ./jobs { Job, fixed_jobs }
 import ./naming { Naming }
 import ./panel { Stars, WorkOrder }
@@ -14,20 +17,26 @@ import ./records { Records }
 import ./report { Report }
 import ./ride { Ride, replay }
 import ./score { Tally }
+import ./shelf { Shelf }
 import ./toolbar { Toolbar }
 import ./welcome { Welcome }
 import ./your_jobs
 
-// No handler saves anything but the score of a ride that's handed in, a job that's kept,
-// and this tab's own things.
+// No handler saves anything but the score of a ride that's handed in, a job that's kept or
+// removed, and this tab's own things.
 claim never uses Records.enter except [game.save_score]
-claim never uses Storage.set except [game.save_score, parking.save_rides, parking.save_place, your_jobs.keep_and_open]
+claim never uses Storage.set except [game.save_score, parking.save_rides, parking.save_place, your_jobs.keep_and_open, your_jobs.remove]
 
 // What's entered is a score as it was worked out, under a job that was found to have one. With
 // what `save_score` requires, those are the open job and its ride's score.
 claim before Records.enter(_, job, score) {
   Job.is_scored(job) returned true and Tally.score returned score
 }
+
+// A job and its best go only once the player has said so.
+claim before your_jobs.remove(_) { dialog.confirm returned true }
+claim never uses Shelf.remove except [your_jobs.remove]
+claim never uses Records.forget except [your_jobs.remove]
 
 // Only time moves a ride on, and it's proved not to while the print is showing.
 claim never uses Ride.advance except [game.pass_time, replay]
@@ -42,6 +51,9 @@ view Page() {
       <nav aria-label="Jobs">
         for job in fixed_jobs() key job.key() { <JobButton job={job}/> }
       </nav>
+      <button class="your-jobs" aria-current={game.job is :made(_)} on.click={commands.run(:list_jobs)}>
+        <Icon name={icons.clipboard_list}/>"Your jobs"
+      </button>
     </header>
     <main class.welcoming={game.mode == :welcome}>
       <Board/>
@@ -59,6 +71,8 @@ view Page() {
     if game.mode == :handed_in { <Report/> }
     if commands.dialog == :help { <Help/> }
     if commands.dialog == :naming and game.job == :workshop { <Naming/> }
+    if commands.dialog == :job_list { <JobList/> }
+    <dialog.ConfirmDialog/>
     <toasts.ToastList/>
   </div>
 }

@@ -16,6 +16,7 @@ pub type Command =
   | lay_out
   | ride
   | name_job
+  | list_jobs
   | help
   | close_dialog
 
@@ -27,7 +28,7 @@ pub const keyed: List<shortcuts.Command<Command>> = [
 ]
 
 // The print is a dialog too, but that goes by the game's mode.
-pub type Dialog = help | naming
+pub type Dialog = help | naming | job_list
 
 pub var dialog: Dialog? = none
 var listener = shortcuts.Listener()
@@ -73,6 +74,7 @@ pub fn run(command: Command) {
     :lay_out => game.set_laying_out(true)
     :ride => game.set_laying_out(false)
     :name_job => show(:naming)
+    :list_jobs => show(:job_list)
     :help => show(:help)
     :close_dialog => @dialog = none
   }

@@ -4,13 +4,14 @@ import widgets/toasts
 import ./bicycle { Move }
 import ./controls
 import ./forecast { Aim }
-import ./jobs { Job, Plan, fixed_jobs }
+import ./jobs { Job, Plan }
 import ./parking
 import ./playback { Playback }
 import ./records { Records }
 import ./ride { Ride, replay }
 import ./rider { Rider }
 import ./score { Percent }
+import ./shelf { MadeJob }
 import ./step { rounded }
 import ./swept { SweptRides }
 import ./tire { sector_count }
@@ -69,9 +70,9 @@ pub fn aim() -> Aim? {
 fn foreman_for(orders: Plan) -> Playback { Playback(orders.moves(), foreman_speed) }
 
 task begin {
+  let_go_of_removed_jobs()
   key = parking.key_left_open()
-  jobs = fixed_jobs() + your_jobs.all.map(made => Job.made(made))
-  if jobs.first_where(it => it.key() == key) is some(left) {
+  if your_jobs.offered().first_where(it => it.key() == key) is some(left) {
     open(left)
     if left == :workshop { set_laying_out(parking.was_laying_out()) }
   } else {
@@ -133,12 +134,26 @@ pub fn hand_in() {
   if @job.is_scored() { save_score(@job, @tally.score()) }
 }
 
-// This is the only way to change the records.
+// This is the only way to enter a score.
 pub fn save_score(finished: Job, score: Percent) {
   proved require @mode == :handed_in and finished == @job and finished.is_scored()
   proved require if @tally.score() returns earned { score == earned }
 
   @saved.change(it => it.enter(finished, score))
+}
+
+pub fn forget_best(removed: MadeJob) { @saved.change(it => it.forget(removed)) }
+
+// A job that's been removed, in this tab or another, is closed, and its rides go.
+pub fn let_go_of_removed_jobs() {
+  if not your_jobs.is_offered(@job) { open(@records.next_job()) }
+  parking.keep_only(your_jobs.offered())
+  for id, kept in copy @swept.rides {
+    if kept is some(it) and not your_jobs.is_offered(it.job) {
+      _ = @swept.take_back(it.job, id)
+      offer_back.stop_for(id)
+    }
+  }
 }
 
 fn park() {

@@ -23,6 +23,11 @@ pub fn leave(job: Job, take moves: List<Move>) {
   @rides.moves[job.key()] = moves
 }
 
+pub fn keep_only(jobs: [Job]) {
+  keys = jobs.map(job => job.key())
+  @rides.moves.retain((key, _) => keys.has(key))
+}
+
 // This is not a slot, since a claim can't tell which area a slot writes to.
 pub fn save_rides() {
   // The records are in another area, so this can't change them.

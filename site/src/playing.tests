@@ -97,11 +97,26 @@ pub fn make_dashes() -> BrowserTab {
 
 pub fn title(tab: BrowserTab) -> Text { tab.texts(css("aside h2"))[0] }
 
-// Opens the workshop on a layout and a ride, which would take too long to make by hand.
+// Opens a blank tab's workshop on a layout and a ride, which would take long to make by hand.
 pub fn open_workshop_on(tab: BrowserTab, layout: Layout, steps: [Step]) {
   tab.store(:session, "layout", json.encode(layout))
   tab.store(:session, "rides", json.fill(`{"moves":{"workshop":?}}`, steps.map(step => move_of(step))))
   tab.visit("/")
   tab.set_frame_rate(10)
   tab.click("Workshop")
+}
+
+// The name and the best of each of Your jobs.
+pub fn listed(tab: BrowserTab) -> List<(Text, Text)> {
+  tab.click("Your jobs")
+  (names, bests) = (tab.texts(css(".job-list strong")), tab.texts(css(".job-list .best")))
+  tab.click("Close")
+  List.filled_by(names.size, row => (names[row], bests[row]))
+}
+
+pub fn remove_job(tab: BrowserTab, name: Str) {
+  tab.click("Your jobs")
+  tab.click("Remove {name}")
+  tab.click(css(".confirm button", text: "Remove"))
+  tab.click("Close")
 }

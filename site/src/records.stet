@@ -2,6 +2,7 @@
 import json { Json }
 import ./jobs { Job }
 import ./score { Percent, stars_for }
+import ./shelf { MadeJob }
 import ./town { TownJob }
 
 // The keys are the jobs' own, so that what's saved can still be read if a job is dropped.
@@ -20,6 +21,10 @@ pub fn Records.enter(edit self, job: Job, score: Percent) {
   }
 
   @best[job.key()] = max(score, @best_for(job) else 0)
+}
+
+pub fn Records.forget(edit self, removed: MadeJob) {
+  @best.swap_remove(Job.made(removed).key())
 }
 
 // The first job that has no star yet. After the last, that's the free ride.

@@ -1,13 +1,21 @@
 // The jobs that this browser keeps, for all its tabs.
 import storage
+import widgets/dialog
 import widgets/toasts
 import ./commands
 import ./design { Draft }
-import ./shelf { Shelf, most_jobs }
+import ./game
+import ./jobs { Job, fixed_jobs }
+import ./shelf { MadeJob, Shelf, most_jobs }
 
-live saved = storage.slot("jobs", Shelf())
+live saved = storage.slot("jobs", Shelf(), on.outside_change: follow_other_tab())
 
 pub live all = @saved.value.jobs
+
+// All that can be opened.
+pub fn offered() -> List<Job> { fixed_jobs() + @all.map(job => Job.made(job)) }
+
+pub fn is_offered(job: Job) -> Bool { job is not :made(_) or offered().has(job) }
 
 pub const no_room = "This browser already keeps {most_jobs} jobs, which is all that it can. Remove one from Your jobs first."
 
@@ -24,4 +32,24 @@ pub fn keep_and_open(draft: Draft) -> Bool {
   }
 
   true
+}
+
+pub action ask_to_remove(job: MadeJob) {
+  skip if running
+
+  detail = "Its best score and its rides will go too."
+  if await dialog.confirm("Remove “{job.name}”?", detail: detail, accept: "Remove", is_destructive: true) {
+    remove(job)
+  }
+}
+
+pub fn remove(job: MadeJob) {
+  @saved.change(it => it.remove(job.number))
+  game.forget_best(job)
+  game.let_go_of_removed_jobs()
+}
+
+fn follow_other_tab() {
+  if not is_offered(game.job) { toasts.show("“{game.job.title()}” was removed in another tab.") }
+  game.let_go_of_removed_jobs()
 }
