@@ -26,6 +26,11 @@ fn is_allowed(center: Int, breadth: Breadth, side: Int) -> Bool {
   center % snap == 0 and breadth.across / 2 <= center <= side - breadth.across / 2
 }
 
+pub fn RoundPuddle.at(paint: Color?, breadth: Breadth, x: Int, y: Int) -> RoundPuddle? {
+  if not (is_allowed(x, breadth, 960) and is_allowed(y, breadth, 560)) { return none }
+  RoundPuddle { paint, breadth, x, y }
+}
+
 // The puddle whose center is as near to a place as it may be.
 pub fn RoundPuddle.near(paint: Color?, breadth: Breadth, place: Vector) -> RoundPuddle {
   inside = square.keep_inside(place, F64(snap * (breadth.across / 2).ceil_div(snap)))
