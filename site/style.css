@@ -165,6 +165,7 @@ aside h2 { overflow-wrap: anywhere; font-size: 1.5rem; font-weight: 800; line-he
 
 aside footer { display: flex; flex-wrap: wrap; gap: 0.5rem; margin-top: auto }
 aside footer button { flex: 1 1 auto; min-height: 2.6rem }
+aside footer .copy-link { flex-basis: 100% }
 
 /* The workshop */
 
@@ -208,6 +209,8 @@ dialog.job-list { width: min(100vw - 2rem, 34rem); max-width: none; background: 
 .job-list li > .plain { display: grid; flex: 1; gap: 0; min-width: 0; padding: 0.3rem 0.5rem; border-radius: 8px; overflow-wrap: anywhere; white-space: normal }
 .job-list .plain:is(:hover, [aria-current="true"]) { background: rgb(0 0 0 / 0.06) }
 .job-list .stars { margin-inline-end: 0.5rem }
+dialog.uncopied { width: min(100vw - 2rem, 30rem); background: var(--paper) }
+.uncopied textarea { height: 6rem; field-sizing: fixed; word-break: break-all; font-size: 0.8rem }
 dialog.confirm, .toast { overflow-wrap: anywhere }
 
 /* The finished print */

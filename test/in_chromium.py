@@ -1,6 +1,7 @@
 #!/usr/bin/env python3
-"""Tries the built site in Chromium, for two things that a page test can't do: press a key of
-another layout, and read the words on a canvas."""
+"""Tries the built site in Chromium, for what a page test can't do: press a key of another layout,
+read the words on a canvas, paste a link over an open page, and have the clipboard refuse."""
+import base64
 import functools
 import http.server
 import json
@@ -11,6 +12,7 @@ import subprocess
 import tempfile
 import threading
 import time
+import zlib
 
 SCORE = "document.querySelector('aside .score strong')?.textContent"
 PRINTED_SCORE = "document.querySelector('.report .score strong')?.textContent"
@@ -121,6 +123,7 @@ RECORD_CAPTION = """
       fillText.call(this, text, ...place)
     }
 """
+CAPTION = "document.querySelector('#print')?.words?.map(text => text.trim())"
 
 
 def test_each_caption_has_its_own_job_and_figures(tab):
@@ -140,8 +143,43 @@ def test_each_caption_has_its_own_job_and_figures(tab):
     for _, title, _, figures in cases:
         tab.open_job(title)
         tab.press("f", "KeyF")
-        words = "document.querySelector('#print')?.words?.map(text => text.trim())"
-        tab.expect(words, [title, "Wet Paint Bicycle", *figures])
+        tab.expect(CAPTION, [title, "Wet Paint Bicycle", *figures])
+
+
+def link_to_dashes(name):
+    """A white puddle at (160, 280) and 251 moves east, written as link.stet describes."""
+    body = bytes([len(name.encode())]) + name.encode() + bytes([1, 1, 0, 20, 35] + [128, 0] * 251)
+    return f"#job={base64.urlsafe_b64encode(body).decode().rstrip('=')}{zlib.crc32(body):08x}"
+
+
+def paste_link_to_dashes(tab, name):
+    """Only the fragment changes, so the page isn't loaded again."""
+    tab.load({})
+    tab.evaluate(f"window.stayed = true; location.hash = {json.dumps(link_to_dashes(name))}")
+    tab.expect("document.querySelector('aside h2').textContent", name)
+    tab.expect("[window.stayed, location.hash]", [True, ""])
+
+
+def test_a_made_job_has_its_name_in_the_caption(tab):
+    paste_link_to_dashes(tab, "Dashes")
+    key = tab.evaluate("'made_' + JSON.parse(localStorage.jobs).jobs[0].number")
+
+    # This is as far as leading the bicycle to (790, 280).
+    tab.load({key: 346})
+    tab.evaluate(f"{RECORD_CAPTION}; location.hash = {json.dumps(link_to_dashes('Renamed'))}")
+    tab.expect(SCORE, "88")
+    tab.press("f", "KeyF")
+    tab.expect(CAPTION, ["Dashes", "Wet Paint Bicycle", "★★ 88", "100% covered, 80 stray cells"])
+
+
+def test_a_link_that_cannot_be_copied_is_shown(tab):
+    link = tab.address + link_to_dashes("Dashes")
+    selected = "(field => field?.value?.slice(field.selectionStart, field.selectionEnd))(document.activeElement)"
+    for clipboard in ["undefined", "{ writeText: () => Promise.reject(new Error('refused')) }"]:
+        paste_link_to_dashes(tab, "Dashes")
+        tab.evaluate(f"Object.defineProperty(navigator, 'clipboard', {{ value: {clipboard} }})")
+        tab.evaluate("document.execCommand = () => false; document.querySelector('.copy-link').click()")
+        tab.expect(selected, link)
 
 
 def main():

@@ -17,6 +17,7 @@ import ./records { Records }
 import ./report { Report }
 import ./ride { Ride, replay }
 import ./score { Tally }
+import ./sending { UncopiedLink }
 import ./shelf { Shelf }
 import ./toolbar { Toolbar }
 import ./welcome { Welcome }
@@ -72,6 +73,7 @@ view Page() {
     if commands.dialog == :help { <Help/> }
     if commands.dialog == :naming and game.job == :workshop { <Naming/> }
     if commands.dialog == :job_list { <JobList/> }
+    <UncopiedLink/>
     <dialog.ConfirmDialog/>
     <toasts.ToastList/>
   </div>

@@ -71,6 +71,9 @@ fn foreman_for(orders: Plan) -> Playback { Playback(orders.moves(), foreman_spee
 
 task begin {
   let_go_of_removed_jobs()
+
+  // A link may have opened its job already.
+  if @mode != :welcome { return }
   key = parking.key_left_open()
   if your_jobs.offered().first_where(it => it.key() == key) is some(left) {
     open(left)

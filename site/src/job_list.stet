@@ -5,6 +5,7 @@ import ./commands
 import ./game
 import ./jobs { Job }
 import ./panel { Stars }
+import ./sending { CopyLink }
 import ./shelf { MadeJob, most_jobs }
 import ./your_jobs
 
@@ -43,6 +44,7 @@ view Row(job: MadeJob) {
         </span>
       </small>
     </button>
+    <CopyLink job={job}/>
     <button
       class="icon"
       aria-label="Remove {job.name}"

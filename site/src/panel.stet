@@ -3,6 +3,7 @@ import icons { Icon }
 import ./commands
 import ./game
 import ./score { Tally, star_scores, stars_for }
+import ./sending { CopyLink }
 import ./tires { Tires }
 
 pub view WorkOrder() {
@@ -24,6 +25,7 @@ pub view WorkOrder() {
   if game.job.is_scored() { <Scoreboard tally={game.tally}/> }
   <Tires/>
   <footer>
+    if game.job is :made(job) { <CopyLink job={job} class="copy-link"/> }
     if game.mode == :watching {
       <button class="primary" on.click={commands.run(:take_over)}>
         <Icon name={icons.bike}/>"My turn"
