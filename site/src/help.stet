@@ -1,7 +1,10 @@
 import widgets/dialog
 import widgets/shortcuts
 import ./commands
+import ./design { least_cells, longest_name, most_moves }
+import ./puddle_layout { most_puddles }
 import ./score { star_scores, strays_per_cell }
+import ./shelf { most_jobs }
 
 pub view Help() {
   // If the dialog doesn't fit, the browser has scrolled to the focused button at its end.
@@ -49,6 +52,33 @@ pub view Help() {
           <div><dt>"Skid"</dt><dd><kbd>"Space"</kbd></dd></div>
         </dl>
         <shortcuts.Sheet commands={commands.keyed}/>
+      </div>
+    </div>
+    <div class="columns">
+      <div>
+        <h3>"The workshop"</h3>
+        <ul>
+          <li>
+            "Under Lay out, choose a paint and a size, and press on the road to add a puddle. Drag one to move it. There's room for {most_puddles}, and the last is on top."
+          </li>
+          <li>
+            "With a keyboard, use Add, and Next to ring another puddle. The arrow keys move it, faster with Shift, and Delete removes it."
+          </li>
+          <li>"Under Ride, print what you like. If you change a puddle, the same moves are ridden again."</li>
+          <li>
+            "Make it a job turns every painted cell into a guide. It needs a name of up to {longest_name} characters, at least {least_cells} painted cells, and at most {most_moves.with_commas()} moves."
+          </li>
+        </ul>
+      </div>
+      <div>
+        <h3>"Your jobs"</h3>
+        <ul>
+          <li>
+            "This browser keeps up to {most_jobs} jobs that you've made or received. Removing one takes its best and its rides too."
+          </li>
+          <li>"Copy link gives an address that holds the whole job, and no scores. Opening it in any browser adds the job."</li>
+          <li>"The same puddles and moves are the same job, whatever it's called, so it's only kept once."</li>
+        </ul>
       </div>
     </div>
     <footer><button class="primary" on.click={commands.run(:close_dialog)}>"Got it"</button></footer>
