@@ -138,6 +138,7 @@ aside {
 
 aside :is(h2, p, dl) { margin: 0 }
 aside h2 { overflow-wrap: anywhere; font-size: 1.5rem; font-weight: 800; line-height: 1.15 }
+aside h2.long { font-size: 1rem }
 .eyebrow { font-size: 0.72rem; font-weight: 700; letter-spacing: 0.12em; text-transform: uppercase }
 
 .scoreboard { display: grid; gap: 0.5rem; font-variant-numeric: tabular-nums }
@@ -166,6 +167,7 @@ aside h2 { overflow-wrap: anywhere; font-size: 1.5rem; font-weight: 800; line-he
 aside footer { display: flex; flex-wrap: wrap; gap: 0.5rem; margin-top: auto }
 aside footer button { flex: 1 1 auto; min-height: 2.6rem }
 aside footer .copy-link { flex-basis: 100% }
+aside:has(.copy-link) .tires canvas { max-height: max(6rem, 100dvh - 39.5rem); object-fit: contain }
 
 /* The workshop */
 
@@ -191,7 +193,8 @@ aside footer .copy-link { flex-basis: 100% }
 }
 
 .swatches [aria-pressed="true"] { box-shadow: inset 0 0 0 3px var(--asphalt), inset 0 0 0 5px white }
-.counts { display: flex; flex-wrap: wrap; justify-content: space-between; gap: 0 0.5rem; margin: 0; padding: 0; list-style: none; font-variant-numeric: tabular-nums; font-weight: 600 }
+.bench-footer { align-items: center }
+.counts { display: flex; flex: 1 1 100%; flex-wrap: wrap; justify-content: space-between; gap: 0 0.5rem; margin: 0; padding: 0; list-style: none; font-variant-numeric: tabular-nums; font-weight: 600 }
 .counts li { margin: 0 }
 
 dialog.naming { width: min(100vw - 2rem, 26rem); background: var(--paper) }
@@ -208,6 +211,7 @@ dialog.job-list { width: min(100vw - 2rem, 34rem); max-width: none; background: 
 .job-list li > button { flex: none }
 .job-list li > .plain { display: grid; flex: 1; gap: 0; min-width: 0; padding: 0.3rem 0.5rem; border-radius: 8px; overflow-wrap: anywhere; white-space: normal }
 .job-list .plain:is(:hover, [aria-current="true"]) { background: rgb(0 0 0 / 0.06) }
+.job-list li > button:not(.plain, .icon) { padding-inline: 0.5rem; font-size: 0.85rem }
 .job-list .stars { margin-inline-end: 0.5rem }
 dialog.uncopied { width: min(100vw - 2rem, 30rem); background: var(--paper) }
 .uncopied textarea { height: 6rem; field-sizing: fixed; word-break: break-all; font-size: 0.8rem }
@@ -260,6 +264,7 @@ dialog.help { width: min(100vw - 2rem, 50rem); max-width: none; background: var(
 /* The row of jobs takes a line of its own. */
 @media (max-width: 76rem) and (min-height: 44.01rem), (orientation: portrait) and (max-width: 62rem) {
   .app > header { flex-wrap: wrap }
+  .your-jobs { height: 2.1rem; min-height: 0 }
   nav { order: 1; width: 100% }
 }
 
@@ -277,14 +282,19 @@ dialog.help { width: min(100vw - 2rem, 50rem); max-width: none; background: var(
 /* On an upright screen the square is turned on its side, and the work order goes round it. */
 @media (orientation: portrait) and (max-width: 62rem) {
   .app { align-content: start; gap: 0.4rem; max-width: none }
-  .your-jobs { min-height: 2rem; height: auto }
   h1 { font-size: 1.15rem }
 
   main { display: flex; flex-direction: column; gap: 0.5rem }
   aside { display: contents; font-size: 0.9rem }
   aside h2 { font-size: 1.2rem }
   aside .eyebrow { display: none }
-  aside footer button:not(.primary) { background: var(--paper) }
+  aside footer button:not(.primary), .edits button { background: var(--paper) }
+  aside footer .copy-link { flex-basis: auto }
+
+  /* Nothing above the square may change its height, or the square would move under a finger. */
+  .counts { flex: none; flex-direction: column; width: 8.5rem }
+  .puddle-tools { gap: 0.4rem }
+  .puddle-tools p { flex-wrap: nowrap; white-space: nowrap }
 
   #board {
     order: 1;
@@ -294,7 +304,7 @@ dialog.help { width: min(100vw - 2rem, 50rem); max-width: none; background: var(
   }
 
   .toolbar { order: 2; position: sticky; bottom: 0.5rem; align-self: stretch }
-  .welcoming .toolbar { position: static }
+  :is(.welcoming, .laying-out) .toolbar { position: static }
   .toolbar button { min-width: 3rem; min-height: 2.8rem }
   aside .scoreboard { order: 3 }
   aside .tires { order: 4; align-self: center; width: min(100%, 24rem) }
@@ -327,6 +337,7 @@ dialog.help { width: min(100vw - 2rem, 50rem); max-width: none; background: var(
     padding: 0.375rem 0.5rem;
   }
 
+  .your-jobs { height: 2.1rem; min-height: 0 }
   .your-jobs svg { display: none }
   h1 { font-size: 1rem }
   nav { align-self: start; padding-block: 0; scrollbar-width: thin }
@@ -341,12 +352,17 @@ dialog.help { width: min(100vw - 2rem, 50rem); max-width: none; background: var(
   .toolbar .skid { flex: 1 }
   .hint, .toolbar kbd { display: none }
 
-  aside { gap: 0.4rem; min-height: 0; padding: 0.9rem 0.6rem 0.5rem; font-size: 0.85rem }
+  aside { container: panel / inline-size; gap: 0.4rem; min-height: 0; padding: 0.9rem 0.6rem 0.5rem; font-size: 0.85rem }
   aside h2 { font-size: 1.1rem }
   aside .eyebrow { display: none }
   aside > p { min-height: 0; overflow-y: auto; line-height: 1.3 }
   aside footer { flex-wrap: nowrap }
   aside footer button { padding-inline: 0.4rem }
+  aside footer .copy-link { flex-basis: auto }
+  aside h2.long { font-size: 0.85rem }
+  .laying-out aside { overflow-y: auto }
+  .puddle-tools { gap: 0.3rem }
+  .counts { flex: 1 1 auto; flex-direction: column; font-size: 0.75rem; line-height: 1.3; white-space: nowrap }
   aside .tires { display: flex; flex: 0 9999 auto; flex-direction: column; min-height: 1.6rem }
   .tires canvas { min-height: 0; object-fit: contain }
   .tires figcaption { padding-block: 0.2rem }
@@ -375,5 +391,15 @@ dialog.help { width: min(100vw - 2rem, 50rem); max-width: none; background: var(
 
 /* Here the picture of the tires would shrink to a speck. */
 @media (orientation: landscape) and (max-width: 48rem) and (max-height: 26rem) {
-  .tires canvas { display: none }
+  .tires canvas, .how-to { display: none }
+}
+
+/* Here the panel has no room for more than the words that matter. */
+@container panel (max-width: 19rem) {
+  .copy-link span, .bench-footer svg, aside footer .copy-link ~ button svg { display: none }
+  .bench-title h2 { font-size: 0.95rem }
+  aside h2.long { font-size: 0.75rem }
+  :is(.bench-title, .puddle-tools) button { height: 2rem; min-height: 0 }
+  :is(.bench-title, .puddle-tools, aside .bench-footer) button { padding-inline: 0.35rem; font-size: 0.8rem }
+  .puddle-tools p { font-size: 0.7rem }
 }

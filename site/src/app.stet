@@ -56,7 +56,7 @@ view Page() {
         <Icon name={icons.clipboard_list}/>"Your jobs"
       </button>
     </header>
-    <main class.welcoming={game.mode == :welcome}>
+    <main class.welcoming={game.mode == :welcome} class.laying-out={game.mode == :laying_out}>
       <Board/>
       <Toolbar/>
       <aside>

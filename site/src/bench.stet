@@ -20,7 +20,7 @@ pub view Bench() {
     </div>
   </div>
   if game.mode == :laying_out {
-    <p class="brief laying-out">
+    <p class="brief how-to">
       "Press on the road to add a puddle, and drag one to move it. Then ride through the paint."
     </p>
     <PuddleTools/>
@@ -28,11 +28,11 @@ pub view Bench() {
     <p class="brief">{game.plan.brief}</p>
     <Tires/>
   }
-  <ul class="counts">
-    <li>{game.ride.painted_cells().with_noun("painted cell", "painted cells")}</li>
-    <li class.danger={game.ride.moves.size > most_moves}>{game.ride.moves.size.with_noun("move", "moves")}</li>
-  </ul>
-  <footer>
+  <footer class="bench-footer">
+    <ul class="counts">
+      <li>{game.ride.painted_cells().with_noun("painted cell", "painted cells")}</li>
+      <li class.danger={game.ride.moves.size > most_moves}>{game.ride.moves.size.with_noun("move", "moves")}</li>
+    </ul>
     <button class="primary" on.click={commands.run(:name_job)}>
       <Icon name={icons.clipboard_list}/>"Make it a job"
     </button>

@@ -55,7 +55,7 @@ pub fn Job.plan(self, layout: Layout) -> Plan {
       route: :recorded([]),
     }
     :made(job) => Plan {
-      brief: "This order was traced from a ride. Follow the street through the spills, and print each guide in its color.",
+      brief: "Follow the street, and print each guide in its color.",
       course: job.design.course(),
       route: :recorded(job.design.moves()),
     }

@@ -1,6 +1,9 @@
+import json
 import test_tabs { BoundingBox, BrowserTab, css, open_blank_tab, wait }
 import ./town { TownJob }
-import ./playing { canvas, hold, lead_to, open_job }
+import ./design { dashes_layout, straight_on }
+import ./playing { canvas, hold, lead_to, make_job, open_job, open_workshop_on }
+import ./shelf { shelf_of }
 
 with test_tabs
 
@@ -172,5 +175,64 @@ test "at any size, no zoom button lies over the print, even when it's zoomed in"
         expect not tab.bounding_box(label).overlaps(picture)
       }
     }
+  }
+}
+
+// A workshop that's ready to make a job, in a browser that has 29.
+fn open_busy_workshop() -> BrowserTab {
+  tab = open_blank_tab()
+  tab.add_touch_screen()
+  tab.store(:local, "jobs", json.encode(shelf_of(29)))
+  open_workshop_on(tab, dashes_layout(), straight_on(2400))
+  tab
+}
+
+test "on its side, a phone shows the square and all of the workshop's controls together" {
+  set_time_limit(120s)
+  tab = open_busy_workshop()
+  for (width, height) in wide_windows[1..] {
+    tab.resize(width, height)
+    for work in ["Ride", "Lay out"] {
+      tab.click(work)
+      panel = tab.bounding_box(css("aside"))
+      for part in tab.bounding_boxes(css("aside button, .counts li")) {
+        expect is_inside(part, panel)
+      }
+
+      expect is_inside(tab.bounding_box(css(".app")), window_box(width, height))
+      expect is_inside(tab.bounding_box("Your jobs"), window_box(width, height))
+    }
+  }
+}
+
+test "on an upright phone, the square stays put while puddles come and go" {
+  set_time_limit(120s)
+  tab = open_busy_workshop()
+  tab.resize(each(320, 390), 800)
+  var gaps = List<F64>()
+  for control in ["Remove the puddle", "Yellow", "160 across", "Add a puddle"] {
+    tab.tap(control)
+    gaps.push(tab.bounding_box(canvas).y - tab.bounding_box("Lay out").y)
+    expect not tab.overflows_horizontally(css("html"))
+  }
+
+  expect gaps.all(gap => gap.is_near(gaps[0], 0.1))
+}
+
+test "a job with the widest of names fits any window, and so does the list" {
+  set_time_limit(120s)
+  tab = open_busy_workshop()
+  make_job(tab, "W".repeat(30))
+  for (width, height) in wide_windows {
+    tab.resize(width, height)
+    expect_playable(tab, width, height)
+    expect not tab.overflows_horizontally(css("aside"))
+  }
+
+  tab.click("Your jobs")
+  for (width, height) in [(320, 568), (390, 800), (568, 320), (844, 390)] {
+    tab.resize(width, height)
+    expect not tab.overflows_horizontally(css("html, .job-list"))
+    expect is_inside(tab.bounding_box(css(".job-list")), window_box(width, height))
   }
 }

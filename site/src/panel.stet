@@ -19,7 +19,7 @@ pub view WorkOrder() {
         "Day off"
       }
     </p>
-    <h2>{game.job.title()}</h2>
+    <h2 class.long={game.job.title().char_count() > 16}>{game.job.title()}</h2>
   </hgroup>
   <p class="brief">{game.plan.brief}</p>
   if game.job.is_scored() { <Scoreboard tally={game.tally}/> }
