@@ -26,7 +26,14 @@ import ./your_jobs
 // No handler saves anything but the score of a ride that's handed in, a job that's kept or
 // removed, and this tab's own things.
 claim never uses Records.enter except [game.save_score]
-claim never uses Storage.set except [game.save_score, parking.save_rides, parking.save_place, your_jobs.keep_and_open, your_jobs.remove]
+
+claim never uses Storage.set except [
+  game.save_score,
+  parking.save_rides,
+  parking.save_place,
+  your_jobs.keep_and_open,
+  your_jobs.remove,
+]
 
 // What's entered is a score as it was worked out, under a job that was found to have one. With
 // what `save_score` requires, those are the open job and its ride's score.
@@ -52,7 +59,11 @@ view Page() {
       <nav aria-label="Jobs">
         for job in fixed_jobs() key job.key() { <JobButton job={job}/> }
       </nav>
-      <button class="your-jobs" aria-current={game.job is :made(_)} on.click={commands.run(:list_jobs)}>
+      <button
+        class="your-jobs"
+        aria-current={game.job is :made(_)}
+        on.click={commands.run(:list_jobs)}
+      >
         <Icon name={icons.clipboard_list}/>"Your jobs"
       </button>
     </header>

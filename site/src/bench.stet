@@ -31,7 +31,9 @@ pub view Bench() {
   <footer class="bench-footer">
     <ul class="counts">
       <li>{game.ride.painted_cells().with_noun("painted cell", "painted cells")}</li>
-      <li class.danger={game.ride.moves.size > most_moves}>{game.ride.moves.size.with_noun("move", "moves")}</li>
+      <li class.danger={game.ride.moves.size > most_moves}>
+        {game.ride.moves.size.with_noun("move", "moves")}
+      </li>
     </ul>
     <button class="primary" on.click={commands.run(:name_job)}>
       <Icon name={icons.clipboard_list}/>"Make it a job"

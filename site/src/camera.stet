@@ -21,7 +21,9 @@ pub fn Camera.place_at(self, x: F64, y: F64) -> Vector {
 }
 
 // The way on the square that a way on the screen is.
-pub fn Camera.way_of(self, way: Vector) -> Vector { if @is_turned() { -way.across() } else { way } }
+pub fn Camera.way_of(self, way: Vector) -> Vector {
+  if @is_turned() { -way.across() } else { way }
+}
 
 expect Camera { width: 528, height: 328 }.place_at(74, 34) == xy(100, 20)
 expect Camera { width: 328, height: 528 }.place_at(294, 74) == xy(100, 20)

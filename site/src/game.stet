@@ -168,7 +168,10 @@ task save_on_leaving {
   loop {
     await Window.wait_for(["pagehide", "visibilitychange"])
     park()
-    if @mode != :welcome { parking.save_place(@job, workshop.layout, @mode == :laying_out) }
+    if @mode != :welcome {
+      parking.save_place(@job, workshop.layout, @mode == :laying_out)
+    }
+
     parking.save_rides()
   }
 }
@@ -234,7 +237,8 @@ pub fn pass_time(seconds: F64) {
     :laying_out | :handed_in => return
   }
 
-  // What the workshop prints is then just what its job will order, and the same line prints it again.
+  // What the workshop prints is then just what its job will order, and the same line prints it
+  // again.
   for move in moves {
     @ride.advance(if @job is :town(_) { move } else { rounded(move) })
   }

@@ -64,7 +64,9 @@ pub view Help() {
           <li>
             "With a keyboard, use Add, and Next to ring another puddle. The arrow keys move it, faster with Shift, and Delete removes it."
           </li>
-          <li>"Under Ride, print what you like. If you change a puddle, the same moves are ridden again."</li>
+          <li>
+            "Under Ride, print what you like. If you change a puddle, the same moves are ridden again."
+          </li>
           <li>
             "Make it a job turns every painted cell into a guide. It needs a name of up to {longest_name} characters, at least {least_cells} painted cells, and at most {most_moves.with_commas()} moves."
           </li>
@@ -76,11 +78,17 @@ pub view Help() {
           <li>
             "This browser keeps up to {most_jobs} jobs that you've made or received. Removing one takes its best and its rides too."
           </li>
-          <li>"Copy link gives an address that holds the whole job, and no scores. Opening it in any browser adds the job."</li>
-          <li>"The same puddles and moves are the same job, whatever it's called, so it's only kept once."</li>
+          <li>
+            "Copy link gives an address that holds the whole job, and no scores. Opening it in any browser adds the job."
+          </li>
+          <li>
+            "The same puddles and moves are the same job, whatever it's called, so it's only kept once."
+          </li>
         </ul>
       </div>
     </div>
-    <footer><button class="primary" on.click={commands.run(:close_dialog)}>"Got it"</button></footer>
+    <footer>
+      <button class="primary" on.click={commands.run(:close_dialog)}>"Got it"</button>
+    </footer>
   </dialog.Dialog>
 }

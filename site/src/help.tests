@@ -36,7 +36,14 @@ test "the help says that Undo brings back a swept ride" {
 test "the help explains the workshop and links, with their limits" {
   tab = open_job("Workshop")
   tab.press("?")
-  for words in ["room for 12", "up to 30 characters", "40 painted cells", "2,400 moves", "up to 30 jobs", "Copy link"] {
+  for words in [
+    "room for 12",
+    "up to 30 characters",
+    "40 painted cells",
+    "2,400 moves",
+    "up to 30 jobs",
+    "Copy link",
+  ] {
     expect tab.has_text(role(:dialog, "How to play"), words)
   }
 }

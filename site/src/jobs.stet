@@ -27,6 +27,15 @@ pub fn Job.key(self) -> Text {
   }
 }
 
+// A made job goes by its number, which the shelf gives only once, and never by its name.
+pub spec fn is_same_job(one: Job, other: Job) -> Bool {
+  if one is :made(a) and other is :made(b) { a.number == b.number } else { one == other }
+}
+
+pub proof fn no_key_is_shared(one: Job, other: Job) {
+  claim (one.key() == other.key()) == is_same_job(one, other)
+}
+
 // What the row of jobs offers.
 pub fn fixed_jobs() -> List<Job> { TownJob.all.map(job => Job.town(job)) + [Job.workshop] }
 

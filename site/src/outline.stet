@@ -35,7 +35,11 @@ fn Side.next(self, cells: Set<Cell>) -> Side {
   ahead = @cell.toward(@way)
   aslant = ahead.toward(left_of(@way))
   if cells.has(aslant) { return Side { cell: aslant, way: left_of(@way) } }
-  if cells.has(ahead) { Side { cell: ahead, way: @way } } else { Side { cell: @cell, way: right_of(@way) } }
+  if cells.has(ahead) {
+    Side { cell: ahead, way: @way }
+  } else {
+    Side { cell: @cell, way: right_of(@way) }
+  }
 }
 
 fn Side.end(self) -> Vector {
@@ -49,7 +53,10 @@ fn smoothed(corners: [Vector]) -> List<Vector> {
   var points = List<Vector>()
   for at, corner in corners {
     (before, after) = (corners[(at - 1).floor_mod(corners.size)], corners[(at + 1) % corners.size])
-    if min((corner - before).length(), (after - corner).length()) > cell_size { points.push(corner) }
+    if min((corner - before).length(), (after - corner).length()) > cell_size {
+      points.push(corner)
+    }
+
     points.push((corner + after) / 2.0)
   }
 

@@ -100,7 +100,11 @@ pub fn title(tab: BrowserTab) -> Text { tab.texts(css("aside h2"))[0] }
 // Opens a blank tab's workshop on a layout and a ride, which would take long to make by hand.
 pub fn open_workshop_on(tab: BrowserTab, layout: Layout, steps: [Step]) {
   tab.store(:session, "layout", json.encode(layout))
-  tab.store(:session, "rides", json.fill(`{"moves":{"workshop":?}}`, steps.map(step => move_of(step))))
+  tab.store(
+    :session,
+    "rides",
+    json.fill(`{"moves":{"workshop":?}}`, steps.map(step => move_of(step))),
+  )
   tab.visit("/")
   tab.set_frame_rate(10)
   tab.click("Workshop")

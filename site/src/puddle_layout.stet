@@ -87,7 +87,8 @@ pub fn Layout.grabbed(self, place: Vector, reach: F64, selected: Size?) -> Size?
 pub fn Layout.sorted(self) -> Layout {
   var left = copy @puddles, sorted = Layout {}
   while not left.is_empty() {
-    lowest = List.filled_by(left.size, at => at)
+    lowest = List
+      .filled_by(left.size, at => at)
       .filter(at => not left[..at].any(under => under.poured().may_overlap(left[at].poured())))
     first = lowest.min_by(at => (left[at].x, left[at].y)) else panic("nothing is under the first")
     _ = sorted.add(left.remove(first))

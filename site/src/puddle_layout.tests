@@ -57,7 +57,9 @@ type Few = List<(Color?, Breadth, u8, u8)> where it.size <= 12
 
 test "sorting a layout changes no ground, and undoes a swap of puddles that are apart" (few: Few) {
   layout = Layout {
-    puddles: few.map(((paint, breadth, x, y)) => RoundPuddle.near(paint, breadth, xy(2.0 * F64(x), F64(y)))),
+    puddles: few.map(
+      ((paint, breadth, x, y)) => RoundPuddle.near(paint, breadth, xy(2.0 * F64(x), F64(y)))
+    ),
   }
 
   sorted = layout.sorted()

@@ -28,7 +28,9 @@ action copy_link(job: MadeJob) {
 }
 
 pub view CopyLink(job: MadeJob, ...button) {
-  <button aria-label="Copy link" on.click={copy_link(job)} ...><Icon name={icons.link}/><span>"Copy link"</span></button>
+  <button aria-label="Copy link" on.click={copy_link(job)} ...>
+    <Icon name={icons.link}/><span>"Copy link"</span>
+  </button>
 }
 
 pub view UncopiedLink() {

@@ -38,7 +38,12 @@ pub action ask_to_remove(job: MadeJob) {
   skip if running
 
   detail = "Its best score and its rides will go too."
-  if await dialog.confirm("Remove “{job.name}”?", detail: detail, accept: "Remove", is_destructive: true) {
+  if await dialog.confirm(
+    "Remove “{job.name}”?",
+    detail: detail,
+    accept: "Remove",
+    is_destructive: true,
+  ) {
     remove(job)
   }
 }
@@ -50,6 +55,9 @@ pub fn remove(job: MadeJob) {
 }
 
 fn follow_other_tab() {
-  if not is_offered(game.job) { toasts.show("“{game.job.title()}” was removed in another tab.") }
+  if not is_offered(game.job) {
+    toasts.show("“{game.job.title()}” was removed in another tab.")
+  }
+
   game.let_go_of_removed_jobs()
 }
