@@ -1,10 +1,11 @@
 // What a player's job is made of. Its guides aren't kept, but come from riding its moves again.
 import unicode
 import ./bicycle { Move }
-import ./guide { Guide }
+import ./guide { Cell, Guide }
 import ./paint { Color }
 import ./puddle_layout { Layout }
-import ./ride { Course, replay }
+import ./ride { Course, Ride, guides_change_no_paint, replay }
+import ./road { order_for }
 import ./step { Step, move_of }
 import ./town { center_line_start }
 
@@ -28,16 +29,51 @@ pub fn Design.moves(self) -> List<Move> { @steps.map(step => move_of(step)) }
 
 // Each cell that the moves paint is a guide cell, which orders its top color.
 pub fn Design.course(self) -> Course {
-  bare = bare_course(@layout)
-  road = replay(bare, @moves()).road
-  guides = Color.all.map(color => Guide { color, shape: :traced(road.cells_topped(color)) })
-  Course { ..bare, guides }
+  // So the job can be done, by those moves.
+  claim every ride: Ride {
+    if identical(ride.course, result) and identical(ride.moves, @moves()) { is_flawless(ride) }
+  }
+
+  traced = replay(bare_course(@layout), @moves())
+  guides = Color.all.map(color => Guide { color, shape: :traced(traced.road.cells_topped(color)) })
+  course = Course { ..bare_course(@layout), guides }
+  prove every cell: Cell, color: Color {
+    (order_for(course.guides, cell) == :guide(color)) == (traced.road.surface(cell).top == color)
+  }
+
+  prove every ride: Ride {
+    if identical(ride.course, course) and identical(ride.moves, traced.moves) { is_flawless(ride) }
+  } by {
+    if identical(ride.course, course) and identical(ride.moves, traced.moves) {
+      guides_change_no_paint(ride, traced)
+    }
+  }
+
+  course
+}
+
+// Every guide cell is covered, and no other cell has paint.
+pub spec fn is_flawless(ride: Ride) -> Bool {
+  every cell: Cell {
+    ride.road.surface(cell).is_covered()
+      or (not ride.road.surface(cell).is_guide() and ride.road.surface(cell).top is none)
+  }
+}
+
+pub proof fn flawless_scores_100(ride: Ride) {
+  require is_flawless(ride)
+  claim if ride.road.tally() returns tally {
+    tally.stray == 0 and (tally.ordered == 0 or tally.score() == 100)
+  }
 }
 
 pub type Fault = no_name | long_name | little_paint | long_ride
 
 // All that stands in the way of making a job.
 pub fn faults_of(typed_name: Str, painted_cells: Int, moves: Int) -> List<Fault> {
+  claim result.is_empty()
+    == (1 <= unicode.trim(typed_name).char_count() <= 30 and painted_cells >= 40 and moves <= 2400)
+
   length = unicode.trim(typed_name).char_count()
   var faults = List<Fault>()
   if length == 0 { faults.push(:no_name) }
@@ -49,7 +85,12 @@ pub fn faults_of(typed_name: Str, painted_cells: Int, moves: Int) -> List<Fault>
 
 // Every job comes from here, whether it's made in the workshop or read from a link.
 pub fn draft_of(typed_name: Str, layout: Layout, steps: [Step]) -> Draft? {
-  ride = replay(bare_course(layout), steps.map(step => move_of(step)))
+  claim if result is some(draft) {
+    draft.name == unicode.trim(typed_name) and draft.design.steps == steps
+  }
+
+  sorted = layout.sorted()
+  ride = replay(bare_course(sorted), steps.map(step => move_of(step)))
   if not faults_of(typed_name, ride.painted_cells(), steps.size).is_empty() { return none }
-  Draft { name: unicode.trim(typed_name), design: Design { layout: layout.sorted(), steps } }
+  Draft { name: unicode.trim(typed_name), design: Design { layout: sorted, steps } }
 }

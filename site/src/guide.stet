@@ -45,6 +45,8 @@ pub fn curved(color: Color, center: Vector, radius: F64, from: F64, to: F64) -> 
 
 // The cells whose centers are in the guide, once it's grown by a margin on every side.
 pub fn Guide.cells(self, margin: F64 = 0.0) -> Set<Cell> {
+  claim if margin == 0.0 and @shape is :traced(cells) { identical(result, cells) }
+
   match @shape {
     :band(band) => band.cells(margin)
     :traced(cells) => if margin == 0.0 { cells } else { grown(cells, index_at(margin)) }

@@ -1,8 +1,8 @@
 // All that can be open on the square.
 import ./bicycle { Move }
-import ./design { bare_course }
+import ./design { bare_course, is_flawless }
 import ./puddle_layout { Layout }
-import ./ride { Course }
+import ./ride { Course, Ride }
 import ./route { Route, track_of }
 import ./shelf { MadeJob }
 import ./town { TownJob }
@@ -56,6 +56,15 @@ pub fn Job.next(self) -> TownJob? {
 
 // Only the workshop has the layout's puddles.
 pub fn Job.plan(self, layout: Layout) -> Plan {
+  // The foreman of a made job covers every guide cell, and paints no other.
+  claim if self is :made(_) {
+    result.route is :recorded(moves) and every ride: Ride {
+      if identical(ride.course, result.course) and identical(ride.moves, moves) {
+        is_flawless(ride)
+      }
+    }
+  }
+
   match self {
     :town(job) => job.plan()
     :workshop => Plan {

@@ -51,6 +51,24 @@ spec fn top_color(marks: [Mark], cell: Cell) -> Color? {
   if cell_at(last.at) == cell { last.dab.color } else { top_color(marks[..marks.size - 1], cell) }
 }
 
+// Guides make no difference to the paint that some moves leave.
+pub proof fn guides_change_no_paint(one: Ride, other: Ride) {
+  require identical(one.course.start, other.course.start)
+  require identical(one.course.puddles, other.course.puddles) and identical(one.moves, other.moves)
+  claim every cell: Cell { one.road.surface(cell).top == other.road.surface(cell).top }
+
+  guides_change_no_outcome(one.course, other.course, one.moves)
+}
+
+proof fn guides_change_no_outcome(one: Course, other: Course, moves: [Move]) {
+  require identical(one.start, other.start) and identical(one.puddles, other.puddles)
+  claim identical(outcome_of(one, moves), outcome_of(other, moves))
+
+  if moves.size > 0 {
+    guides_change_no_outcome(one, other, moves[..moves.size - 1])
+  }
+}
+
 pub fn Ride.new(take course: Course) -> Ride {
   claim identical(result.course, course)
   claim result.marks.is_empty() and result.moves.is_empty()

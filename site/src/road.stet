@@ -125,6 +125,8 @@ pub fn Road.paint(edit self, cell: Cell, color: Color) {
 
 // The cells that have a color on top.
 pub fn Road.cells_topped(self, color: Color) -> Set<Cell> {
+  claim every cell: Cell { result.has(cell) == (@surface(cell).top == color) }
+
   var found = Set<Cell>()
   for cell, surface in @cells {
     if surface.top == color { found.add(cell) }
