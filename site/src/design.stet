@@ -41,6 +41,7 @@ pub fn Design.course(self) -> Course {
     (order_for(course.guides, cell) == :guide(color)) == (traced.road.surface(cell).top == color)
   }
 
+  // On the finished course, the same moves leave the same paint that was traced.
   prove every ride: Ride {
     if identical(ride.course, course) and identical(ride.moves, traced.moves) { is_flawless(ride) }
   } by {

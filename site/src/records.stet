@@ -1,6 +1,6 @@
 // The best score that's been handed in for each job.
 import json { Json }
-import ./jobs { Job, is_same_job, no_key_is_shared }
+import ./jobs { Job, is_same_job }
 import ./score { Percent, stars_for }
 import ./shelf { MadeJob }
 import ./town { TownJob }
@@ -20,10 +20,6 @@ pub fn Records.enter(edit self, job: Job, score: Percent) {
     is_same_job(other, job) or @best_for(other) == (old self).best_for(other)
   }
 
-  prove every other: Job { is_same_job(other, job) or other.key() != job.key() } by {
-    no_key_is_shared(other, job)
-  }
-
   @best[job.key()] = max(score, @best_for(job) else 0)
 }
 
@@ -31,12 +27,6 @@ pub fn Records.forget(edit self, removed: MadeJob) {
   claim @best_for(:made(removed)) is none
   claim every other: Job {
     is_same_job(other, :made(removed)) or @best_for(other) == (old self).best_for(other)
-  }
-
-  prove every other: Job {
-    is_same_job(other, :made(removed)) or other.key() != Job.made(removed).key()
-  } by {
-    no_key_is_shared(other, :made(removed))
   }
 
   @best.swap_remove(Job.made(removed).key())

@@ -56,17 +56,6 @@ pub proof fn guides_change_no_paint(one: Ride, other: Ride) {
   require identical(one.course.start, other.course.start)
   require identical(one.course.puddles, other.course.puddles) and identical(one.moves, other.moves)
   claim every cell: Cell { one.road.surface(cell).top == other.road.surface(cell).top }
-
-  guides_change_no_outcome(one.course, other.course, one.moves)
-}
-
-proof fn guides_change_no_outcome(one: Course, other: Course, moves: [Move]) {
-  require identical(one.start, other.start) and identical(one.puddles, other.puddles)
-  claim identical(outcome_of(one, moves), outcome_of(other, moves))
-
-  if moves.size > 0 {
-    guides_change_no_outcome(one, other, moves[..moves.size - 1])
-  }
 }
 
 pub fn Ride.new(take course: Course) -> Ride {
