@@ -172,6 +172,14 @@ def test_a_made_job_has_its_name_in_the_caption(tab):
     tab.expect(CAPTION, ["Dashes", "Wet Paint Bicycle", "★★ 88", "100% covered, 80 stray cells"])
 
 
+def test_a_good_link_takes_away_the_notice_of_a_bad_one(tab):
+    notice = "document.querySelector('.toasts')?.textContent.includes('damaged') ?? false"
+    tab.load({})
+    for link, is_damaged in [(link_to_dashes("Dashes")[:-10], True), (link_to_dashes("Dashes"), False)]:
+        tab.evaluate(f"location.hash = {json.dumps(link)}")
+        tab.expect(notice, is_damaged)
+
+
 def test_a_link_that_cannot_be_copied_is_shown(tab):
     link = tab.address + link_to_dashes("Dashes")
     selected = "(field => field?.value?.slice(field.selectionStart, field.selectionEnd))(document.activeElement)"

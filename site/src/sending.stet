@@ -64,12 +64,18 @@ task open_link {
 
   // If the link stayed in the address, a reload would bring back a job that had been removed.
   router.replace("/")
+  refuse.stop()
   draft = read_fragment(fragment) catch refusal {
-    toasts.show(explain(refusal), kind: :error, duration: 0s)
+    refuse(explain(refusal))
     return
   }
 
-  if not your_jobs.keep_and_open(draft) {
-    toasts.show(your_jobs.no_room, kind: :error, duration: 0s)
-  }
+  if not your_jobs.keep_and_open(draft) { refuse(your_jobs.no_room) }
+}
+
+// A link may be opened in a tab that isn't seen until later, so this stays up until the next link.
+action refuse(reason: Text) {
+  restart if running
+
+  _ = await toasts.show_with_button(reason, "OK", kind: :error, duration: 0s)
 }
