@@ -161,6 +161,8 @@ test "a reload returns to the job that was open, and a new tab opens on the welc
   // The keys work at once, Space too.
   tab.key_down("space")
   expect tab.attribute("Hold to skid", "aria-pressed") == "true"
+  tab.click("Finish")
+  expect tab.is_checked("Show missed and stray cells")
   expect open_tab("/").is_visible("Start riding")
 }
 

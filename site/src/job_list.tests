@@ -2,8 +2,8 @@ import json
 import test_tabs { BrowserTab, css, open_blank_tab, open_tab, role, wait }
 import ./design { dashes_layout, straight_on }
 import ./playing {
-  add_puddle, figures, hold, lead_to, listed, make_dashes, make_job, open_job, open_workshop_on,
-  remove_job, title,
+  add_puddle, color_at, drag_on_square, figures, hold, is_dark, is_white, lead_to, listed,
+  make_dashes, make_job, open_job, open_workshop_on, remove_job, title,
 }
 import ./shelf { shelf_of }
 
@@ -121,4 +121,26 @@ test "a job that can't be saved says so, and can still be played" {
   tab.set_storage_full(true)
   make_job(tab, "Dashes")
   expect tab.is_visible("Your changes couldn't be saved on this device.") and title(tab) == "Dashes"
+}
+
+test "later work in the workshop never changes a job" {
+  set_time_limit(120s)
+  tab = make_dashes()
+  for work in ["Move", "Start over", "Remove the puddle"] {
+    tab.click("Workshop")
+    if work == "Move" { drag_on_square(tab, (160, 280), (258, 277)) } else { tab.click(work) }
+    open_listed(tab, "Dashes")
+    wait(200ms)
+    expect tab.is_visible("0 of 160 cells")
+    expect is_white(color_at(tab, 160, 292)) and is_dark(color_at(tab, 256, 294))
+  }
+}
+
+test "random clicks and keys don't break the workshop or a made job" {
+  set_time_limit(120s)
+  tab = open_blank_tab()
+  tab.store(:local, "jobs", json.encode(shelf_of(2)))
+  open_workshop_on(tab, dashes_layout(), straight_on(251))
+  if each(false, true) { make_job(tab, "Dashes") }
+  tab.run_random_steps(30)
 }

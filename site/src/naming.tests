@@ -122,3 +122,14 @@ test "a 31st job is refused, and all 30 stay" {
   expect refusals(tab) == [your_jobs.no_room] and title(tab) == "Workshop"
   expect tab.stored(:local, "jobs") == json.encode(shelf_of(30))
 }
+
+test "the keyboard alone names a job, and its letters aren't taken for shortcuts" {
+  tab = open_blank_tab()
+  open_workshop_on(tab, dashes_layout(), straight_on(251))
+  tab.press_in("Make it a job", "enter")
+  expect tab.is_focused("Name")
+  for key in ["r", "z", "x", "backspace", "left", "a", "enter"] { tab.press(key) }
+  expect title(tab) == "raz" and tab.is_visible("0 of 160 cells")
+  tab.click("Workshop")
+  expect counts(tab) == ["160 painted cells", "251 moves"]
+}
