@@ -69,6 +69,10 @@ multiples of 8, at least a radius from the curb, and the last that was added is 
 rides the same moves again, and a swept ride comes back onto the present layout. Each tab keeps its
 own layout, as it does its rides.
 
+A press on bare road adds a puddle, and one on a puddle drags it. The selected puddle has a ring, and
+Next selects another, even one that's hidden. The arrow keys move it by 8, or by 40 with Shift, and
+Delete removes it. Add needs no pointer, and puts a puddle ahead of the bicycle's start.
+
 "Make it a job" needs a name of 1 to 30 characters once trimmed, at least 40 painted cells, and at
 most 2,400 moves. Each painted cell becomes a guide cell that orders its top color, with a margin of
 two cells, diagonals included. The street follows the ride, and the foreman rides it. The job plays
@@ -91,7 +95,9 @@ Where the ticket is silent, this is what was decided:
   Otherwise a waver that's too small to see could tip a straight line's marks into the next cells.
 - A name's characters are Unicode's, so an accent that's typed separately counts as one.
 - The order in which puddles were added tells two jobs apart only where they overlap, or nearly do.
-- A job that's made or received again keeps its place in the list, and the ride that it had.
+- A job that's made or received again keeps its place in the list, and the ride that it had. One that
+  was removed comes back as a new job.
+- If the browser can't save a job, the page says so, and the job lasts only until a reload.
 - Removing a job closes it in every tab, which goes on to the town's first job without a star.
 - A link is taken out of the address once it's been read, so a reload doesn't open it again.
 
@@ -121,6 +127,20 @@ tires on its own course, so these hold for every ride:
 - Going back some moves leaves the ride that the earlier ones made, skids and all. (ride.stet)
 - A swept ride that's been kept stays as it was until it's taken back, which gives just its moves and
   leaves the others alone. The one that's found for a job is that job's newest. (swept.stet)
+- Where puddles overlap, a tire meets the last of them. A layout takes 12, and no more. (puddle.stet,
+  puddle_layout.stet)
+- **Every made job can be done.** Riding its route on its course covers every guide cell and paints
+  no other, which scores 100 with no strays if it has any guide cell at all. That it has at least 40,
+  and that the foreman plays the whole route, are only tested. (design.stet, jobs.stet)
+- A name, a count of cells and a count of moves are found at fault just when they break the limits.
+  That making a job and reading a link are held to this is only tested. (design.stet)
+- **A ride or a best belongs to one job alone.** No two jobs are saved under one key, whatever their
+  names, and a made job's number is never given again while the browser keeps its data. Entering or
+  forgetting a best changes no other job's. That rides are saved by that key is only tested.
+  (jobs.stet, shelf.stet, records.stet)
+- At most 30 jobs are kept, newest first, and no two have the same list of puddles and moves. A job
+  is refused just when it's new and there are 30, and keeping or removing one loses no other. Putting
+  a job's puddles in a standard order is only tested. (shelf.stet)
 
 These are proved of the page, by Stet's model of pages, which is experimental:
 
@@ -129,11 +149,14 @@ These are proved of the page, by Stet's model of pages, which is experimental:
   get past the dialog. (app.stet, game.stet)
 - While the foreman is riding, Undo and Start over can't run, and no ride is put by for later. A
   ride is only put by under the job that's open. (game.stet, parking.stet)
-- One function alone saves the records, and it's called whenever a scored job is handed in. It's
-  only ever given the open job and the score of the counts that are shown, and never the free ride.
-  Any score that it enters is one that was just worked out, unchanged. Entering a score leaves the
-  higher of it and the old record. The only other thing that saves anything writes to the tab's own
-  storage, where the records aren't. (app.stet, game.stet, records.stet, parking.stet)
+- One function alone enters a score, and it's called whenever a scored job is handed in. It's only
+  ever given the open job and the score of the counts that are shown, and never the free ride or the
+  workshop. Any score that it enters is one that was just worked out, unchanged. Entering a score
+  leaves the higher of it and the old record. Apart from that, and keeping or removing a job, all
+  that's saved goes to the tab's own storage, where the records aren't. (app.stet, game.stet,
+  records.stet, parking.stet)
+- One function alone removes a job or forgets a best, and only after a yes to a question. That the
+  question names the same job is only tested. (app.stet)
 - The print is the open job's. It draws every mark, oldest first, and its caption is given that job's
   title and words that are made from the ride's own counts. The board draws the marks that are new
   to it in that order too. (app.stet, draw/poster.stet, draw/layers.stet)
@@ -148,6 +171,13 @@ The proofs stop there, and they don't rule out a panic. These are only tested:
   foreman's is off the square by the time that the player takes over.
 - That Start over and "Bring it back" keep the ride that they sweep, that the right one comes back,
   and that its notice goes. These are compared with a plain model, move for move.
+- That the town's jobs give the marks and counts that they did before the workshop, along the
+  foreman's routes, and that a held pointer stops the bicycle within a lap.
+- Snapping, dragging and the keys of the workshop, and that its ride follows the layout.
+- That a link reads back as its job, has under 6,700 characters after its #, and is refused if it's
+  cut, changed or beyond a limit. That leaves 1,300 characters for the site's own address.
+- That a removed job's rides go, in every tab. A browser has no lock on its storage, so if two tabs
+  keep jobs within a few milliseconds of each other, one may be lost.
 - That the saving function does enter its score, and that this reaches the browser's storage, and
   outlasts a reload or a ride in another tab.
 - The figures on the page, the caption's wording, the colors on the canvases, the layout, that the
@@ -158,17 +188,23 @@ The tests see that the downloaded file changes with the print, but they don't re
 ## The code
 
 It's all in site/src, with each file's tests beside it. A page test can't press a key of another
-layout or read the words on a canvas, so test/in_chromium.py does those on the built site.
+layout, read the words on a canvas or have the clipboard refuse, so test/in_chromium.py does those on
+the built site.
 
 | | |
 |-|-|
 | The rules | paint, tire, wheel, bicycle, puddle, guide, road, score, ride, records, swept |
-| The jobs, and making moves | jobs, route, playback, rider, forecast |
-| The page's state | game, parking, controls, keyboard, commands |
-| The views | app, board, panel, toolbar, tires, welcome, report, help |
-| Drawing | draw/, and camera |
+| The rules of made jobs | puddle_layout, step, design, shelf, link |
+| The jobs, and making moves | jobs, town, route, playback, rider, forecast |
+| The page's state | game, parking, workshop, your_jobs, controls, keyboard, commands |
+| The views | app, board, panel, bench, naming, job_list, sending, toolbar, tires, welcome, report, help |
+| Drawing | draw/, camera and outline |
 
-The page uses Stet's look, icons, dialog, toasts, shortcuts and zoomable. It leaves three parts that
-might fit. Tabs would take the arrow keys, which steer, so the jobs are plain buttons. extra/undo
-keeps a copy of the whole road for each step, where replaying the moves needs none. Tooltips would
-only repeat the buttons' labels.
+A made job holds only its puddles and moves, and its guides come from riding those again. So a change
+to the rules of riding would change the guides of every job that's been kept or sent.
+
+The page uses Stet's look, icons, dialog, toasts, shortcuts and zoomable. It leaves four parts that
+might fit. Tabs would take the arrow keys, which steer and move puddles, so the jobs and the
+workshop's switch are plain buttons. extra/undo keeps a copy of the whole road for each step, where
+replaying the moves needs none. Tooltips would only repeat the buttons' labels. extra/data_table
+sorts and filters by columns, and Your jobs is a short list of buttons in one fixed order.
