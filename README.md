@@ -74,9 +74,21 @@ Next selects another, even one that's hidden. The arrow keys move it by 8, or by
 Delete removes it. Add needs no pointer, and puts a puddle ahead of the bicycle's start.
 
 "Make it a job" needs a name of 1 to 30 characters once trimmed, at least 40 painted cells, and at
-most 2,400 moves. Each painted cell becomes a guide cell that orders its top color, with a margin of
-two cells, diagonals included. The street follows the ride, and the foreman rides it. The job plays
-as the town's do, but its print offers no next job. Later work in the workshop never changes it.
+most 2,400 moves. The street follows the ride, and the foreman rides it. The job plays as the town's
+do, but its print offers no next job. Later work in the workshop never changes it.
+
+A job's guides are its paint, less one cell all round. A painted cell is on the edge if the cell
+above, below, left or right of it has no paint of any color, and a puddle doesn't count as paint.
+Every other painted cell is a guide cell that orders its top color, with a margin of two cells,
+diagonals included. That goes for jobs that were kept or sent before there was trimming, whose bests
+stay as they were. The workshop's count, and the 40 that a job needs, are of every painted cell.
+
+Every made job can be done: its foreman scores 100 with no strays. Paint that's only a cell or two
+wide is all edge, so trimming alone would break that rule in two ways, and there the rule wins:
+
+- A job whose paint is all edge isn't trimmed, since it would have no guide and could only score 0.
+- A *sliver* is a painted cell that's left more than two cells from every guide cell. It isn't
+  ordered or outlined, but it keeps its margin, so paint on it or near it isn't stray.
 
 "Your jobs" lists made and received jobs, newest first. The browser keeps up to 30, for all its tabs,
 and refuses more. Removing one asks first, and takes its best and its rides too. "Copy link" gives an
