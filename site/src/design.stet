@@ -1,7 +1,7 @@
 // What a player's job is made of. Its guides aren't kept, but come from riding its moves again.
 import unicode
 import ./bicycle { Move }
-import ./guide { Cell, Guide }
+import ./guide { Cell, Guide, Tracing }
 import ./paint { Color }
 import ./puddle_layout { Layout }
 import ./ride { Course, Ride, guides_change_no_paint, replay }
@@ -35,7 +35,11 @@ pub fn Design.course(self) -> Course {
   }
 
   traced = replay(bare_course(@layout), @moves())
-  guides = Color.all.map(color => Guide { color, shape: :traced(traced.road.cells_topped(color)) })
+  guides = Color.all.map(color => Guide {
+    color,
+    shape: :traced(Tracing { cells: traced.road.cells_topped(color) }),
+  })
+
   course = Course { ..bare_course(@layout), guides }
   prove every cell: Cell, color: Color {
     (order_for(course.guides, cell) == :guide(color)) == (traced.road.surface(cell).top == color)

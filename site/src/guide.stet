@@ -23,9 +23,12 @@ pub fn Cell.toward(self, way: (Int, Int)) -> Cell {
   Cell { column: @column + way.0, row: @row + way.1 }
 }
 
-// The town's guides are bands, and a player's are the cells that a ride painted.
+// The town's guides are bands, and a player's are cells that a ride painted.
 pub data Guide { color: Color, shape: Shape }
-pub type Shape = band(Band) | traced(Set<Cell>)
+pub type Shape = band(Band) | traced(Tracing)
+
+// Slivers are paint that was too thin to order. They aren't in the guide, but have its margin.
+pub data Tracing { cells: Set<Cell>, slivers: Set<Cell> = Set() }
 
 // One dash or bar: a band with square ends, which follows a line through some points.
 pub data Band { spine: List<Vector>, width: F64 = guide_width }
@@ -45,11 +48,12 @@ pub fn curved(color: Color, center: Vector, radius: F64, from: F64, to: F64) -> 
 
 // The cells whose centers are in the guide, once it's grown by a margin on every side.
 pub fn Guide.cells(self, margin: F64 = 0.0) -> Set<Cell> {
-  claim if margin == 0.0 and @shape is :traced(cells) { identical(result, cells) }
+  claim if margin == 0.0 and @shape is :traced(tracing) { identical(result, tracing.cells) }
 
   match @shape {
     :band(band) => band.cells(margin)
-    :traced(cells) => if margin == 0.0 { cells } else { grown(cells, index_at(margin)) }
+    :traced(tracing) if margin == 0.0 => tracing.cells
+    :traced(tracing) => grown(tracing.cells.union(tracing.slivers), index_at(margin))
   }
 }
 
@@ -102,7 +106,7 @@ fn cells_beside(from: Vector, to: Vector, reach: F64) -> List<Cell> {
 pub fn Guide.outlines(self) -> List<List<Vector>> {
   match @shape {
     :band(band) => [band.outline()]
-    :traced(cells) => outlines_of(cells)
+    :traced(tracing) => outlines_of(tracing.cells)
   }
 }
 

@@ -44,7 +44,7 @@ type Near = Int where -6 <= it <= 6
 
 test "a traced guide's margin is two cells, diagonals included" (places: List<(Near, Near)>) {
   cells = Set.of(places.map(((column, row)) => Cell { column, row }))
-  guide = Guide { color: :red, shape: :traced(cells) }
+  guide = Guide { color: :red, shape: :traced(Tracing { cells }) }
   with_margin = guide.cells(margin: leeway)
   expect guide.cells() == cells
   for row in -10..=10 {
@@ -53,4 +53,13 @@ test "a traced guide's margin is two cells, diagonals included" (places: List<(N
       expect with_margin.has(Cell { column, row }) == is_near
     }
   }
+}
+
+test "a sliver has a margin, but isn't one of its guide's cells, and isn't outlined" {
+  cells = Set.of([Cell { column: 0, row: 0 }])
+  slivers = Set.of([Cell { column: 10, row: 0 }])
+  guide = Guide { color: :red, shape: :traced(Tracing { cells, slivers }) }
+  expect guide.cells() == cells and guide.outlines() == outlines_of(cells)
+  expect guide.cells(margin: leeway).size == 2 * 5 * 5
+  expect guide.cells(margin: leeway).has(Cell { column: 12, row: -2 })
 }
