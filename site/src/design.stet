@@ -1,13 +1,12 @@
 // What a player's job is made of. Its guides aren't kept, but come from riding its moves again.
 import unicode
 import ./bicycle { Move }
-import ./guide { Cell, Guide, Tracing }
-import ./paint { Color }
+import ./guide { Cell }
 import ./puddle_layout { Layout }
 import ./ride { Course, Ride, guides_change_no_paint, replay }
-import ./road { order_for }
 import ./step { Step, move_of }
 import ./town { center_line_start }
+import ./trim { guides_for }
 
 pub const longest_name = 30
 pub const least_cells = 40
@@ -27,7 +26,7 @@ pub fn bare_course(layout: Layout) -> Course {
 
 pub fn Design.moves(self) -> List<Move> { @steps.map(step => move_of(step)) }
 
-// Each cell that the moves paint is a guide cell, which orders its top color.
+// Its guides are the paint that the moves leave, trimmed.
 pub fn Design.course(self) -> Course {
   // So the job can be done, by those moves.
   claim every ride: Ride {
@@ -35,15 +34,7 @@ pub fn Design.course(self) -> Course {
   }
 
   traced = replay(bare_course(@layout), @moves())
-  guides = Color.all.map(color => Guide {
-    color,
-    shape: :traced(Tracing { cells: traced.road.cells_topped(color) }),
-  })
-
-  course = Course { ..bare_course(@layout), guides }
-  prove every cell: Cell, color: Color {
-    (order_for(course.guides, cell) == :guide(color)) == (traced.road.surface(cell).top == color)
-  }
+  course = Course { ..bare_course(@layout), guides: guides_for(traced.road) }
 
   // On the finished course, the same moves leave the same paint that was traced.
   prove every ride: Ride {
@@ -57,11 +48,11 @@ pub fn Design.course(self) -> Course {
   course
 }
 
-// Every guide cell is covered, and no other cell has paint.
+// Every guide cell is covered, and no cell is stray.
 pub spec fn is_flawless(ride: Ride) -> Bool {
   every cell: Cell {
-    ride.road.surface(cell).is_covered()
-      or (not ride.road.surface(cell).is_guide() and ride.road.surface(cell).top is none)
+    ride.road.surface(cell).is_covered() == ride.road.surface(cell).is_guide()
+      and not ride.road.surface(cell).is_stray()
   }
 }
 

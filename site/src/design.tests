@@ -1,9 +1,10 @@
 import random
 import ./guide { Cell }
+import ./paint { Color }
 import ./puddle_layout { Breadth, RoundPuddle }
-import ./road { Order }
 import ./score { Tally }
 import ./step { step_nearest }
+import ./trim { model_orders }
 import ./vector { xy }
 
 pub fn layout_of(puddles: [(Color?, Breadth, Int, Int)]) -> Layout {
@@ -46,18 +47,18 @@ fn tally_after(design: Design, moves: Size) -> Tally {
   replay(design.course(), straight_on(moves).map(step => move_of(step))).road.tally()
 }
 
-test "Dashes has 160 guide cells in four dashes, and two more dashes are 80 strays" {
+test "Dashes has 64 guide cells in four dashes, and two more dashes are 80 strays" {
   dashes = design_of(dashes_layout(), straight_on(251))
   expect dashes.course().guides.sum(guide => guide.outlines().size) == 4
-  expect tally_after(dashes, 156) == Tally { ordered: 160, covered: 80, stray: 0 }
-  expect tally_after(dashes, 346) == Tally { ordered: 160, covered: 160, stray: 80 }
+  expect tally_after(dashes, 156) == Tally { ordered: 64, covered: 32, stray: 0 }
+  expect tally_after(dashes, 346) == Tally { ordered: 64, covered: 64, stray: 80 }
 }
 
-test "red on top of white orders 80 cells of each" {
+test "red on top of white orders 40 red cells and 32 white" {
   layout = layout_of([(:white, :medium, 160, 280), (:red, :small, 160, 280)])
   guides = design_of(layout, straight_on(156)).course().guides
   expect guides.map(guide => (guide.color, guide.cells().size))
-    == [(:white, 80), (:yellow, 0), (:blue, 0), (:red, 80)]
+    == [(:white, 32), (:yellow, 0), (:blue, 0), (:red, 40)]
 }
 
 test "a job needs 40 painted cells, and at most 2,400 moves" {
@@ -84,7 +85,19 @@ test "the same puddles make the same job in any order, unless that changes which
   expect designs.map(design => design == designs[0]) == [true, true, true, false]
 }
 
-test "a job orders just what the workshop's ride painted, and its foreman scores 100" {
+// The tires only graze a puddle that's this far off their line.
+test "a job whose paint is all edge keeps every cell, and its foreman scores 100" {
+  grazed = design_of(layout_of([(:white, :medium, 160, 320)]), straight_on(346))
+  expect tally_after(grazed, 346) == Tally { ordered: 108, covered: 108, stray: 0 }
+}
+
+test "thin paint between a job's dashes isn't ordered, and isn't stray" {
+  layout = layout_of([(:white, :small, 160, 280), (:red, :medium, 304, 320)])
+  expect tally_after(design_of(layout, straight_on(346)), 346)
+    == Tally { ordered: 96, covered: 96, stray: 0 }
+}
+
+test "a job orders what the workshop's ride painted, trimmed, and its foreman scores 100" {
   set_time_limit(120s)
   (layout, steps) = tangle(each(0..12), 2400)
   design = design_of(layout, steps)
@@ -95,8 +108,10 @@ test "a job orders just what the workshop's ride painted, and its foreman scores
   var tops = Map<Cell, Color>()
   for mark in in_workshop.marks { tops[guide.cell_at(mark.at)] = mark.dab.color }
   expect in_workshop.painted_cells() == tops.size
-  expect foreman.road.tally() == Tally { ordered: tops.size, covered: tops.size, stray: 0 }
-  for cell, color in tops {
-    expect foreman.road.surface(cell).order == Order.guide(color)
-  }
+  orders = model_orders(tops)
+  ordered = orders.count((_, order) => order is :guide(_))
+  expect foreman.road.tally() == Tally { ordered, covered: ordered, stray: 0 }
+  expect foreman.road.tally().score() == 100
+  expect Map.of(foreman.road.cells.keys(), cell => (cell, foreman.road.surface(cell).order))
+    == orders
 }

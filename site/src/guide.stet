@@ -57,6 +57,9 @@ pub fn Guide.cells(self, margin: F64 = 0.0) -> Set<Cell> {
   }
 }
 
+// Some cells, and those that would be in their margin.
+pub fn with_margin(cells: Set<Cell>) -> Set<Cell> { grown(cells, index_at(leeway)) }
+
 // Growing them across and then down takes in the diagonals.
 fn grown(cells: Set<Cell>, reach: Int) -> Set<Cell> {
   var wider = Set<Cell>(), taller = Set<Cell>()

@@ -131,7 +131,7 @@ test "later work in the workshop never changes a job" {
     if work == "Move" { drag_on_square(tab, (160, 280), (258, 277)) } else { tab.click(work) }
     open_listed(tab, "Dashes")
     wait(200ms)
-    expect tab.is_visible("0 of 160 cells")
+    expect tab.is_visible("0 of 64 cells")
     expect is_white(color_at(tab, 160, 292)) and is_dark(color_at(tab, 256, 294))
   }
 }

@@ -56,7 +56,7 @@ pub fn Job.next(self) -> TownJob? {
 
 // Only the workshop has the layout's puddles.
 pub fn Job.plan(self, layout: Layout) -> Plan {
-  // The foreman of a made job covers every guide cell, and paints no other.
+  // The foreman of a made job covers every guide cell, and leaves no stray.
   claim if self is :made(_) {
     result.route is :recorded(moves) and every ride: Ride {
       if identical(ride.course, result.course) and identical(ride.moves, moves) {

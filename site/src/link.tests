@@ -1,4 +1,4 @@
-import ./design { dashes_layout, straight_on, tangle }
+import ./design { bare_course, dashes_layout, straight_on, tangle }
 import ./ride
 
 fn dashes() -> Draft {
@@ -86,5 +86,6 @@ test "a link with a good checksum is still held to every limit" {
 test "whatever moves a link has, it's refused or its foreman scores 100" (moves: List<u8>) {
   draft = read_fragment(sealed(body_of("a", [white], 80) + moves)) catch _ { return }
   tally = ride.replay(draft.design.course(), draft.design.moves()).road.tally()
-  expect tally.ordered >= 40 and tally.score() == 100 and tally.stray == 0
+  expect ride.replay(bare_course(draft.design.layout), draft.design.moves()).painted_cells() >= 40
+  expect tally.score() == 100 and tally.stray == 0
 }

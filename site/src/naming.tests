@@ -14,12 +14,12 @@ fn refusals(tab: BrowserTab) -> List<Text> { tab.texts(css(".naming [role=alert]
 test "a made job opens on a clean square, and plays as the town's do" {
   set_time_limit(120s)
   tab = make_dashes()
-  expect title(tab) == "Dashes" and tab.is_visible("0 of 160 cells") and tab.is_disabled("Undo")
+  expect title(tab) == "Dashes" and tab.is_visible("0 of 64 cells") and tab.is_disabled("Undo")
 
   // The street follows the ride, and a guide is lighter than it.
   expect color_at(tab, 544, 283).r > color_at(tab, 496, 283).r + 15
   expect color_at(tab, 496, 310).r < color_at(tab, 700, 310).r - 15
-  for (x, score) in [(410.0, "50"), (600.0, "100"), (790.0, "88")] {
+  for (x, score) in [(410.0, "50"), (600.0, "100"), (790.0, "69")] {
     lead_to(tab, x, 280, 6s)
     expect figures(tab)[0] == score
   }
@@ -28,16 +28,16 @@ test "a made job opens on a clean square, and plays as the town's do" {
   tab.click("Start over")
   tab.click("Undo")
   tab.click("Finish")
-  expect tab.is_visible("Your best is 88.")
+  expect tab.is_visible("Your best is 69.")
   expect tab.texts(css(".choices button")) == ["Save the print", "Keep riding"]
   tab.click("Keep riding")
   tab.click("Show me")
   wait(4s)
   expect figures(tab) == ["100", "100%", "0"] and tab.is_visible("0 cells")
   tab.reload()
-  expect title(tab) == "Dashes" and figures(tab)[0] == "88"
+  expect title(tab) == "Dashes" and figures(tab)[0] == "69"
   tab.click("Finish")
-  expect tab.is_visible("Your best is 88.")
+  expect tab.is_visible("Your best is 69.")
 }
 
 test "a made job with a town job's name shares nothing with it" {
@@ -50,7 +50,7 @@ test "a made job with a town job's name shares nothing with it" {
   make_job(tab, "Center line")
   lead_to(tab, 410, 280, 6s)
   tab.click("Finish")
-  expect tab.is_visible("160 of 160 cells") and tab.is_visible("Your best is 100.")
+  expect tab.is_visible("72 of 72 cells") and tab.is_visible("Your best is 100.")
   tab.click("Keep riding")
   town_job = css("nav button:first-child")
   tab.click(town_job)
@@ -76,7 +76,7 @@ test "too little paint and a bad name are refused, saying what's wrong" {
   }
 
   make_job(tab, " Ёж & <b>#1 ")
-  expect title(tab) == "Ёж & <b>#1" and tab.is_visible("0 of 40 cells")
+  expect title(tab) == "Ёж & <b>#1" and tab.is_visible("0 of 16 cells")
   lead_to(tab, 310, 280, 3s)
   tab.click("Finish")
   tab.click("Save the print")
@@ -105,12 +105,13 @@ test "the workshop stays as it was, and making the same job again opens the one 
   tab.click("Workshop")
   expect counts(tab) == ["160 painted cells", "251 moves"]
   drag_on_square(tab, (160, 280), (256, 280))
+  expect counts(tab)[0] == "126 painted cells"
   make_job(tab, "Dashes")
-  expect tab.is_visible("0 of 126 cells")
+  expect tab.is_visible("0 of 51 cells")
   tab.click("Workshop")
   drag_on_square(tab, (256, 280), (160, 280))
   make_job(tab, "Another name")
-  expect title(tab) == "Dashes" and tab.is_visible("80 of 160 cells")
+  expect title(tab) == "Dashes" and tab.is_visible("32 of 64 cells")
   expect tab.is_visible("You already have this job, as “Dashes”.")
 }
 
@@ -129,7 +130,7 @@ test "the keyboard alone names a job, and its letters aren't taken for shortcuts
   tab.press_in("Make it a job", "enter")
   expect tab.is_focused("Name")
   for key in ["r", "z", "x", "backspace", "left", "a", "enter"] { tab.press(key) }
-  expect title(tab) == "raz" and tab.is_visible("0 of 160 cells")
+  expect title(tab) == "raz" and tab.is_visible("0 of 64 cells")
   tab.click("Workshop")
   expect counts(tab) == ["160 painted cells", "251 moves"]
 }

@@ -123,6 +123,18 @@ pub fn Road.paint(edit self, cell: Cell, color: Color) {
   @cells[cell] = after
 }
 
+// The cells that have paint, of any color.
+pub fn Road.painted(self) -> Set<Cell> {
+  claim every cell: Cell { result.has(cell) == (@surface(cell).top is not none) }
+
+  var found = Set<Cell>()
+  for cell, surface in @cells {
+    if surface.top is not none { found.add(cell) }
+  }
+
+  found
+}
+
 // The cells that have a color on top.
 pub fn Road.cells_topped(self, color: Color) -> Set<Cell> {
   claim every cell: Cell { result.has(cell) == (@surface(cell).top == color) }

@@ -42,11 +42,11 @@ test "a link opens its job in another browser, with no best, and only adds it on
   link = copied_by(maker, "Copy link")
   maker.close()
   tab = open_elsewhere(link)
-  expect title(tab) == "Dashes" and tab.is_visible("0 of 160 cells")
+  expect title(tab) == "Dashes" and tab.is_visible("0 of 64 cells")
   expect listed(tab) == [("Dashes", "No best yet")] and tab.address() == "/"
   hand_in_at(tab, 790)
   tab.visit(link)
-  expect title(tab) == "Dashes" and listed(tab) == [("Dashes", "Best 88")]
+  expect title(tab) == "Dashes" and listed(tab) == [("Dashes", "Best 69")]
   remove_job(tab, "Dashes")
   tab.reload()
   expect listed(tab).is_empty()
