@@ -68,8 +68,9 @@ pub view Help() {
             "Under Ride, print what you like. If you change a puddle, the same moves are ridden again."
           </li>
           <li>
-            "Make it a job turns every painted cell into a guide. It needs a name of up to {longest_name} characters, at least {least_cells} painted cells, and at most {most_moves.with_commas()} moves."
+            "Make it a job turns your paint into guides. It needs a name of up to {longest_name} characters, at least {least_cells} painted cells, and at most {most_moves.with_commas()} moves."
           </li>
+          <li>"A job's guides are a little narrower than the paint."</li>
         </ul>
       </div>
       <div>

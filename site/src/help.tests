@@ -47,3 +47,9 @@ test "the help explains the workshop and links, with their limits" {
     expect tab.has_text(role(:dialog, "How to play"), words)
   }
 }
+
+test "the help says that a job's guides are narrower than the paint" {
+  tab = open_job("Workshop")
+  tab.click("Help")
+  expect tab.is_visible("A job's guides are a little narrower than the paint.")
+}
