@@ -47,18 +47,39 @@ fn tally_after(design: Design, moves: Size) -> Tally {
   replay(design.course(), straight_on(moves).map(step => move_of(step))).road.tally()
 }
 
+// The left, top, right and bottom of each outline of a color's guide, in order.
+fn boxes(design: Design, color: Color) -> List<(F64, F64, F64, F64)> {
+  found = design.course().guides[Int(color)].outlines().map(points => {
+    (xs, ys) = (points.map(it => it.x), points.map(it => it.y))
+    (xs.min() else 0.0, ys.min() else 0.0, xs.max() else 0.0, ys.max() else 0.0)
+  })
+
+  found.sorted_by(box => box.0.to_int() else panic("it's on the square"))
+}
+
 test "Dashes has 64 guide cells in four dashes, and two more dashes are 80 strays" {
   dashes = design_of(dashes_layout(), straight_on(251))
   expect dashes.course().guides.sum(guide => guide.outlines().size) == 4
+  expect boxes(dashes, :white) == [240.0, 336.0, 432.0, 528.0].map(x => (x, 276.0, x + 32.0, 284.0))
   expect tally_after(dashes, 156) == Tally { ordered: 64, covered: 32, stray: 0 }
   expect tally_after(dashes, 346) == Tally { ordered: 64, covered: 64, stray: 80 }
 }
 
 test "red on top of white orders 40 red cells and 32 white" {
   layout = layout_of([(:white, :medium, 160, 280), (:red, :small, 160, 280)])
-  guides = design_of(layout, straight_on(156)).course().guides
-  expect guides.map(guide => (guide.color, guide.cells().size))
+  design = design_of(layout, straight_on(156))
+  expect design.course().guides.map(guide => (guide.color, guide.cells().size))
     == [(:white, 32), (:yellow, 0), (:blue, 0), (:red, 40)]
+
+  // Each dash is two rows of 4 white, 10 red and 4 white cells, with no gaps.
+  expect boxes(design, :red) == [236.0, 332.0].map(x => (x, 276.0, x + 40.0, 284.0))
+  expect boxes(design, :white) == [220.0, 276.0, 316.0, 372.0].map(x => (x, 276.0, x + 16.0, 284.0))
+}
+
+test "a large puddle's guide is one line, which is 8 wide" {
+  line = design_of(layout_of([(:blue, :large, 240, 280)]), straight_on(251))
+  expect boxes(line, :blue) == [(324.0, 276.0, 592.0, 284.0)]
+  expect tally_after(line, 251) == Tally { ordered: 134, covered: 134, stray: 0 }
 }
 
 test "a job needs 40 painted cells, and at most 2,400 moves" {

@@ -3,16 +3,11 @@ import test_tabs { BrowserTab, css, open_blank_tab, open_tab, role, wait }
 import ./design { dashes_layout, straight_on }
 import ./playing {
   add_puddle, color_at, drag_on_square, figures, hold, is_dark, is_white, lead_to, listed,
-  make_dashes, make_job, open_job, open_workshop_on, remove_job, title,
+  make_dashes, make_job, open_job, open_listed, open_workshop_on, remove_job, title,
 }
 import ./shelf { shelf_of }
 
 with test_tabs
-
-fn open_listed(tab: BrowserTab, name: Str) {
-  tab.click("Your jobs")
-  tab.click(css(".job-list .plain", showing: name))
-}
 
 // Opens the page with some jobs kept already.
 fn open_with_jobs(count: Size) -> BrowserTab {

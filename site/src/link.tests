@@ -31,6 +31,17 @@ test "links that have been sent go on meaning the same" {
   expect read.moves()[106].is_skidding and read.moves()[106].heading.to_degrees() == 90.0
 }
 
+// This was sent before guides were trimmed, when it had 80 guide cells.
+pub fn flag_fragment() -> Text {
+  "job=BEZsYWcCAwEUIwQAFCOAAIAA" + "gACAAIAA".repeat(34) + "gACAAA42af0d52"
+}
+
+test "a link that was sent before trimming has trimmed guides" {
+  guides = read_fragment(flag_fragment()).design.course().guides
+  expect guides.map(it => (it.color.name, it.cells().size))
+    == [("white", 0), ("yellow", 0), ("blue", 16), ("red", 20)]
+}
+
 test "the largest jobs read back whole, from under 6,700 characters" {
   set_time_limit(120s)
   (layout, steps) = tangle(each(0..4), 2400)

@@ -118,6 +118,11 @@ pub fn listed(tab: BrowserTab) -> List<(Text, Text)> {
   List.filled_by(names.size, row => (names[row], bests[row]))
 }
 
+pub fn open_listed(tab: BrowserTab, name: Str) {
+  tab.click("Your jobs")
+  tab.click(css(".job-list .plain", showing: name))
+}
+
 pub fn remove_job(tab: BrowserTab, name: Str) {
   tab.click("Your jobs")
   tab.click("Remove {name}")

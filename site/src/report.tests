@@ -4,9 +4,9 @@ import ./playing { figures, hold, is_dark, is_white, lead_to, open_job }
 
 with test_tabs
 
-const missed = TestColor { r: 53, g: 208, b: 176, a: 255 }
+pub const missed = TestColor { r: 53, g: 208, b: 176, a: 255 }
 
-fn print_color(tab: BrowserTab, x: F64, y: F64) -> TestColor {
+pub fn print_color(tab: BrowserTab, x: F64, y: F64) -> TestColor {
   scale = tab.bounding_box(css("#print")).width / poster.width
   (left, top) = (36.0 + 1.5 * (x + sidewalk), 36.0 + 1.5 * (y + sidewalk))
   tab.color_at(css("#print"), left * scale, top * scale)
