@@ -6,7 +6,7 @@ import ./puddle_layout { Layout }
 import ./ride { Course, Ride, guides_change_no_paint, replay }
 import ./step { Step, move_of }
 import ./town { center_line_start }
-import ./trim { guides_for }
+import ./trim { guides_for, is_kept }
 
 pub const longest_name = 30
 pub const least_cells = 40
@@ -33,12 +33,22 @@ pub fn Design.course(self) -> Course {
     if identical(ride.course, result) and identical(ride.moves, @moves()) { is_flawless(ride) }
   }
 
+  // Its guide cells are just those of that ride's paint that trimming keeps.
+  claim every ride: Ride, cell: Cell {
+    if identical(ride.course, result) and identical(ride.moves, @moves()) {
+      ride.road.surface(cell).is_guide()
+        == (ride.road.surface(cell).top is not none and is_kept(ride.road, cell))
+    }
+  }
+
   traced = replay(bare_course(@layout), @moves())
   course = Course { ..bare_course(@layout), guides: guides_for(traced.road) }
 
   // On the finished course, the same moves leave the same paint that was traced.
   prove every ride: Ride {
-    if identical(ride.course, course) and identical(ride.moves, traced.moves) { is_flawless(ride) }
+    if identical(ride.course, course) and identical(ride.moves, traced.moves) {
+      every cell: Cell { ride.road.surface(cell).top == traced.road.surface(cell).top }
+    }
   } by {
     if identical(ride.course, course) and identical(ride.moves, traced.moves) {
       guides_change_no_paint(ride, traced)
@@ -48,12 +58,15 @@ pub fn Design.course(self) -> Course {
   course
 }
 
-// Every guide cell is covered, and no cell is stray.
+// Every guide cell is covered, and no cell is stray. There's a guide cell if there's any paint.
 pub spec fn is_flawless(ride: Ride) -> Bool {
   every cell: Cell {
     ride.road.surface(cell).is_covered() == ride.road.surface(cell).is_guide()
       and not ride.road.surface(cell).is_stray()
   }
+    and if any cell: Cell { ride.road.surface(cell).top is not none } {
+      any cell: Cell { ride.road.surface(cell).is_guide() }
+    }
 }
 
 pub proof fn flawless_scores_100(ride: Ride) {
@@ -61,6 +74,21 @@ pub proof fn flawless_scores_100(ride: Ride) {
   claim if ride.road.tally() returns tally {
     tally.stray == 0 and (tally.ordered == 0 or tally.score() == 100)
   }
+
+  claim every cell: Cell {
+    if ride.road.surface(cell).top is not none and ride.road.tally() returns tally {
+      tally.ordered > 0
+    }
+  }
+
+  prove every cell, surface in ride.road.cells { surface == ride.road.surface(cell) }
+  prove every _, surface in ride.road.cells {
+    not surface.is_stray() and surface.is_covered() == surface.is_guide()
+  }
+
+  prove ride.road.cells.values().count(it => it.is_stray()) == 0
+  prove ride.road.cells.values().count(it => it.is_covered())
+    == ride.road.cells.values().count(it => it.is_guide())
 }
 
 pub type Fault = no_name | long_name | little_paint | long_ride

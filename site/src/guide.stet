@@ -30,6 +30,10 @@ pub type Shape = band(Band) | traced(Tracing)
 // Slivers are paint that was too thin to order. They aren't in the guide, but have its margin.
 pub data Tracing { cells: Set<Cell>, slivers: Set<Cell> = Set() }
 
+pub spec fn Tracing.is_near(self, cell: Cell) -> Bool {
+  is_within(2, @cells, cell) or is_within(2, @slivers, cell)
+}
+
 // One dash or bar: a band with square ends, which follows a line through some points.
 pub data Band { spine: List<Vector>, width: F64 = guide_width }
 
@@ -49,6 +53,9 @@ pub fn curved(color: Color, center: Vector, radius: F64, from: F64, to: F64) -> 
 // The cells whose centers are in the guide, once it's grown by a margin on every side.
 pub fn Guide.cells(self, margin: F64 = 0.0) -> Set<Cell> {
   claim if margin == 0.0 and @shape is :traced(tracing) { identical(result, tracing.cells) }
+  claim if margin == leeway and @shape is :traced(tracing) {
+    every cell: Cell { result.has(cell) == tracing.is_near(cell) }
+  }
 
   match @shape {
     :band(band) => band.cells(margin)
@@ -58,17 +65,77 @@ pub fn Guide.cells(self, margin: F64 = 0.0) -> Set<Cell> {
 }
 
 // Some cells, and those that would be in their margin.
-pub fn with_margin(cells: Set<Cell>) -> Set<Cell> { grown(cells, index_at(leeway)) }
+pub fn with_margin(cells: Set<Cell>) -> Set<Cell> {
+  claim every cell: Cell { result.has(cell) == is_within(2, cells, cell) }
+
+  grown(cells, index_at(leeway))
+}
+
+// Diagonals count as one.
+pub spec fn is_within(reach: Int, cells: Set<Cell>, cell: Cell) -> Bool {
+  any other: Cell {
+    cells.has(other)
+      and (other.column - cell.column).abs() <= reach
+      and (other.row - cell.row).abs() <= reach
+  }
+}
 
 // Growing them across and then down takes in the diagonals.
 fn grown(cells: Set<Cell>, reach: Int) -> Set<Cell> {
+  claim every cell: Cell { result.has(cell) == is_within(reach, cells, cell) }
+
   var wider = Set<Cell>(), taller = Set<Cell>()
   for cell in cells {
-    for shift in -reach..=reach { wider.add(cell.toward((shift, 0))) }
+    invariant every near: Cell {
+      wider.has(near) == any from: Cell {
+        cells.has(from)
+          and not _rest.has(from)
+          and from.row == near.row
+          and (from.column - near.column).abs() <= reach
+      }
+    }
+
+    spec before = wider
+    for shift in -reach..=reach {
+      invariant every near: Cell {
+        wider.has(near)
+          == (before.has(near)
+            or (near.row == cell.row and -reach <= near.column - cell.column < shift))
+      }
+
+      wider.add(cell.toward((shift, 0)))
+    }
   }
 
   for cell in wider {
-    for shift in -reach..=reach { taller.add(cell.toward((0, shift))) }
+    invariant every near: Cell {
+      taller.has(near) == any from: Cell {
+        wider.has(from)
+          and not _rest.has(from)
+          and from.column == near.column
+          and (from.row - near.row).abs() <= reach
+      }
+    }
+
+    spec before = taller
+    for shift in -reach..=reach {
+      invariant every near: Cell {
+        taller.has(near)
+          == (before.has(near)
+            or (near.column == cell.column and -reach <= near.row - cell.row < shift))
+      }
+
+      taller.add(cell.toward((0, shift)))
+    }
+  }
+
+  // The way from one cell to another turns at the corner between them.
+  prove every from: Cell, near: Cell {
+    if cells.has(from)
+        and (from.column - near.column).abs() <= reach
+        and (from.row - near.row).abs() <= reach {
+      wider.has(Cell { column: near.column, row: from.row }) and taller.has(near)
+    }
   }
 
   taller

@@ -35,7 +35,12 @@ spec fn ordered_color(guides: [Guide], cell: Cell) -> Color? {
 // The margin is two cells wide.
 spec fn is_near(guides: [Guide], cell: Cell) -> Bool {
   last = guides.last() else return false
-  last.cells(margin: 8).has(cell) or is_near(guides[..guides.size - 1], cell)
+  is_near_last = match last.shape {
+    :band(_) => last.cells(margin: 8).has(cell)
+    :traced(tracing) => tracing.is_near(cell)
+  }
+
+  is_near_last or is_near(guides[..guides.size - 1], cell)
 }
 
 pub spec fn order_for(guides: [Guide], cell: Cell) -> Order {

@@ -1,24 +1,93 @@
 // A made job's guides are a little narrower than its paint, so that a ride can be a little off.
-import ./guide { Cell, Guide, Tracing, with_margin }
+import ./guide { Cell, Guide, Tracing, is_within, with_margin }
 import ./paint { Color }
-import ./road { Road }
+import ./road { Road, order_for }
+
+// A cell has paint, and so do those directly above, below, left and right of it.
+spec fn is_inner(road: Road, cell: Cell) -> Bool {
+  every other: Cell {
+    if (other.column - cell.column).abs() + (other.row - cell.row).abs() <= 1 {
+      road.surface(other).top is not none
+    }
+  }
+}
+
+// A painted cell is ordered unless it's on the edge, or else if they all are.
+pub spec fn is_kept(road: Road, cell: Cell) -> Bool {
+  is_inner(road, cell) or every other: Cell { not is_inner(road, other) }
+}
 
 // The guides that order the paint on a road, less its edge.
 pub fn guides_for(road: Road) -> List<Guide> {
-  ordered = trimmed(road.painted())
+  claim every cell: Cell, color: Color {
+    (order_for(result, cell) == :guide(color))
+      == (road.surface(cell).top == color and is_kept(road, cell))
+  }
+
+  // Whatever is trimmed, the same paint is never stray, and there's something left to score.
+  claim every cell: Cell {
+    road.surface(cell).top is none or order_for(result, cell) != :bare
+  }
+
+  claim if any cell: Cell { road.surface(cell).top is not none } {
+    any cell: Cell { order_for(result, cell) is :guide(_) }
+  }
+
+  ordered = trimmed(road)
   near = with_margin(ordered)
-  Color.all.map(color => {
-    topped = road.cells_topped(color)
-    tracing = Tracing { cells: topped.intersection(ordered), slivers: topped.difference(near) }
-    Guide { color, shape: :traced(tracing) }
-  })
+  guides = Color.all.map(color => guide_for(color, road.cells_topped(color), ordered, near))
+  prove every cell: Cell, color: Color {
+    (order_for(guides, cell) == :guide(color))
+      == (road.surface(cell).top == color and ordered.has(cell))
+  }
+
+  prove every cell: Cell, color: Color {
+    if guides[Int(color)].shape is :traced(tracing)
+        and (is_within(2, tracing.cells, cell) or is_within(2, tracing.slivers, cell)) {
+      order_for(guides, cell) != :bare
+    }
+  }
+
+  prove every cell: Cell, color: Color {
+    if road.surface(cell).top == color and not near.has(cell) {
+      guides[Int(color)].shape is :traced(tracing) and is_within(2, tracing.slivers, cell)
+    }
+  }
+
+  prove every cell: Cell, other: Cell, color: Color {
+    if ordered.has(other)
+        and road.surface(other).top == color
+        and (other.column - cell.column).abs() <= 2
+        and (other.row - cell.row).abs() <= 2 {
+      guides[Int(color)].shape is :traced(tracing) and is_within(2, tracing.cells, cell)
+    }
+  }
+
+  guides
+}
+
+fn guide_for(color: Color, topped: Set<Cell>, ordered: Set<Cell>, near: Set<Cell>) -> Guide {
+  claim result.color == color
+  claim result.shape is :traced(tracing) and every cell: Cell {
+    tracing.cells.has(cell) == (topped.has(cell) and ordered.has(cell))
+      and tracing.slivers.has(cell) == (topped.has(cell) and not near.has(cell))
+  }
+
+  tracing = Tracing { cells: topped.intersection(ordered), slivers: topped.difference(near) }
+  Guide { color, shape: :traced(tracing) }
 }
 
 // Paint that's all edge is left whole, since a job with no guide cell could only score 0.
-fn trimmed(painted: Set<Cell>) -> Set<Cell> {
+fn trimmed(road: Road) -> Set<Cell> {
+  claim every cell: Cell {
+    result.has(cell) == (road.surface(cell).top is not none and is_kept(road, cell))
+  }
+
+  painted = road.painted()
   inner = painted.filter(cell => {
     [(0, -1), (0, 1), (-1, 0), (1, 0)].all(way => painted.has(cell.toward(way)))
   })
 
+  prove every cell: Cell { inner.has(cell) == is_inner(road, cell) }
   if inner.is_empty() { painted } else { inner }
 }
