@@ -51,6 +51,7 @@ pub fn Design.course(self) -> Course {
     }
   } by {
     if identical(ride.course, course) and identical(ride.moves, traced.moves) {
+      // The two courses differ only in their guides.
       guides_change_no_paint(ride, traced)
     }
   }

@@ -41,16 +41,11 @@ pub fn guides_for(road: Road) -> List<Guide> {
       == (road.surface(cell).top == color and ordered.has(cell))
   }
 
+  // A painted cell is a sliver or near a guide cell, and either way it's in some guide's margin.
   prove every cell: Cell, color: Color {
     if guides[Int(color)].shape is :traced(tracing)
         and (is_within(2, tracing.cells, cell) or is_within(2, tracing.slivers, cell)) {
       order_for(guides, cell) != :bare
-    }
-  }
-
-  prove every cell: Cell, color: Color {
-    if road.surface(cell).top == color and not near.has(cell) {
-      guides[Int(color)].shape is :traced(tracing) and is_within(2, tracing.slivers, cell)
     }
   }
 
