@@ -167,9 +167,9 @@ def test_a_made_job_has_its_name_in_the_caption(tab):
     # This is as far as leading the bicycle to (790, 280).
     tab.load({key: 346})
     tab.evaluate(f"{RECORD_CAPTION}; location.hash = {json.dumps(link_to_dashes('Renamed'))}")
-    tab.expect(SCORE, "88")
+    tab.expect(SCORE, "69")
     tab.press("f", "KeyF")
-    tab.expect(CAPTION, ["Dashes", "Wet Paint Bicycle", "★★ 88", "100% covered, 80 stray cells"])
+    tab.expect(CAPTION, ["Dashes", "Wet Paint Bicycle", "★ 69", "100% covered, 80 stray cells"])
 
 
 def test_a_good_link_takes_away_the_notice_of_a_bad_one(tab):
