@@ -99,8 +99,10 @@ says so, and changes nothing.
 The same puddles and moves are the same job, so making or receiving it again opens the one that's
 kept, with its name and best. Different jobs may share a name, and never share a ride or a best.
 
-Where the ticket is silent, this is what was decided:
+Where the tickets are silent, this is what was decided:
 
+- The margin goes by the trimmed guides, as it does round the town's. So it reaches about one cell
+  beyond the maker's paint, and not two.
 - The workshop opens on laying out, except that a reload leaves it as it was. It has no foreman and
   no print. Undo is off while laying out, since it would take back moves and not puddles.
 - Steering is rounded to a 32,768th of a circle as it's ridden, in the workshop and on made jobs.
@@ -141,9 +143,12 @@ tires on its own course, so these hold for every ride:
   leaves the others alone. The one that's found for a job is that job's newest. (swept.stet)
 - Where puddles overlap, a tire meets the last of them. A layout takes 12, and no more. (puddle.stet,
   puddle_layout.stet)
-- **Every made job can be done.** Riding its route on its course covers every guide cell and paints
-  no other, which scores 100 with no strays if it has any guide cell at all. That it has at least 40,
-  and that the foreman plays the whole route, are only tested. (design.stet, jobs.stet)
+- **Every made job can be done.** Riding its route on its course covers every guide cell and leaves
+  no stray, and scores 100 if it paints any cell at all. That it paints at least 40, and that the
+  foreman plays the whole route, are only tested. (trim.stet, design.stet, jobs.stet)
+- A made job's guide cells are just the cells that its route paints, less those on the edge, or all
+  of them if all are on the edge. Each orders its top color. That only slivers add to the guides'
+  margin is only tested, against a plain model. (trim.stet, design.stet)
 - A name, a count of cells and a count of moves are found at fault just when they break the limits.
   That making a job and reading a link are held to this is only tested. (design.stet)
 - **A ride or a best belongs to one job alone.** No two jobs are saved under one key, whatever their
@@ -177,7 +182,8 @@ The proofs stop there, and they don't rule out a panic. These are only tested:
 
 - The geometry that the proofs take as given: where steering and the curb put the wheels, how the
   rear one cuts inside, where a rib is across its tire, which places a puddle covers, which cell a
-  place is in, and which cells a guide and its margin have. So is a patch's lasting eight prints.
+  place is in, and which cells a town's guide and its margin have. So is a patch's lasting eight
+  prints.
 - What the page does with the rules: which moves the keys, a mouse and fingers make, how far Undo
   and a held Z go, that a ride comes back as it was left, even after a reload, and that the
   foreman's is off the square by the time that the player takes over.
@@ -185,6 +191,8 @@ The proofs stop there, and they don't rule out a panic. These are only tested:
   and that its notice goes. These are compared with a plain model, move for move.
 - That the town's jobs give the marks and counts that they did before the workshop, along the
   foreman's routes, and that a held pointer stops the bicycle within a lap.
+- That a job that was kept or sent before trimming opens trimmed, with its name and best, and that
+  the outlines and the print's missed cells go by the trimmed guides.
 - Snapping, dragging and the keys of the workshop, and that its ride follows the layout.
 - That a link reads back as its job, has under 6,700 characters after its #, and is refused if it's
   cut, changed or beyond a limit. That leaves 1,300 characters for the site's own address.
@@ -206,14 +214,14 @@ the built site.
 | | |
 |-|-|
 | The rules | paint, tire, wheel, bicycle, puddle, guide, road, score, ride, records, swept |
-| The rules of made jobs | puddle_layout, step, design, shelf, link |
+| The rules of made jobs | puddle_layout, step, design, trim, shelf, link |
 | The jobs, and making moves | jobs, town, route, playback, rider, forecast |
 | The page's state | game, parking, workshop, your_jobs, controls, keyboard, commands |
 | The views | app, board, panel, bench, naming, job_list, sending, toolbar, tires, welcome, report, help |
 | Drawing | draw/, camera and outline |
 
 A made job holds only its puddles and moves, and its guides come from riding those again. So a change
-to the rules of riding would change the guides of every job that's been kept or sent.
+to the rules of riding or trimming would change the guides of every job that's been kept or sent.
 
 The page uses Stet's look, icons, dialog, toasts, shortcuts and zoomable. It leaves four parts that
 might fit. Tabs would take the arrow keys, which steer and move puddles, so the jobs and the
