@@ -139,44 +139,46 @@ tires on its own course, so these hold for every ride:
 - The coverage, the cost, the score and the stars are exactly as given above. Rounding moves the
   score by less than a point, and coverage is 100 only if every guide cell is covered. (score.stet)
 - Going back some moves leaves the ride that the earlier ones made, skids and all. (ride.stet)
-- A swept ride that's been kept stays as it was until it's taken back, which gives just its moves and
-  leaves the others alone. The one that's found for a job is that job's newest. (swept.stet)
+- The list of swept rides gives each one back with just the moves that it had, and leaves the others
+  as they were. Asked for a job's last ride, it finds that job's newest. (swept.stet)
 - Where puddles overlap, a tire meets the last of them. A layout takes 12, and no more. (puddle.stet,
   puddle_layout.stet)
-- **Every made job can be done.** Riding its route on its course covers every guide cell and leaves
-  no stray, and scores 100 if it paints any cell at all. That it paints at least 40, and that the
-  foreman plays the whole route, are only tested. (trim.stet, design.stet, jobs.stet)
-- A made job's guide cells are just the cells that its route paints, less those on the edge, or all
-  of them if all are on the edge. Each orders its top color. That only slivers add to the guides'
-  margin is only tested, against a plain model. (trim.stet, design.stet)
-- A name, a count of cells and a count of moves are found at fault just when they break the limits.
-  That making a job and reading a link are held to this is only tested. (design.stet)
+- **Every made job can be done.** The foreman's route covers every guide cell and leaves no stray,
+  so it scores 100 if it paints any cell at all. That it paints at least 40, that the job has its
+  maker's own puddles and moves, and that "Show me" plays them all, are only tested. (trim.stet,
+  design.stet, jobs.stet)
+- A made job's guide cells are the cells that its route paints, less those on the edge. If all are on
+  the edge, none is trimmed. Each orders its top color. That the margin is no wider than is given
+  above is only tested. (trim.stet, design.stet)
+- The check on a new job passes just when its name, its painted cells and its moves are within the
+  limits. That every job that's made or received goes through that check is only tested. (design.stet)
 - **A ride or a best belongs to one job alone.** No two jobs are saved under one key, whatever their
-  names, and a made job's number is never given again while the browser keeps its data. Entering or
+  names, and a new job never gets a removed one's key while the browser keeps its data. Entering or
   forgetting a best changes no other job's. That rides are saved by that key is only tested.
   (jobs.stet, shelf.stet, records.stet)
 - At most 30 jobs are kept, newest first, and no two have the same list of puddles and moves. A job
-  is refused just when it's new and there are 30, and keeping or removing one loses no other. Putting
-  a job's puddles in a standard order is only tested. (shelf.stet)
+  is refused just when it's new and there are 30, and keeping or removing one loses no other. That
+  the same puddles in another order are the same job is only tested. (shelf.stet)
+
+Those last two rules hold only while one tab saves at a time, since a browser has no lock on its
+storage. If several links are opened at once, or within about a tenth of a second, all but one of
+their jobs may be lost (see REVIEWS.md).
 
 These are proved of the page, by Stet's model of pages, which is experimental:
 
-- Nothing can be handed in while the foreman is riding. While a print is showing, time doesn't move
-  its ride, and Undo, Start over and the one function that replaces a ride can't run, whatever keys
-  get past the dialog. (app.stet, game.stet)
-- While the foreman is riding, Undo and Start over can't run, and no ride is put by for later. A
-  ride is only put by under the job that's open. (game.stet, parking.stet)
-- One function alone enters a score, and it's called whenever a scored job is handed in. It's only
-  ever given the open job and the score of the counts that are shown, and never the free ride or the
-  workshop. Any score that it enters is one that was just worked out, unchanged. Entering a score
-  leaves the higher of it and the old record. Apart from that, and keeping or removing a job, all
-  that's saved goes to the tab's own storage, where the records aren't. (app.stet, game.stet,
+- While the foreman is riding, Finish, Undo and Start over can't run, and no ride is saved as the
+  player's. A ride is only ever saved under the job that's open. (game.stet, parking.stet)
+- While a print is showing, its ride can't be ridden on, undone or started over, whatever keys are
+  pressed. (app.stet, game.stet)
+- A score is entered only when a ride is handed in. It's that ride's own score, for the open job,
+  and never for the free ride or the workshop. The best becomes the higher of it and the old best.
+  A tab's rides and layout are saved apart from the bests and the jobs. (app.stet, game.stet,
   records.stet, parking.stet)
-- One function alone removes a job or forgets a best, and only after a yes to a question. That the
-  question names the same job is only tested. (app.stet)
-- The print is the open job's. It draws every mark, oldest first, and its caption is given that job's
-  title and words that are made from the ride's own counts. The board draws the marks that are new
-  to it in that order too. (app.stet, draw/poster.stet, draw/layers.stet)
+- Remove takes a job and its best only after a yes to a question. That the question names the same
+  job, and that nothing else erases a job or a best, are only tested. (app.stet)
+- The print has the open job's title. It draws every mark of one ride, oldest first, and its caption
+  is made from that ride's counts. That this is the ride on the square is only tested. The board
+  draws its new marks oldest first too. (app.stet, draw/poster.stet, draw/layers.stet)
 
 The proofs stop there, and they don't rule out a panic. These are only tested:
 
@@ -196,10 +198,9 @@ The proofs stop there, and they don't rule out a panic. These are only tested:
 - Snapping, dragging and the keys of the workshop, and that its ride follows the layout.
 - That a link reads back as its job, has under 6,700 characters after its #, and is refused if it's
   cut, changed or beyond a limit. That leaves 1,300 characters for the site's own address.
-- That a removed job's rides go, in every tab. A browser has no lock on its storage, so if two tabs
-  keep jobs within a few milliseconds of each other, one may be lost.
-- That the saving function does enter its score, and that this reaches the browser's storage, and
-  outlasts a reload or a ride in another tab.
+- That a removed job's rides go, in every tab.
+- That every score that's handed in does get entered and saved, and outlasts a reload or a ride in
+  another tab.
 - The figures on the page, the caption's wording, the colors on the canvases, the layout, that the
   forecast goes where the controls do, and that the foreman earns three stars on every job.
 
