@@ -1,0 +1,132 @@
+"""Drives the built site in Chromium, for the scripts beside this file."""
+import base64
+import contextlib
+import functools
+import http.server
+import json
+import os
+import shutil
+import signal
+import subprocess
+import tempfile
+import threading
+import time
+import zlib
+
+TITLE = "document.querySelector('aside h2')?.textContent"
+SCORE = "document.querySelector('aside .score strong')?.textContent"
+PRINTED_SCORE = "document.querySelector('.report .score strong')?.textContent"
+
+
+class QuietHandler(http.server.SimpleHTTPRequestHandler):
+    def log_message(self, *_):
+        pass
+
+
+def wait_for(find, wanted, what):
+    deadline = time.monotonic() + 30
+    while (found := find()) != wanted:
+        assert time.monotonic() < deadline, f"{what} is {found!r}, and not {wanted!r}"
+        time.sleep(0.05)
+
+
+class Browser:
+    """Speaks the DevTools protocol, which Chromium reads on descriptor 3 and answers on 4."""
+
+    def __init__(self, process, address):
+        self.process, self.address = process, address
+        self.last_id, self.unread = 0, b""
+
+    def send(self, method, session={}, **params):
+        self.last_id += 1
+        request = {"id": self.last_id, "method": method, "params": params, **session}
+        self.process.stdin.write(json.dumps(request).encode() + b"\0")
+        self.process.stdin.flush()
+
+    def call(self, method, session={}, **params):
+        self.send(method, session, **params)
+        while True:
+            while b"\0" not in self.unread:
+                self.unread += self.process.stdout.read1(1 << 20) or exit("Chromium has gone")
+            message, self.unread = self.unread.split(b"\0", 1)
+            reply = json.loads(message)
+            if reply.get("id") == self.last_id:
+                assert "result" in reply, reply
+                return reply["result"]
+
+    def open_tab(self):
+        return Tab(self, self.call("Target.createTarget", url="about:blank"))
+
+
+class Tab:
+    def __init__(self, browser, target):
+        self.browser = browser
+        self.session = browser.call("Target.attachToTarget", flatten=True, **target)
+        self.call("Page.enable")
+
+    def call(self, method, **params):
+        return self.browser.call(method, self.session, **params)
+
+    def evaluate(self, code):
+        return self.call("Runtime.evaluate", expression=code, returnByValue=True)["result"].get("value")
+
+    def expect(self, code, wanted):
+        wait_for(lambda: self.evaluate(code), wanted, code)
+
+    def load(self, rides):
+        """Opens the page on rides that go straight ahead, given the number of moves in each."""
+        moves = {job: [{"heading": 0, "is_skidding": False}] * count for job, count in rides.items()}
+        saved = json.dumps(json.dumps({"moves": moves}))
+        source = f"sessionStorage.clear(); sessionStorage.rides = {saved}"
+        script = self.call("Page.addScriptToEvaluateOnNewDocument", source=source)
+        self.call("Page.navigate", url=self.browser.address)
+        self.expect("document.querySelector('.welcoming') !== null", True)
+        self.call("Page.removeScriptToEvaluateOnNewDocument", **script)
+
+    def open_job(self, title):
+        self.evaluate(f"document.querySelector('nav [aria-label=\"{title}\"]').click()")
+        self.expect(TITLE, title)
+        self.expect("document.activeElement.id", "board")
+
+    def press(self, key, code):
+        for kind in ["keyDown", "keyUp"]:
+            self.call("Input.dispatchKeyEvent", type=kind, key=key, code=code)
+
+
+def link_to(name):
+    """A white puddle at (160, 280) and 251 moves east, written as link.stet describes."""
+    body = bytes([len(name.encode())]) + name.encode() + bytes([1, 1, 0, 20, 35] + [128, 0] * 251)
+    return f"#job={base64.urlsafe_b64encode(body).decode().rstrip('=')}{zlib.crc32(body):08x}"
+
+
+@functools.cache
+def site_address():
+    handler = functools.partial(QuietHandler, directory=os.environ["SITE"])
+    server = http.server.ThreadingHTTPServer(("127.0.0.1", 0), handler)
+    threading.Thread(target=server.serve_forever, daemon=True).start()
+    return f"http://127.0.0.1:{server.server_port}/"
+
+
+@contextlib.contextmanager
+def fresh_browser():
+    names = [os.environ.get("CHROME"), os.environ.get("CHROME_PATH"), "chromium", "google-chrome"]
+    program = next(filter(None, map(shutil.which, filter(None, names))), None) or exit("no Chromium")
+    with tempfile.TemporaryDirectory(ignore_cleanup_errors=True) as profile:
+        flags = ["--headless", "--no-sandbox", "--remote-debugging-pipe", f"--user-data-dir={profile}"]
+        command = ["sh", "-c", 'exec "$@" 3<&0 4>&1 >/dev/null 2>&1', "sh", program, *flags]
+        with subprocess.Popen(command, stdin=subprocess.PIPE, stdout=subprocess.PIPE) as process:
+            try:
+                yield Browser(process, site_address())
+            finally:
+                process.terminate()
+
+
+def run(script):
+    """Gives each of a script's tests a fresh browser, and two minutes."""
+    signal.signal(signal.SIGALRM, lambda *_: exit("a test took over two minutes"))
+    for name, test in script.items():
+        if name.startswith("test_"):
+            print(name, flush=True)
+            signal.alarm(120)
+            with fresh_browser() as browser:
+                test(browser)
