@@ -16,6 +16,7 @@ import zlib
 TITLE = "document.querySelector('aside h2')?.textContent"
 SCORE = "document.querySelector('aside .score strong')?.textContent"
 PRINTED_SCORE = "document.querySelector('.report .score strong')?.textContent"
+NOTICES = "[...document.querySelectorAll('.toast')].map(it => it.textContent).join()"
 
 
 class QuietHandler(http.server.SimpleHTTPRequestHandler):
@@ -57,6 +58,11 @@ class Browser:
     def open_tab(self):
         return Tab(self, self.call("Target.createTarget", url="about:blank"))
 
+    def open_at_once(self, links):
+        """Opens them in background tabs, as "Open all" does with a folder of bookmarks."""
+        targets = [self.call("Target.createTarget", url=self.address + link, background=True) for link in links]
+        return [Tab(self, target) for target in targets]
+
 
 class Tab:
     def __init__(self, browser, target):
@@ -92,10 +98,30 @@ class Tab:
         for kind in ["keyDown", "keyUp"]:
             self.call("Input.dispatchKeyEvent", type=kind, key=key, code=code)
 
+    def click(self, selector):
+        self.expect(f"document.querySelector({json.dumps(selector)}) !== null", True)
+        self.evaluate(f"document.querySelector({json.dumps(selector)}).click()")
 
-def link_to(name):
-    """A white puddle at (160, 280) and 251 moves east, written as link.stet describes."""
-    body = bytes([len(name.encode())]) + name.encode() + bytes([1, 1, 0, 20, 35] + [128, 0] * 251)
+    def reload(self):
+        self.evaluate("window.isOld = true")
+        self.call("Page.reload")
+        self.expect("!window.isOld && document.querySelector('aside h2') !== null", True)
+
+    def lead_to(self, x, y, score):
+        """Holds the mouse at a place on the square until the ride has that score."""
+        self.call("Page.bringToFront")
+        box = self.evaluate("document.querySelector('#board').getBoundingClientRect().toJSON()")
+        scale = box["width"] / 1056
+        mouse = {"x": box["x"] + (x + 48) * scale, "y": box["y"] + (y + 48) * scale, "button": "left"}
+        self.call("Input.dispatchMouseEvent", type="mousePressed", **mouse)
+        self.expect(SCORE, score)
+        self.call("Input.dispatchMouseEvent", type="mouseReleased", **mouse)
+
+
+def link_to(name, puddles=((1, 160, 280),), moves=251):
+    """Small puddles, each a paint and a place, and a ride east, written as link.stet describes."""
+    layout = [byte for paint, x, y in puddles for byte in [paint, 0, x // 8, y // 8]]
+    body = bytes([len(name.encode()), *name.encode(), len(puddles), *layout] + [128, 0] * moves)
     return f"#job={base64.urlsafe_b64encode(body).decode().rstrip('=')}{zlib.crc32(body):08x}"
 
 
@@ -112,7 +138,8 @@ def fresh_browser():
     names = [os.environ.get("CHROME"), os.environ.get("CHROME_PATH"), "chromium", "google-chrome"]
     program = next(filter(None, map(shutil.which, filter(None, names))), None) or exit("no Chromium")
     with tempfile.TemporaryDirectory(ignore_cleanup_errors=True) as profile:
-        flags = ["--headless", "--no-sandbox", "--remote-debugging-pipe", f"--user-data-dir={profile}"]
+        flags = ["--headless", "--no-sandbox", "--remote-debugging-pipe", "--window-size=1280,900"]
+        flags += [f"--user-data-dir={profile}"]
         command = ["sh", "-c", 'exec "$@" 3<&0 4>&1 >/dev/null 2>&1', "sh", program, *flags]
         with subprocess.Popen(command, stdin=subprocess.PIPE, stdout=subprocess.PIPE) as process:
             try:
