@@ -79,14 +79,16 @@ class Tab:
     def expect(self, code, wanted):
         wait_for(lambda: self.evaluate(code), wanted, code)
 
-    def load(self, rides):
+    def load(self, rides, layout={}):
         """Opens the page on rides that go straight ahead, given the number of moves in each."""
         moves = {job: [{"heading": 0, "is_skidding": False}] * count for job, count in rides.items()}
         saved = json.dumps(json.dumps({"moves": moves}))
         source = f"sessionStorage.clear(); sessionStorage.rides = {saved}"
+        source += f"; sessionStorage.layout = '{json.dumps(layout)}'"
         script = self.call("Page.addScriptToEvaluateOnNewDocument", source=source)
+        self.evaluate("window.isOld = true")
         self.call("Page.navigate", url=self.browser.address)
-        self.expect("document.querySelector('.welcoming') !== null", True)
+        self.expect("!window.isOld && document.querySelector('.welcoming') !== null", True)
         self.call("Page.removeScriptToEvaluateOnNewDocument", **script)
 
     def open_job(self, title):

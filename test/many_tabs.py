@@ -1,6 +1,10 @@
 #!/usr/bin/env python3
 """Has several tabs save at the same moment, which a page test can't, as its tabs go one by one."""
-from chromium import NOTICES, TITLE, fresh_browser, link_to, run, wait_for
+import itertools
+import random
+import time
+
+from chromium import NOTICES, PRINTED_SCORE, SCORE, TITLE, fresh_browser, link_to, run, wait_for
 
 LINKS = {
     "Ann": link_to("Ann", [(1, 160, 280)]),
@@ -95,6 +99,79 @@ def test_of_two_links_at_once_only_one_gets_the_last_place(browser):
     wait_for(lambda: [tab.evaluate(outcome) for tab in tabs] in endings, True, "that just one is refused")
     kept = "Ann" if tabs[0].evaluate(TITLE) == "Ann" else "Bob"
     expect_listed_for_good(tabs, dict.fromkeys(names + [kept], NO_BEST))
+
+
+class Deeds:
+    """Each deed readies a tab and notes what should come of it. It returns the code that does it, and
+    a condition that holds once it's over. These are all the ways to change what a browser keeps."""
+
+    def __init__(self, rng, names):
+        self.rng, self.bests = rng, dict.fromkeys(names)
+        self.lengths = itertools.count(400)
+
+    def begin_round(self):
+        # No two deeds clash, so the outcome doesn't depend on their order.
+        names = self.rng.sample(sorted(self.bests), len(self.bests))
+        self.to_finish, self.to_remove = names[:2], names[2:]
+
+    def receive(self, tab):
+        moves = next(self.lengths)
+        self.bests[name := f"Sent {moves}"] = None
+        tab.load({})
+        return f"location.hash = '{link_to(name, moves=moves)}'", f"{TITLE} == '{name}'"
+
+    def make(self, tab):
+        moves = next(self.lengths)
+        self.bests[name := f"Made {moves}"] = None
+        tab.load({"workshop": moves}, {"puddles": [{"paint": "red", "breadth": "small", "x": 160, "y": 280}]})
+        tab.open_job("Workshop")
+        tab.click(".bench-footer .primary")
+        tab.expect("document.activeElement.tagName", "INPUT")
+        tab.call("Input.insertText", text=name)
+        return "document.querySelector('.naming .primary').click()", f"{TITLE} == '{name}'"
+
+    def finish(self, tab):
+        name = self.rng.choice(self.to_finish)
+        number = tab.evaluate(f"JSON.parse(localStorage.jobs).jobs.find(job => job.name == '{name}').number")
+        tab.load({f"made_{number}": self.rng.randrange(1, 300)})
+        tab.click(".your-jobs")
+        tab.evaluate(f"[...document.querySelectorAll('.job-list strong')].find(it => it.textContent == '{name}').click()")
+        tab.expect(TITLE, name)
+        self.bests[name] = max(self.bests[name] or 0, int(tab.evaluate(SCORE)))
+        return "document.querySelector('aside .primary').click()", f"{PRINTED_SCORE} !== undefined"
+
+    def remove(self, tab):
+        del self.bests[name := self.to_remove.pop()]
+        tab.load({})
+        ask_to_remove(tab, name)
+        tab.expect("document.querySelector('.confirm') !== null", True)
+        gone = f"!document.querySelector('[aria-label=\"Remove {name}\"]')"
+        return "document.querySelector('.confirm button:last-of-type').click()", gone
+
+    def listed(self):
+        return {name: NO_BEST if best is None else f"Best {best}" for name, best in self.bests.items()}
+
+
+def test_whatever_tabs_do_at_once_comes_out_as_if_they_had_gone_one_by_one(browser):
+    rng = random.Random(1)
+    deeds = Deeds(rng, keep_others(browser, 10))
+    tabs, witness = [browser.open_tab() for _ in range(4)], browser.open_tab()
+    for tab in [*tabs, witness]:
+        tab.load({})
+
+    # Each kind of deed meets each kind, in some round.
+    kinds = [deeds.receive, deeds.make, deeds.finish, deeds.remove]
+    for pair in itertools.combinations_with_replacement(kinds, 2):
+        deeds.begin_round()
+        plans = [deed(tab) for tab, deed in zip(tabs, [*pair, *rng.choices(kinds, k=2)])]
+        moment = time.time() * 1000 + 200
+        for tab, (code, _) in zip(tabs, plans):
+            browser.send("Runtime.evaluate", tab.session, expression=f"while (Date.now() < {moment}); {code}")
+        for tab, (_, is_over) in zip(tabs, plans):
+            tab.expect(is_over, True)
+        expect_listed(witness, deeds.listed())
+        assert not any("removed" in tab.evaluate(NOTICES) for tab in tabs)
+    expect_listed_for_good([*tabs, witness], deeds.listed())
 
 
 run(globals())
