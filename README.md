@@ -113,7 +113,12 @@ Where the tickets are silent, this is what was decided:
   was removed comes back as a new job.
 - If the browser can't save a job, the page says so, and the job lasts only until a reload.
 - Removing a job closes it in every tab, which goes on to the town's first job without a star.
-- A link is taken out of the address once it's been read, so a reload doesn't open it again.
+- A link is taken out of the address once its job is kept or refused, so a reload doesn't open it
+  again.
+- Tabs take turns to save a job or a best, so links that are opened together come out as if they were
+  opened one after another, in some order. A tab that's closed or reloaded while its score is waiting
+  saves it out of turn, and a browser that refuses IndexedDB has no turns. Only then can two saves
+  within about a tenth of a second lose one.
 
 ## The rules, and what's proved
 
@@ -160,9 +165,8 @@ tires on its own course, so these hold for every ride:
   is refused just when it's new and there are 30, and keeping or removing one loses no other. That
   the same puddles in another order are the same job is only tested. (shelf.stet)
 
-Those last two rules hold only while one tab saves at a time, since a browser has no lock on its
-storage. If several links are opened at once, or within about a tenth of a second, all but one of
-their jobs may be lost (see REVIEWS.md).
+Those last two rules are proved of one change at a time. That tabs do go one at a time, each seeing
+the last one's change, is only tested.
 
 These are proved of the page, by Stet's model of pages, which is experimental:
 
@@ -176,6 +180,8 @@ These are proved of the page, by Stet's model of pages, which is experimental:
   records.stet, parking.stet)
 - Remove takes a job and its best only after a yes to a question. That the question names the same
   job, and that nothing else erases a job or a best, are only tested. (app.stet)
+- A tab asks for its turn before it keeps or removes a job, or enters or forgets a best. The one
+  exception is a score that's entered as the tab closes. (app.stet)
 - The print has the open job's title. It draws every mark of one ride, oldest first, and its caption
   is made from that ride's counts. That this is the ride on the square is only tested. The board
   draws its new marks oldest first too. (app.stet, draw/poster.stet, draw/layers.stet)
@@ -209,15 +215,15 @@ The tests see that the downloaded file changes with the print, but they don't re
 ## The code
 
 It's all in site/src, with each file's tests beside it. A page test can't press a key of another
-layout, read the words on a canvas or have the clipboard refuse, so test/in_chromium.py does those on
-the built site.
+layout, read the words on a canvas, have the clipboard refuse or have tabs act at the same moment, so
+the scripts in test/ do those on the built site.
 
 | | |
 |-|-|
 | The rules | paint, tire, wheel, bicycle, puddle, guide, road, score, ride, records, swept |
 | The rules of made jobs | puddle_layout, step, design, trim, shelf, link |
 | The jobs, and making moves | jobs, town, route, playback, rider, forecast |
-| The page's state | game, parking, workshop, your_jobs, controls, keyboard, commands |
+| The page's state | game, parking, workshop, your_jobs, turns, controls, keyboard, commands |
 | The views | app, board, panel, bench, naming, job_list, sending, toolbar, tires, welcome, report, help |
 | Drawing | draw/, camera and outline |
 

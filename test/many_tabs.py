@@ -174,4 +174,52 @@ def test_whatever_tabs_do_at_once_comes_out_as_if_they_had_gone_one_by_one(brows
     expect_listed_for_good([*tabs, witness], deeds.listed())
 
 
+# This takes the turn, as a tab that's slow to save would, and keeps it until `isDone`.
+HOLD_TURN = """indexedDB.open('turns').onsuccess = ({ target }) => {
+    const stamps = target.result.transaction('stamps', 'readwrite').objectStore('stamps')
+    const hold = () => { window.hasTurn = true; if (!window.isDone) stamps.count().onsuccess = hold }
+    stamps.count().onsuccess = hold
+}"""
+
+
+def test_a_reload_while_waiting_for_a_turn_loses_no_score_and_no_link(browser):
+    holder, tab = browser.open_at_once([LINKS["Ann"]])[0], browser.open_tab()
+    holder.expect(TITLE, "Ann")
+    holder.evaluate(HOLD_TURN)
+    holder.expect("window.hasTurn", True)
+    tab.load({"center_line": 250})
+    tab.open_job("Center line")
+    tab.press("f", "KeyF")
+    tab.expect("document.querySelector('.report .best')?.textContent", "Your best is 57.")
+    tab.evaluate(f"location.hash = '{LINKS['Bob']}'")
+    time.sleep(0.5)
+    assert tab.evaluate(TITLE) == "Center line"
+    tab.reload()
+    holder.evaluate("window.isDone = true")
+    tab.expect(f"[{TITLE}, location.hash]", ["Bob", ""])
+    tab.expect("document.querySelector('nav button').ariaDescription", "Your best is 57.")
+
+
+def test_a_turn_waits_to_see_the_last_one_but_not_for_ever(browser):
+    tab = browser.open_tab()
+    tab.load({})
+    began = time.monotonic()
+    for name in ["Ann", "Bob"]:
+        tab.evaluate(f"delete localStorage.last_turn; location.hash = '{LINKS[name]}'")
+        tab.expect(TITLE, name)
+    assert time.monotonic() - began > 4
+
+
+def test_a_browser_that_refuses_indexeddb_still_keeps_jobs(browser):
+    refusal = "{ throw new DOMException('refused', 'SecurityError') }"
+    getters = {"Ann": refusal, "Bob": "{}", "Cat": f"{{ return {{ open() {refusal} }} }}"}
+    for name, getter in getters.items():
+        tab = browser.open_tab()
+        tab.load({})
+        tab.evaluate(f"void Object.defineProperty(window, 'indexedDB', {{ get() {getter} }})")
+        tab.evaluate(f"location.hash = '{LINKS[name]}'")
+        tab.expect(TITLE, name)
+    expect_listed_for_good([tab], dict.fromkeys(getters, NO_BEST))
+
+
 run(globals())

@@ -20,18 +20,21 @@ import ./score { Tally }
 import ./sending { UncopiedLink }
 import ./shelf { Shelf }
 import ./toolbar { Toolbar }
+import ./turns
 import ./welcome { Welcome }
 import ./your_jobs
 
 // No handler saves anything but the score of a ride that's handed in, a job that's kept or
-// removed, and this tab's own things.
+// removed, the stamp of a turn, and this tab's own things.
 claim never uses Records.enter except [game.save_score]
 
 claim never uses Storage.set except [
   game.save_score,
   parking.save_rides,
   parking.save_place,
-  your_jobs.keep_and_open,
+  turns.next_turn,
+  turns.leave_stamp,
+  your_jobs.keep,
   your_jobs.remove,
 ]
 
@@ -45,6 +48,12 @@ claim before Records.enter(_, job, score) {
 claim before your_jobs.remove(_) { dialog.confirm returned true }
 claim never uses Shelf.remove except [your_jobs.remove]
 claim never uses Records.forget except [your_jobs.remove]
+
+// A tab asks for its turn before it changes what all tabs share, unless it's being closed.
+claim before Shelf.keep(_, _, _) { turns.next_turn called }
+claim before Shelf.remove(_, _) { turns.next_turn called }
+claim before Records.forget(_, _) { turns.next_turn called }
+claim before Records.enter(_, _, _) { turns.next_turn called or game.wait_for_closing returned _ }
 
 // Only time moves a ride on, and it's proved not to while the print is showing.
 claim never uses Ride.advance except [game.pass_time, replay]

@@ -16,6 +16,7 @@ import ./step { rounded }
 import ./swept { SweptRides }
 import ./tire { sector_count }
 import ./town { TownJob }
+import ./turns { in_turn }
 import ./workshop
 import ./your_jobs
 
@@ -142,8 +143,23 @@ pub fn save_score(finished: Job, score: Percent) {
   proved require @mode == :handed_in and finished == @job and finished.is_scored()
   proved require if @tally.score() returns earned { score == earned }
 
-  @saved.change(it => it.enter(finished, score))
+  enter(finished, score)
 }
+
+action enter(finished: Job, score: Percent) {
+  overlap if running
+
+  await race(
+    () => await in_turn(() => @saved.change(it => it.enter(finished, score))),
+    // A page that's going can't wait for its turn.
+    () => {
+      await wait_for_closing()
+      @saved.change(it => it.enter(finished, score))
+    },
+  )
+}
+
+pub fn wait_for_closing() { await Window.wait_for(["pagehide"]) }
 
 pub fn forget_best(removed: MadeJob) { @saved.change(it => it.forget(removed)) }
 

@@ -19,11 +19,12 @@ pub view Naming() {
   fn make() {
     @has_tried = true
     steps = game.ride.moves.map(move => step_nearest(move))
-    @is_full = not your_jobs.keep_and_open(draft_of(@name, workshop.layout, steps) else return)
+    draft = draft_of(@name, workshop.layout, steps) else return
+    @is_full = not await your_jobs.keep_and_open(draft)
   }
 
   <dialog.Dialog class="naming" aria-label="A new job" on.close={commands.run(:close_dialog)}>
-    <form on.submit={make()}>
+    <form on.submit={await make()}>
       <h2>"A new job"</h2>
       <label>"Name" <input autofocus autocomplete="off" value={edit @name}/></label>
       <div role="alert">

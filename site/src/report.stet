@@ -53,7 +53,8 @@ pub view Report() {
       if game.job.is_scored() {
         <h2>{verdict(stars_for(game.tally.score()))}</h2>
         <Scoreboard tally={game.tally}/>
-        <p class="best">"Your best is {game.best_score else 0}."</p>
+        // This score may still be waiting for its turn to be saved.
+        <p class="best">"Your best is {max(game.best_score else 0, game.tally.score())}."</p>
         <label>
           <input type="checkbox" role="switch" checked={edit @shows_faults}/>
           <span>

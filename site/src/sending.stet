@@ -59,18 +59,27 @@ table explain(refusal: Refusal) -> Str {
 task open_link {
   restart on router.fragment()
 
-  fragment = router.fragment()
-  if fragment.is_empty() { return }
+  if not router.fragment().is_empty() { receive(router.fragment()) }
+}
 
-  // If the link stayed in the address, a reload would bring back a job that had been removed.
-  router.replace("/")
+action receive(fragment: Text) {
+  queue if running
+
   refuse.stop()
+  await open_job_in(fragment)
+
+  // Until now, a reload would try the link again. If it stayed in the address, a reload would bring
+  // back a job that had been removed.
+  if router.fragment() == fragment { router.replace("/") }
+}
+
+fn open_job_in(fragment: Str) {
   draft = read_fragment(fragment) catch refusal {
     refuse(explain(refusal))
     return
   }
 
-  if not your_jobs.keep_and_open(draft) { refuse(your_jobs.no_room) }
+  if not await your_jobs.keep_and_open(draft) { refuse(your_jobs.no_room) }
 }
 
 // A link may be opened in a tab that isn't seen until later, so this stays up until the next link.

@@ -6,7 +6,8 @@ import ./commands
 import ./design { Draft }
 import ./game
 import ./jobs { Job, fixed_jobs }
-import ./shelf { MadeJob, Shelf, most_jobs }
+import ./shelf { Keeping, MadeJob, Shelf, most_jobs }
+import ./turns { in_turn }
 
 live saved = storage.slot("jobs", Shelf(), on.outside_change: follow_other_tab())
 
@@ -21,8 +22,7 @@ pub const no_room = "This browser already keeps {most_jobs} jobs, which is all t
 
 // Keeps a job and opens it, or opens the same one that's kept. Returns false if there's no room.
 pub fn keep_and_open(draft: Draft) -> Bool {
-  now = Clock.now().ms()
-  match @saved.change(it => it.keep(draft, now)) {
+  match await in_turn(() => keep(draft)) {
     :added(job) => commands.run(:open(:made(job)))
     :already_kept(job) => {
       commands.run(:open(:made(job)))
@@ -32,6 +32,11 @@ pub fn keep_and_open(draft: Draft) -> Bool {
   }
 
   true
+}
+
+pub fn keep(draft: Draft) -> Keeping {
+  now = Clock.now().ms()
+  @saved.change(it => it.keep(draft, now))
 }
 
 pub action ask_to_remove(job: MadeJob) {
@@ -44,7 +49,7 @@ pub action ask_to_remove(job: MadeJob) {
     accept: "Remove",
     is_destructive: true,
   ) {
-    remove(job)
+    await in_turn(() => remove(job))
   }
 }
 
