@@ -79,12 +79,13 @@ class Tab:
     def expect(self, code, wanted):
         wait_for(lambda: self.evaluate(code), wanted, code)
 
-    def load(self, rides, layout={}):
+    def load(self, rides, layout=None):
         """Opens the page on rides that go straight ahead, given the number of moves in each."""
         moves = {job: [{"heading": 0, "is_skidding": False}] * count for job, count in rides.items()}
-        saved = json.dumps(json.dumps({"moves": moves}))
+        saved = json.dumps(json.dumps({"moves": moves}, separators=",:"))
         source = f"sessionStorage.clear(); sessionStorage.rides = {saved}"
-        source += f"; sessionStorage.layout = '{json.dumps(layout)}'"
+        if layout:
+            source += f"; sessionStorage.layout = '{json.dumps(layout)}'"
         script = self.call("Page.addScriptToEvaluateOnNewDocument", source=source)
         self.evaluate("window.isOld = true")
         self.call("Page.navigate", url=self.browser.address)
