@@ -1,5 +1,8 @@
-import test_tabs { open_blank_tab }
-import ./playing { figures, hold, open_job }
+import random
+import test_tabs { BrowserTab, css, open_blank_tab, wait }
+import ./jobs { fixed_jobs }
+import ./playing { add_puddle, figures, hold, open_job, title }
+import ./shelf { shelf_of }
 
 with test_tabs
 
@@ -27,4 +30,74 @@ test "saved rides are read if they can be, and otherwise the square is clean" {
   tab.visit("/")
   tab.click("Center line")
   expect tab.is_enabled("Undo") == has_ride
+}
+
+// Chromium has room for this many characters in a tab.
+const whole_room = 5 * 1024 * 1024
+
+// Takes away what the tab has saved, and leaves it only this much room.
+fn leave_room(tab: BrowserTab, room: Size) {
+  for key in tab.stored_keys(:session) { tab.store(:session, key, none) }
+  tab.store(:session, "x", "x".repeat(whole_room - room - 1))
+}
+
+// Hiding a tab saves its rides, which shows them move for move.
+fn rides_in(tab: BrowserTab) -> Map<Text, List<Move>> {
+  tab.hide()
+  tab.show()
+  json.decode<Rides>(tab.stored(:session, "rides") else panic("the rides are saved")).moves
+}
+
+fn notices(tab: BrowserTab) -> Text { tab.texts(css(".toast")).join(" ") }
+
+test "whatever room there is, each ride outlasts a reload or is named, and the longest give way" {
+  set_time_limit(120s)
+  (seed, percent) = each((1, 3), (2, 30), (3, 70), (4, 95), (5, 100), (6, 110))
+  var rng = random.new(seed), ridden = Map<Text, List<Move>>()
+  jobs = fixed_jobs() + shelf_of(2).jobs.map(job => Job.made(job))
+  for job in jobs {
+    length = [0, 5, 400, rng.below(400), rng.below(800)][rng.below(5)]
+    ridden[job.key()] =
+      List.filled_by(length, _ => Move { heading: rng.float(), is_skidding: rng.below(2) == 0 })
+  }
+
+  saved = json.encode(Rides { moves: ridden })
+  room = saved.size * percent / 100
+  tab = open_blank_tab()
+  tab.store(:local, "jobs", json.encode(shelf_of(2)))
+  tab.store(:session, "rides", saved)
+  tab.visit("/")
+  tab.click("Workshop")
+  add_puddle(tab, "Red", 80, 400, 200)
+  leave_room(tab, room)
+  tab.reload()
+  expect title(tab) == "Workshop" and tab.is_visible("Red 80 at (400, 200)")
+
+  notice = notices(tab)
+  kept = rides_in(tab)
+  longest = kept.values().map(moves => moves.size).max() else panic("there are rides")
+  for job in jobs {
+    (before, after) = (ridden[job.key()], kept[job.key()])
+    expect after == before[..min(before.size, longest)]
+    expect notice.contains("“{job.title()}”") == (after != before)
+  }
+
+  // Either all is kept, or there's no room for 20 more moves.
+  expect kept == ridden or json.encode(kept).size > room - 1000
+  tab.reload()
+  expect notices(tab) == "" and rides_in(tab) == kept
+}
+
+test "nothing is cut while the page stays open, and a ride that fits again is kept whole" {
+  set_time_limit(120s)
+  tab = open_job("Center line")
+  hold(tab, "up", 3200ms)
+  leave_room(tab, 2000)
+  expect rides_in(tab)["center_line"].size < 60
+  tab.click("Top coat")
+  tab.click("Center line")
+  expect figures(tab)[0] == "28" and notices(tab) == ""
+  leave_room(tab, 20_000)
+  tab.reload()
+  expect figures(tab)[0] == "28" and notices(tab) == ""
 }
