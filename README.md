@@ -43,9 +43,15 @@ A guide cell is covered if it has the right color on top. The score comes from t
 
 So a few strays can be free. With all of 112 cells covered, four strays score 100, and five score 99.
 Stars come at 50, 75 and 90. The browser keeps your best scores. Each tab keeps its own rides until
-it's closed, and has room for about half an hour of riding to outlast a reload. A reload returns to
-the job that was open, and a new tab opens on the welcome. A print that scores under 50 opens with
-its missed and stray cells shown.
+it's closed. A reload returns to the job that was open, and a new tab opens on the welcome. A print
+that scores under 50 opens with its missed and stray cells shown.
+
+A tab's rides outlast a reload in the room that the browser gives it. In Chromium that's about 5.2
+million characters, which is some 100,000 moves for all jobs together, or half an hour of riding. If
+the rides don't all fit, the longest gives up moves from its end until they do. Once it's down to the
+length of the next longest, both give them up, and so on, and the shorter ones stay whole. It may give
+up a dozen moves more than it must. After the reload, a notice names each job whose ride was cut
+short, and stays until it's dismissed. Nothing is cut while the page stays open.
 
 Where the brief is silent, this is what was decided:
 
@@ -146,6 +152,9 @@ tires on its own course, so these hold for every ride:
 - Going back some moves leaves the ride that the earlier ones made, skids and all. (ride.stet)
 - The list of swept rides gives each one back with just the moves that it had, and leaves the others
   as they were. Asked for a job's last ride, it finds that job's newest. (swept.stet)
+- Cutting rides to a length leaves each with its first moves, leaves the shorter ones whole, and
+  lists just those that lost any. That the length is about the greatest that fits, and that the notice
+  names those on the list, are only tested. (cutting.stet)
 - Where puddles overlap, a tire meets the last of them. A layout takes 12, and no more. (puddle.stet,
   puddle_layout.stet)
 - **Every made job can be done.** The foreman's route covers every guide cell and leaves no stray,
@@ -220,7 +229,7 @@ the scripts in test/ do those on the built site.
 
 | | |
 |-|-|
-| The rules | paint, tire, wheel, bicycle, puddle, guide, road, score, ride, records, swept |
+| The rules | paint, tire, wheel, bicycle, puddle, guide, road, score, ride, records, swept, cutting |
 | The rules of made jobs | puddle_layout, step, design, trim, shelf, link |
 | The jobs, and making moves | jobs, town, route, playback, rider, forecast |
 | The page's state | game, parking, workshop, your_jobs, turns, controls, keyboard, commands |

@@ -16,7 +16,7 @@ import zlib
 TITLE = "document.querySelector('aside h2')?.textContent"
 SCORE = "document.querySelector('aside .score strong')?.textContent"
 PRINTED_SCORE = "document.querySelector('.report .score strong')?.textContent"
-NOTICES = "[...document.querySelectorAll('.toast')].map(it => it.textContent).join()"
+NOTICES = "[...document.querySelectorAll('.toast')].map(it => it.textContent.replace('×', '')).join()"
 
 
 class QuietHandler(http.server.SimpleHTTPRequestHandler):

@@ -30,8 +30,7 @@ claim never uses Records.enter except [game.save_score]
 
 claim never uses Storage.set except [
   game.save_score,
-  parking.save_rides,
-  parking.save_place,
+  parking.save,
   turns.next_turn,
   turns.leave_stamp,
   your_jobs.keep,

@@ -72,6 +72,7 @@ fn foreman_for(orders: Plan) -> Playback { Playback(orders.moves(), foreman_spee
 
 task begin {
   let_go_of_removed_jobs()
+  parking.tell_of_cuts(your_jobs.offered())
 
   // A link may have opened its job already.
   if @mode != :welcome { return }
@@ -184,11 +185,13 @@ task save_on_leaving {
   loop {
     await Window.wait_for(["pagehide", "visibilitychange"])
     park()
-    if @mode != :welcome {
-      parking.save_place(@job, workshop.layout, @mode == :laying_out)
+    place = parking.Place {
+      job: @job,
+      layout: workshop.layout,
+      is_laying_out: @mode == :laying_out,
     }
 
-    parking.save_rides()
+    parking.save(if @mode == :welcome { none } else { place })
   }
 }
 

@@ -2,15 +2,17 @@
 import json { Json }
 import widgets/toasts
 import ./bicycle { Move }
+import ./cutting { cut_to, length_to_free }
 import ./game
 import ./jobs { Job }
 import ./puddle_layout { Layout }
 
 // The keys are the jobs' own, so that what's saved can still be read if a job is dropped.
-data Rides { moves: Map<Text, List<Move>> = Map() }
+data Rides { moves: Map<Text, List<Move>> = Map(), cut_short: List<Text> = [] }
 Rides is Json { is_saved = true }
 
-// Each tab keeps its own, so that a ride in one never replaces a ride in another.
+// Each tab keeps its own, so that a ride in one never replaces a ride in another. Here,
+// `cut_short` is as the page found it.
 var rides = json.try_decode<Rides>(Storage.get(:session, "rides") else "") else Rides {}
 
 pub fn moves_for(job: Job) -> List<Move> { @rides.moves.get(job.key()) else [] }
@@ -28,15 +30,70 @@ pub fn keep_only(jobs: [Job]) {
   @rides.moves.retain((key, _) => keys.has(key))
 }
 
-// This is not a slot, since a claim can't tell which area a slot writes to.
-pub fn save_rides() {
+// Where the player is, which a reload goes back to.
+pub data Place { job: Job, layout: Layout, is_laying_out: Bool }
+
+// A cut frees this many more characters than the rides need, for the place and for the list of
+// those that were cut. It's doubled until that's enough.
+const first_margin = 256
+
+// This is not a slot, since a claim can't tell which area a slot writes to. It cuts only a copy.
+pub fn save(place: Place?) {
   // The records are in another area, so this can't change them.
   claim before Storage.set(area, _, _) { area == :session }
 
   if @rides.moves.is_empty() { return }
-  if not Storage.set(:session, "rides", json.encode(@rides)) {
-    toasts.show("This browser couldn't save your rides, so a reload would set them back.")
+  whole = json.encode(Rides { moves: @rides.moves, cut_short: [] })
+  if store(whole, place) { return }
+  excess = whole.size - room_for_rides(whole.size)
+  var margin = first_margin
+  loop {
+    length = length_to_free(@rides.moves, excess + margin)
+    var moves = copy @rides.moves
+    cut_short = cut_to(edit moves, length)
+    if store(json.encode(Rides { moves, cut_short }), place) { return }
+    if length == 0 { break }
+    margin *= 2
   }
+
+  toasts.show("This browser couldn't save your rides, so a reload would set them back.")
+}
+
+// The rides go first, since their last copy may have the room that the place needs.
+fn store(encoded_rides: Str, place: Place?) -> Bool {
+  if not Storage.set(:session, "rides", encoded_rides) { return false }
+  left = place else return true
+  Storage.set(:session, "open_job", left.job.key())
+    and Storage.set(:session, "layout", json.encode(left.layout))
+    and Storage.set(:session, "is_laying_out", "{left.is_laying_out}")
+}
+
+// How many characters the rides can have, to within about the first margin. A browser doesn't say,
+// so this pads their last copy with ever fewer spaces, which leaves it readable. That's far quicker
+// than trying the rides themselves at many lengths.
+fn room_for_rides(most: Size) -> Size {
+  var saved = Storage.get(:session, "rides") else "", spaces = most
+  while 2 * spaces >= first_margin {
+    padded = saved + " ".repeat(spaces)
+    if Storage.set(:session, "rides", padded) { saved = padded }
+    spaces /= 2
+  }
+
+  saved.size
+}
+
+// Names the jobs whose rides the last save cut short. It stays up, since the tab may not be in
+// view.
+pub fn tell_of_cuts(jobs: [Job]) {
+  names = jobs.filter(job => @rides.cut_short.has(job.key())).map(job => "“{job.title()}”")
+  last = names.last() else return
+  cut = if names.size == 1 {
+    "Your ride on {last} was cut short"
+  } else {
+    "Your rides on {names[..names.size - 1].join(", ")} and {last} were cut short"
+  }
+
+  toasts.show("{cut}, since this tab had no room to save it all.", kind: :warning, duration: 0s)
 }
 
 // The key of the job that was open before a reload. A new tab has none.
@@ -46,14 +103,4 @@ pub fn was_laying_out() -> Bool { Storage.get(:session, "is_laying_out") == "tru
 
 pub fn layout_left() -> Layout {
   json.try_decode<Layout>(Storage.get(:session, "layout") else "") else Layout {}
-}
-
-// These are apart from the rides, which can grow too long to save.
-pub fn save_place(job: Job, layout: Layout, is_laying_out: Bool) {
-  claim before Storage.set(area, _, _) { area == :session }
-
-  // If these fail, so does saving the rides, which tells the player.
-  _ = Storage.set(:session, "open_job", job.key())
-  _ = Storage.set(:session, "layout", json.encode(layout))
-  _ = Storage.set(:session, "is_laying_out", "{is_laying_out}")
 }

@@ -42,10 +42,22 @@ fn leave_room(tab: BrowserTab, room: Size) {
 }
 
 // Hiding a tab saves its rides, which shows them move for move.
-fn rides_in(tab: BrowserTab) -> Map<Text, List<Move>> {
+pub fn rides_in(tab: BrowserTab) -> Map<Text, List<Move>> {
   tab.hide()
   tab.show()
   json.decode<Rides>(tab.stored(:session, "rides") else panic("the rides are saved")).moves
+}
+
+// Saves in the room that was left, and opens the page on what was saved. `reload` needs some of
+// that room for the test's own state, so it's test/in_chromium.py that really reloads a full tab.
+fn reloaded(tab: BrowserTab) -> BrowserTab {
+  tab.hide()
+  tab.store(:session, "x", none)
+  next = open_blank_tab()
+  for key in tab.stored_keys(:session) { next.store(:session, key, tab.stored(:session, key)) }
+  tab.close()
+  next.visit("/")
+  next
 }
 
 fn notices(tab: BrowserTab) -> Text { tab.texts(css(".toast")).join(" ") }
@@ -63,14 +75,14 @@ test "whatever room there is, each ride outlasts a reload or is named, and the l
 
   saved = json.encode(Rides { moves: ridden })
   room = saved.size * percent / 100
-  tab = open_blank_tab()
+  var tab = open_blank_tab()
   tab.store(:local, "jobs", json.encode(shelf_of(2)))
   tab.store(:session, "rides", saved)
   tab.visit("/")
   tab.click("Workshop")
   add_puddle(tab, "Red", 80, 400, 200)
   leave_room(tab, room)
-  tab.reload()
+  tab = reloaded(tab)
   expect title(tab) == "Workshop" and tab.is_visible("Red 80 at (400, 200)")
 
   notice = notices(tab)

@@ -1,6 +1,6 @@
-import json
 import random
 import test_tabs { BrowserTab, css, role, wait }
+import ./parking { rides_in }
 import ./playing { color_at, figures, is_white, lead_to, open_job }
 import ./town { TownJob }
 
@@ -89,14 +89,6 @@ fn Model.undo(edit self) {
   } else if @swept.find_where(offer => offer.job == @job) is some(at) {
     @bring_back(at)
   }
-}
-
-// Hiding a tab saves its rides, which shows them move for move.
-fn rides_in(tab: BrowserTab) -> Map<Text, List<Move>> {
-  tab.hide()
-  tab.show()
-  saved = tab.stored(:session, "rides") else panic("the rides are saved")
-  json.decode<Map<Text, Map<Text, List<Move>>>>(saved)["moves"]
 }
 
 fn take_random_step(tab: BrowserTab, edit model: Model, edit rng: random.Rng) {
