@@ -74,7 +74,8 @@ class Tab:
         return self.browser.call(method, self.session, **params)
 
     def evaluate(self, code):
-        return self.call("Runtime.evaluate", expression=code, returnByValue=True)["result"].get("value")
+        reply = self.call("Runtime.evaluate", expression=code, returnByValue=True, awaitPromise=True)
+        return reply["result"].get("value")
 
     def expect(self, code, wanted):
         wait_for(lambda: self.evaluate(code), wanted, code)
@@ -137,12 +138,12 @@ def site_address():
 
 
 @contextlib.contextmanager
-def fresh_browser():
+def fresh_browser(*more_flags):
     names = [os.environ.get("CHROME"), os.environ.get("CHROME_PATH"), "chromium", "google-chrome"]
     program = next(filter(None, map(shutil.which, filter(None, names))), None) or exit("no Chromium")
     with tempfile.TemporaryDirectory(ignore_cleanup_errors=True) as profile:
         flags = ["--headless", "--no-sandbox", "--remote-debugging-pipe", "--window-size=1280,900"]
-        flags += [f"--user-data-dir={profile}"]
+        flags += [f"--user-data-dir={profile}", *more_flags]
         command = ["sh", "-c", 'exec "$@" 3<&0 4>&1 >/dev/null 2>&1', "sh", program, *flags]
         with subprocess.Popen(command, stdin=subprocess.PIPE, stdout=subprocess.PIPE) as process:
             try:
@@ -151,12 +152,12 @@ def fresh_browser():
                 process.terminate()
 
 
-def run(script):
+def run(script, *flags):
     """Gives each of a script's tests a fresh browser, and two minutes."""
     signal.signal(signal.SIGALRM, lambda *_: exit("a test took over two minutes"))
     for name, test in script.items():
         if name.startswith("test_"):
             print(name, flush=True)
             signal.alarm(120)
-            with fresh_browser() as browser:
+            with fresh_browser(*flags) as browser:
                 test(browser)
