@@ -89,4 +89,89 @@ def test_the_print_comes_back_and_is_saved_as_before(browser):
     assert file and save_print(tab) == file
 
 
+# This lists every canvas that's drawn on, whether or not it's on the page.
+LIST_CANVASES = """
+    const getContext = HTMLCanvasElement.prototype.getContext
+    window.canvases = new Set()
+    HTMLCanvasElement.prototype.getContext = function (...kind) {
+      canvases.add(this)
+      return getContext.call(this, ...kind)
+    }
+"""
+LOSE_CANVAS = """(canvas => {
+    canvas.dispatchEvent(new Event('contextlost'))
+    canvas.getContext('2d').reset()
+    canvas.dispatchEvent(new Event('contextrestored'))
+})"""
+
+
+def visit_every_screen(browser):
+    tab = browser.open_tab()
+    tab.call("Page.addScriptToEvaluateOnNewDocument", source=LIST_CANVASES)
+
+    # With less motion, the welcome opens at the end of the foreman's ride, and stands still.
+    tab.call("Emulation.setEmulatedMedia", features=[{"name": "prefers-reduced-motion", "value": "reduce"}])
+    puddle = {"paint": "red", "breadth": "small", "x": 160, "y": 280}
+    tab.load({"center_line": 250, "workshop": 200}, {"puddles": [puddle]})
+    yield tab
+    tab.open_job("Workshop")
+    yield tab
+    tab.click(".bench-title button:last-child")
+    yield tab
+    tab.open_job("Center line")
+    tab.press("f", "KeyF")
+    tab.click(".report input")
+    yield tab
+
+
+def test_every_picture_on_every_screen_comes_back(browser):
+    for tab in visit_every_screen(browser):
+        before = pictures(tab)
+        reset_graphics(tab)
+        tab.expect(PICTURES, before)
+
+
+def test_any_one_canvas_can_be_lost_by_itself(browser):
+    for tab in visit_every_screen(browser):
+        before = pictures(tab)
+        for at in range(tab.evaluate("canvases.size")):
+            tab.evaluate(f"{LOSE_CANVAS}([...canvases][{at}])")
+
+            # A mouse that passes over a ride has the square drawn again, from what's kept off the page.
+            for x, y in [(400, 400), (0, 0)]:
+                tab.call("Input.dispatchMouseEvent", type="mouseMoved", x=x, y=y)
+                tab.evaluate("new Promise(requestAnimationFrame)")
+            tab.expect(PICTURES, before)
+
+
+def test_a_tab_that_was_hidden_during_the_reset_comes_back(browser):
+    tab = open_ride_of_57(browser)
+    before = pictures(tab)
+    browser.open_tab().call("Page.bringToFront")
+    tab.expect("document.hidden", True)
+    crash_gpu(tab)
+    time.sleep(1)
+    tab.call("Page.bringToFront")
+    tab.expect("events.includes('contextrestored')", True)
+    tab.expect(PICTURES, before)
+
+
+def test_whenever_the_print_is_saved_it_is_whole_or_refused(browser):
+    tab = open_ride_of_57(browser)
+    tab.press("f", "KeyF")
+    before, file = pictures(tab), save_print(tab)
+    for delay in [0, 0.1, 0.4, 0.8]:
+        crash_gpu(tab)
+        time.sleep(delay)
+        assert save_print(tab) in [file, None]
+        tab.expect("events.includes('contextrestored')", True)
+        tab.expect(PICTURES, before)
+        tab.evaluate("document.querySelector('.toast button')?.click()")
+        tab.expect(NOTICES, "")
+
+    # Here the page is never told.
+    tab.evaluate("document.querySelector('#print').getContext('2d').reset()")
+    assert save_print(tab) in [file, None]
+
+
 run(globals(), *GPU)
