@@ -64,6 +64,8 @@ Where the brief is silent, this is what was decided:
 - Rides end with their tab, and a score counts only once it's handed in.
 - Nothing changes a ride while its print is showing. A notice's "Bring it back" still works then,
   but closes the print first.
+- If the browser's graphics are reset, each picture is drawn again once they're back. "Save the
+  print" never downloads a blank picture, but says that it couldn't make one.
 - A pointer that's inside the bicycle's tightest turn can't be reached. The bicycle goes round until
   it's abreast of the pointer, and stops there.
 
@@ -218,14 +220,16 @@ The proofs stop there, and they don't rule out a panic. These are only tested:
   another tab.
 - The figures on the page, the caption's wording, the colors on the canvases, the layout, that the
   forecast goes where the controls do, and that the foreman earns three stars on every job.
+- That every picture comes back as it was after the browser's graphics are reset, and that the file
+  that's saved is the same as before, or else is refused with a notice.
 
 The tests see that the downloaded file changes with the print, but they don't read it.
 
 ## The code
 
 It's all in site/src, with each file's tests beside it. A page test can't press a key of another
-layout, read the words on a canvas, have the clipboard refuse or have tabs act at the same moment, so
-the scripts in test/ do those on the built site.
+layout, read the words on a canvas, have the clipboard refuse, have tabs act at the same moment or
+reset the graphics, so the scripts in test/ do those on the built site.
 
 | | |
 |-|-|
@@ -234,7 +238,7 @@ the scripts in test/ do those on the built site.
 | The jobs, and making moves | jobs, town, route, playback, rider, forecast |
 | The page's state | game, parking, workshop, your_jobs, turns, controls, keyboard, commands |
 | The views | app, board, panel, bench, naming, job_list, sending, toolbar, tires, welcome, report, help |
-| Drawing | draw/, camera and outline |
+| Drawing | draw/, camera, graphics and outline |
 
 A made job holds only its puddles and moves, and its guides come from riding those again. So a change
 to the rules of riding or trimming would change the guides of every job that's been kept or sent.

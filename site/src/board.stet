@@ -6,9 +6,10 @@ import ./controls
 import ./draw/aim { draw_forecast, draw_lead, draw_selection }
 import ./draw/cyclist { draw_cyclist, draw_skid }
 import ./draw/layers { Layers }
-import ./draw/pen { Pen }
+import ./draw/pen { Pen, blank, fit_to }
 import ./forecast { Aim, Forecast }
 import ./game
+import ./graphics
 import ./puddle_layout { Layout, RoundPuddle }
 import ./vector { Vector, xy }
 import ./workshop
@@ -112,13 +113,14 @@ pub fn press_layout_key(event: KeyEvent) -> Bool {
 
 fn animate(canvas: HTMLCanvasElement) {
   pen = canvas.get_context("2d") else return
+  (ground, paint) = (blank(1, 1), blank(1, 1))
+  for layer in [ground, paint] { graphics.watch(layer.canvas) }
   var last_frame = await Window.next_frame()
   loop {
-    (camera, job) = (camera_for(canvas), game.job.key())
-    canvas.width = camera.width
-    canvas.height = camera.height
-    var layers = Layers(camera, game.plan), drawn: Scene? = none
-    while camera == camera_for(canvas) and job == game.job.key() {
+    (camera, job, resets) = (camera_for(canvas), game.job.key(), graphics.resets)
+    fit_to(pen, camera)
+    var layers = Layers(ground, paint, camera, game.plan), drawn: Scene? = none
+    while camera == camera_for(canvas) and job == game.job.key() and resets == graphics.resets {
       if drawn is some(last) and last.layout != @scene.layout { layers.lay_ground(game.plan) }
       if drawn?.edition != @scene.edition { layers.wipe_paint() }
       if drawn != @scene { draw(pen, edit layers, @scene) }

@@ -8,6 +8,7 @@ import widgets/toasts
 import ./commands
 import ./draw/poster { draw_poster }
 import ./game
+import ./graphics
 import ./jobs { Job }
 import ./panel { Scoreboard }
 import ./score { stars_for }
@@ -24,10 +25,12 @@ pub view Report() {
   var shows_faults = game.job.is_scored() and stars_for(game.tally.score()) == 0
 
   task redraw {
-    restart on @shows_faults
+    restart on @shows_faults, graphics.resets
 
     await next_draw()
-    pen = document.element("canvas#print").get_context("2d") else return
+
+    // This keeps the GPU out of it, so that the file is the same whenever it's drawn.
+    pen = document.element("canvas#print").get_context("2d", will_read_frequently: true) else return
     draw_poster(pen, game.job, game.plan, game.ride, @shows_faults)
   }
 
@@ -90,11 +93,20 @@ view Choices() {
 
 fn save_print() {
   name = file_name(game.job)
-  if await document.element("canvas#print").blob("image/png") is some(picture) {
+  made = await document.element("canvas#print").blob("image/png")
+  if made is some(picture) and await is_drawn(picture) {
     Files.download(File([picture], name, type: "image/png"))
   } else {
     toasts.show("This browser couldn't make the picture.", kind: :error)
   }
+}
+
+// A canvas that's been lost gives a clear picture, even before the page has heard of the loss.
+fn is_drawn(picture: Blob) -> Bool {
+  corner = await window.create_image_bitmap(picture, 0, 0, 1, 1) catch _ { return false }
+  pen = OffscreenCanvas(1, 1).get_context("2d", will_read_frequently: true) else return false
+  pen.draw_image(corner, 0, 0)
+  pen.get_image_data(0, 0, 1, 1).data.list()[3] > 0
 }
 
 // A player's name for a job can have anything in it, so only its words go in the file's.

@@ -2,12 +2,13 @@
 import browser
 import ./draw/side_view { draw_side_view }
 import ./game
+import ./graphics
 import ./paint { Color }
 import ./wheel { Wheel }
 
 pub view Tires() {
   task redraw {
-    restart on game.edition, game.ride.moves.size, game.is_skidding
+    restart on game.edition, game.ride.moves.size, game.is_skidding, graphics.resets
 
     await next_draw()
     canvas = document.element("canvas#tires")

@@ -5,15 +5,14 @@ import ../jobs { Plan }
 import ../wheel { Mark }
 import ./course { draw_guide, draw_note, draw_puddle }
 import ./marks { draw_mark }
-import ./pen { Pen, blank, look_through }
+import ./pen { Pen, fit_to, look_through }
 import ./scenery { draw_scenery }
 
 pub type Layers { pub readonly camera: Camera, ground: Pen, paint: Pen, marks_drawn: Size = 0 }
 
-pub fn Layers.new(camera: Camera, plan: Plan) -> Layers {
-  (ground, paint) = (blank(camera.width, camera.height), blank(camera.width, camera.height))
-  look_through(ground, camera)
-  look_through(paint, camera)
+pub fn Layers.new(ground: Pen, paint: Pen, camera: Camera, plan: Plan) -> Layers {
+  fit_to(ground, camera)
+  fit_to(paint, camera)
   layers = Layers { camera, ground, paint }
   layers.lay_ground(plan)
   layers

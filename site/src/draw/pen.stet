@@ -6,12 +6,21 @@ import ../vector { Vector }
 
 pub type Pen = CanvasRenderingContext2D
 
-// A pen for a new canvas that isn't on the page.
-pub fn blank(width: F64, height: F64) -> Pen {
+// A pen for a new canvas that isn't on the page. One that's exact is drawn without the GPU, which
+// may smooth the same edge differently from one time to the next.
+pub fn blank(width: F64, height: F64, is_exact: Bool = false) -> Pen {
   canvas = document.create_element("canvas")
   canvas.width = width
   canvas.height = height
-  canvas.get_context("2d") else panic("this browser has no 2D canvas")
+  canvas.get_context("2d", will_read_frequently: is_exact)
+    else panic("this browser has no 2D canvas")
+}
+
+// Wipes a canvas, and gives it a camera's size and view.
+pub fn fit_to(pen: Pen, camera: Camera) {
+  pen.canvas.width = camera.width
+  pen.canvas.height = camera.height
+  look_through(pen, camera)
 }
 
 // From here on, the pen draws in the square's own units.

@@ -44,7 +44,8 @@ pub fn draw_poster(pen: Pen, job: Job, plan: Plan, ride: Ride, shows_faults: Boo
     }
   }
 
-  (ground, paint) = (blank(picture.width, picture.height), blank(picture.width, picture.height))
+  ground = blank(picture.width, picture.height, is_exact: true)
+  paint = blank(picture.width, picture.height, is_exact: true)
   look_through(ground, picture)
   look_through(paint, picture)
   draw_scenery(ground, plan.street())
