@@ -1,3 +1,4 @@
+import ./town { center_line_start }
 import ./vector { xy }
 
 fn pose_after(from: Pose, seconds: Int, controls: Controls, frames_a_second: Int = 60) -> Pose {
@@ -100,4 +101,17 @@ test "a pointer that's behind the bicycle, but outside its tightest turn, is sti
   place = xy(380, 310)
   pose = pose_after(Pose(xy(480, 280), 0), 10, Controls { lead: place })
   expect (pose.front - place).length().is_near(lead_gap, patch_length)
+}
+
+// Holds the pointer at a place until the bicycle has stopped.
+fn led_to(from: Pose, place: Vector, frames_a_second: Int = 60) -> Pose {
+  pose_after(from, 30, Controls { lead: place }, frames_a_second: frames_a_second)
+}
+
+test "by the curb, the bicycle turns round and rides to a pointer on the open road" {
+  (first, second) =
+    each((xy(700, 540), xy(100, 540)), (xy(600, 550), xy(100, 520)), (xy(500, 10), xy(100, 20)))
+  rate = each(10, 60, 144)
+  by_curb = led_to(center_line_start, first, frames_a_second: rate)
+  expect (led_to(by_curb, second, frames_a_second: rate).front - second).length() < 12.0
 }
