@@ -1,3 +1,5 @@
+import random
+import ./square
 import ./town { center_line_start }
 import ./vector { xy }
 
@@ -114,4 +116,59 @@ test "by the curb, the bicycle turns round and rides to a pointer on the open ro
   rate = each(10, 60, 144)
   by_curb = led_to(center_line_start, first, frames_a_second: rate)
   expect (led_to(by_curb, second, frames_a_second: rate).front - second).length() < 12.0
+}
+
+// Whether a place is inside the circle that the front wheel would ride, at full lock toward it.
+fn is_too_close(place: Vector, pose: Pose) -> Bool {
+  side = (pose.front - pose.rear).across().dot(place - pose.rear).sign()
+  center = pose.rear + (pose.front - pose.rear).across() * (side / full_lock.tan())
+  (place - center).length() < (pose.front - center).length()
+}
+
+// Each of these is near a curb, and most are near a corner, facing any way that leaves both wheels
+// on the road.
+fn pose_by_curb(edit rng: random.Rng) -> Pose {
+  loop {
+    pose = Pose(place_by_curb(edit rng, 12), 2.0 * pi * rng.float())
+    if square.keep_inside(pose.rear, 0) == pose.rear { return pose }
+  }
+}
+
+// A place that's at least a gap inside the curb, and is often just that.
+fn place_by_curb(edit rng: random.Rng, gap: F64) -> Vector {
+  reach = xy([30.0, 120.0, 480.0][rng.below(3)], [30.0, 120.0][rng.below(2)])
+  near = xy(reach.x * rng.float(), reach.y * rng.float())
+  place = if rng.below(2) == 0 { near } else { xy(near.y, near.x) }
+  square.keep_inside(
+    xy(
+      if rng.below(2) == 0 { place.x } else { square.width - place.x },
+      if rng.below(2) == 0 { place.y } else { square.height - place.y },
+    ),
+    gap,
+  )
+}
+
+test "from any curb or corner, the bicycle reaches a pointer on the road, unless it's too close" {
+  set_time_limit(120s)
+  rate = each(10, 25, 60)
+  var rng = random.new(u64(rate))
+  for _ in 0..1500 {
+    (from, place) = (pose_by_curb(edit rng), place_by_curb(edit rng, 0))
+    end = led_to(from, place, frames_a_second: rate)
+    is_reached = (end.front - square.keep_inside(place, 12)).length() < 12.0
+    expect is_reached or is_too_close(place, end)
+  }
+}
+
+test "from any curb or corner, a pointer that's beyond a curb stops the bicycle at one" {
+  set_time_limit(120s)
+  var rng = random.new(1)
+  for _ in 0..1500 {
+    (from, by_curb) = (pose_by_curb(edit rng), place_by_curb(edit rng, 0))
+    place = by_curb + polar(2.0 * pi * rng.float(), 48)
+    if square.keep_inside(place, 0) == place { continue }
+    end = led_to(from, place, frames_a_second: 25)
+    expect square.keep_inside(end.front, 12.5) != end.front or is_too_close(place, end)
+    expect led_to(end, place, frames_a_second: 25) == end
+  }
 }
