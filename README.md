@@ -67,7 +67,9 @@ Where the brief is silent, this is what was decided:
 - If the browser's graphics are reset, each picture is drawn again once they're back. "Save the
   print" never downloads a blank picture, but says that it couldn't make one.
 - A pointer that's inside the bicycle's tightest turn can't be reached. The bicycle goes round until
-  it's abreast of the pointer, and stops there.
+  it's abreast of the pointer, or until the curb stops it.
+- Where the curb would block the short way round to a pointer, the bicycle goes the long way. It
+  doesn't for a pointer that's beyond that same curb, or inside its tightest turn.
 
 ## Making jobs, and sending them
 
@@ -210,6 +212,8 @@ The proofs stop there, and they don't rule out a panic. These are only tested:
   and that its notice goes. These are compared with a plain model, move for move.
 - That the town's jobs give the marks and counts that they did before the workshop, along the
   foreman's routes, and that a held pointer stops the bicycle within a lap.
+- That from any curb or corner, a pointer on the road is reached, unless it ends up inside the
+  tightest turn.
 - That a job that was kept or sent before trimming opens trimmed, with its name and best, and that
   the outlines and the print's missed cells go by the trimmed guides.
 - Snapping, dragging and the keys of the workshop, and that its ride follows the layout.

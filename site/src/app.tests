@@ -199,3 +199,13 @@ test "a pointer that's held just behind the bicycle doesn't make it circle for e
 fn picture_round_start(tab: BrowserTab) -> List<TestColor> {
   List.filled_by(49, i => color_at(tab, 20.0 + 15.0 * F64(i % 7), 235.0 + 15.0 * F64(i / 7)))
 }
+
+test "led along the curb and then back, the bicycle turns round and rides there" {
+  set_time_limit(120s)
+  tab = open_job("Center line")
+  lead_to(tab, 700, 540, 9s)
+  lead_to(tab, 100, 540, 12s)
+
+  // The rider is some 30 behind the front wheel, which comes in from a little above.
+  expect has_vest_near(tab, 138, 535)
+}

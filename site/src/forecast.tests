@@ -57,3 +57,11 @@ test "the forecast goes where the controls then take the bicycle" (
     if lead is some(place) and (place_on(ridden, step) - place).length() <= 10.0 { break }
   }
 }
+
+test "by the curb, the forecast turns the long way round, as the bicycle then does" {
+  (start, place) = (Pose(xy(692, 537), 0.4), xy(100, 540))
+  ridden = track_ridden(start, place)
+  shown = Forecast(Bicycle { pose: start }, Aim { heading: 0.4, lead: place }, []).front_track
+  expect shown[moves_ahead].x < 600.0
+  for step in 0..=moves_ahead { expect (shown[step] - ridden[step]).length() < 3.0 }
+}

@@ -1,8 +1,9 @@
 // The rider turns what the player is pressing, and the time that passes, into moves.
 import math { pi }
 import ./bicycle { Move, Pose, full_lock, wheelbase }
+import ./square
 import ./vector { Vector, polar, turn_between }
-import ./wheel { patch_length }
+import ./wheel { patch_length, tire_width }
 
 // Speeds are in the square's units a second, and turns are in radians a second.
 pub const top_speed = 105.0
@@ -77,10 +78,8 @@ pub fn is_stopped_by_curb(pose: Pose, heading: F64) -> Bool {
 // A place that's inside the tightest turn can't be reached, and would be circled for ever. This is
 // whether it's on that turn's radius to the front wheel, which passes all such places in one lap.
 pub fn is_abreast_of(place: Vector, pose: Pose) -> Bool {
-  (offset, frame) = (place - pose.front, pose.frame_angle())
-  turn = turn_between(frame, offset.angle())
-  if turn.abs() <= full_lock { return false }
-  inward = polar(frame + turn.sign() * (full_lock + pi / 2.0), 1)
+  if turn_toward(place, pose).abs() <= full_lock { return false }
+  (offset, inward) = (place - pose.front, way_to_center(place, pose))
   (offset - inward * offset.dot(inward).clamp(0.0, tightest_radius)).length() <= lead_gap
 }
 
@@ -121,8 +120,50 @@ pub fn turn_to_straighten(heading: F64) -> F64 {
   if error.abs() < nearly_straight { error } else { 0.0 }
 }
 
-// The way to a place. There's none if it's so close that the least wobble would swing the wheel.
+// The way to steer for a place, which is the long way round if the curb blocks the short one.
+// There's none if it's so close that the least wobble would swing the wheel.
 pub fn heading_for(place: Vector, pose: Pose) -> F64? {
   offset = place - pose.front
-  if offset.length() > lead_gap { offset.angle() } else { none }
+  if offset.length() <= lead_gap { return none }
+  if not is_turn_blocked(place, pose) { return offset.angle() }
+  pose.frame_angle() - turn_toward(place, pose).sign() * full_lock
+}
+
+// Whether the curb would keep the bicycle from turning toward a place. This tries the turn.
+fn is_turn_blocked(place: Vector, from: Pose) -> Bool {
+  center = from.front + way_to_center(place, from) * tightest_radius
+  is_clear = square.keep_inside(center, tightest_radius + tire_width) == center
+  if is_clear or (place - center).length() < tightest_radius { return false }
+  var pose = copy from
+  loop {
+    turn = turn_toward(place, pose)
+    if turn.abs() <= full_lock or is_abreast_of(place, pose) { return false }
+    heading = pose.frame_angle() + turn.sign() * full_lock
+    next = pose.steered(heading).rolled(patch_length)
+
+    // A slide along the curb can swing the frame the wrong way.
+    swing = turn_between(pose.frame_angle(), next.frame_angle())
+    if is_stopped_by_curb(pose, heading) or swing * turn <= 0.0 {
+      return not is_behind_curb(place, pose.steered(heading))
+    }
+
+    pose = next
+  }
+}
+
+// Whether a place is at or beyond the curb that the front wheel is pushing at.
+fn is_behind_curb(place: Vector, pose: Pose) -> Bool {
+  outward = pose.front + polar(pose.heading, patch_length) - pose.rolled(patch_length).front
+  (place - square.keep_inside(place, 0)).dot(outward) > 0.0
+    or (square.keep_inside(place, tire_width) - pose.front).length() <= lead_gap
+}
+
+// How far round from the frame a place is, as the front wheel sees it.
+fn turn_toward(place: Vector, pose: Pose) -> F64 {
+  turn_between(pose.frame_angle(), (place - pose.front).angle())
+}
+
+// The way from the front wheel to the center of its tightest turn toward a place.
+fn way_to_center(place: Vector, pose: Pose) -> Vector {
+  polar(pose.frame_angle() + turn_toward(place, pose).sign() * (full_lock + pi / 2.0), 1)
 }
