@@ -172,3 +172,8 @@ test "from any curb or corner, a pointer that's beyond a curb stops the bicycle 
     expect led_to(end, place, frames_a_second: 25) == end
   }
 }
+
+test "at the curb, a pointer that's held on the bicycle itself stops it" {
+  (_, last_moved) = hold_pointer(Pose(xy(500, 548), 1.5), xy(496, 520), 0, 60)
+  expect last_moved < 10.0
+}
