@@ -177,3 +177,14 @@ test "at the curb, a pointer that's held on the bicycle itself stops it" {
   (_, last_moved) = hold_pointer(Pose(xy(500, 548), 1.5), xy(496, 520), 0, 60)
   expect last_moved < 10.0
 }
+
+test "from any curb or corner, a pointer that's inside the tightest turn stops the bicycle" {
+  set_time_limit(120s)
+  rate = each(10, 25, 60)
+  var rng = random.new(u64(rate))
+  for _ in 0..1500 {
+    from = pose_by_curb(edit rng)
+    place = from.rear + polar(2.0 * pi * rng.float(), 40.0 * rng.float())
+    expect hold_pointer(from, place, 0, rate).1 < 30.0
+  }
+}
