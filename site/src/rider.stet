@@ -81,6 +81,16 @@ pub fn is_abreast_of(place: Vector, pose: Pose) -> Bool {
   if turn_toward(place, pose).abs() <= full_lock { return false }
   (offset, inward) = (place - pose.front, way_to_center(place, pose))
   (offset - inward * offset.dot(inward).clamp(0.0, tightest_radius)).length() <= lead_gap
+    or would_rock_over(place, pose)
+}
+
+// Against the curb, the bicycle can't ride off a place that's under its frame, and would only swing
+// across it and back.
+fn would_rock_over(place: Vector, pose: Pose) -> Bool {
+  next = pose.steered((place - pose.front).angle()).rolled(patch_length)
+  (turn, swing) = (turn_toward(place, pose), turn_between(pose.frame_angle(), next.frame_angle()))
+  is_at_curb = square.keep_inside(next.front, tire_width + 1e-9) != next.front
+  is_at_curb and swing * turn > 0.0 and turn_toward(place, next) * turn < 0.0
 }
 
 // A skid or a slow pedal goes on for as long as it's held, wherever the pointer is.
