@@ -236,3 +236,48 @@ test "a job with the widest of names fits any window, and so does the list" {
     expect is_inside(tab.bounding_box(css(".job-list")), window_box(width, height))
   }
 }
+
+// Opens Center line, a made job and both sides of the workshop in turn.
+fn visit_each_screen(has_touch: Bool, look_at: fn(BrowserTab)) {
+  tab = open_blank_tab()
+  if has_touch { tab.add_touch_screen() }
+  open_workshop_on(tab, dashes_layout(), straight_on(2400))
+  for step in ["Lay out", "Ride", "Make it a job", "Center line"] {
+    tab.resize(1280, 800)
+    if step == "Make it a job" { make_job(tab, "W".repeat(30)) } else { tab.click(step) }
+    look_at(tab)
+  }
+}
+
+// In a window that's wider than it's tall, only the row of jobs scrolls. An upright page can too.
+fn expect_buttons_fit(tab: BrowserTab, width: Int, height: Int) {
+  tab.resize(width, height)
+  room = if width > height { window_box(width, height) } else { tab.bounding_box(css(".app")) }
+  buttons = tab.bounding_boxes(css("main button:not(.segmented *), .segmented, .your-jobs"))
+  for at, button in buttons {
+    expect is_inside(button, room) and button.width >= 24.0 and button.height >= 24.0
+    if width > height {
+      expect not buttons[..at].any(other => other.overlaps(button))
+    }
+  }
+
+  if width > height {
+    for part in tab.bounding_boxes(css("aside, #board")) {
+      expect not tab.bounding_boxes(css(".toolbar button")).any(button => button.overlaps(part))
+    }
+  }
+
+  expect not tab.overflows_horizontally(css("html, button"))
+}
+
+test "in half of a phone's screen, each button is whole and free to press" {
+  set_time_limit(120s)
+  visit_each_screen(each(false, true), tab => {
+    for (width, height) in [(412, 380), (360, 330), (480, 400)] {
+      expect_buttons_fit(tab, width, height)
+      tab.click("Help")
+      expect tab.is_visible("How to play")
+      tab.press("escape")
+    }
+  })
+}
