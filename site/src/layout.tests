@@ -281,3 +281,30 @@ test "in half of a phone's screen, each button is whole and free to press" {
     }
   })
 }
+
+// These go up in small steps where room is short, and either side of where the layout changes.
+const widths = [360, 400, 440, 480, 503, 504, 511, 512, 568, 768, 992, 993, 1300]
+const heights = [320, 353, 354, 369, 370, 420, 500, 624, 705]
+
+test "in any window from 360 by 320 up, each button is whole and free to press" {
+  set_time_limit(120s)
+  (has_touch, some_widths) = (each(false, true), each(widths[..4], widths[4..8], widths[8..]))
+  visit_each_screen(has_touch, tab => {
+    for width in some_widths {
+      for height in heights { expect_buttons_fit(tab, width, height) }
+    }
+  })
+}
+
+test "in a small window too, a notice covers no button" {
+  set_time_limit(120s)
+  tab = open_job("Center line")
+  hold(tab, "up", 300ms)
+  tab.click("Start over")
+  for (width, height) in [(360, 320), (360, 350), (412, 380), (480, 320), (503, 320), (503, 500)] {
+    tab.resize(width, height)
+    notice = tab.bounding_box(css(".toast"))
+    expect is_inside(tab.bounding_box("Bring it back"), notice)
+    expect not tab.bounding_boxes(css("nav button, main button")).any(it => it.overlaps(notice))
+  }
+}
