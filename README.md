@@ -16,7 +16,9 @@ It's a web page written in Stet, whose pages are experimental. It has only been 
 
 Press on the road, with a mouse or a finger, and the front wheel heads for that spot. The pairs of
 lines ahead of you show where the next dashes will fall. There's no clock. On a phone on its side,
-the square, the score and the buttons all fit the screen, and the row of jobs scrolls sideways.
+the square, the score and the buttons all fit the screen, and the row of jobs scrolls sideways. In
+a smaller window that's wider than it's tall, down to 360 by 320, the buttons take two rows. An
+upright page scrolls.
 
 | Key | What it does |
 |-|-|

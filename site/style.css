@@ -389,6 +389,24 @@ dialog.help { width: min(100vw - 2rem, 50rem); max-width: none; background: var(
   .choices .primary { grid-column: 1 / -1 }
 }
 
+/* Here the square is too narrow for the toolbar, so that takes two rows, at the foot of the window.
+   Notices keep to the room above it. A touch screen has larger letters, and so gets here sooner. */
+@media (orientation: landscape) and (max-width: 31.49rem),
+  (orientation: landscape) and (max-width: 31.99rem) and (pointer: coarse) {
+  .toolbar { display: grid; grid-template-columns: repeat(3, minmax(0, 1fr)); align-self: end; gap: 0.375rem }
+  .toolbar button { min-width: 0; height: 2.5rem; min-height: 0; padding-inline: 0 }
+  .toolbar .skid { grid-column: 1 / -1 }
+  .toasts { --toasts-inset: 3rem auto auto 0.5rem; max-width: calc(100vw - 14.5rem) }
+  .toast { flex-wrap: wrap; gap: 0.25rem; padding: 0.4rem; font-size: 0.8rem; line-height: 1.25 }
+  .toast > span { flex-basis: 6rem }
+  .toast button { min-height: 1.75rem; padding-inline: 0.3rem; font-size: inherit }
+}
+
+/* Here the window is wide, but so low that the square is too narrow for the toolbar's words. */
+@media (max-height: 22.1rem), (max-height: 23.1rem) and (pointer: coarse) {
+  .toolbar button:not(.skid) span { display: none }
+}
+
 /* Here the picture of the tires would shrink to a speck. */
 @media (orientation: landscape) and (max-width: 48rem) and (max-height: 26rem) {
   .tires canvas, .how-to { display: none }
