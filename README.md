@@ -94,6 +94,8 @@ above, below, left or right of it has no paint of any color, and a puddle doesn'
 Every other painted cell is a guide cell that orders its top color, with a margin of two cells,
 diagonals included. That goes for jobs that were kept or sent before there was trimming, whose bests
 stay as they were. The workshop's count, and the 40 that a job needs, are of every painted cell.
+So paint that's nearly all edge can leave a job with very few guide cells, such as 4 of 91, and its
+maker isn't told.
 
 Every made job can be done: its foreman scores 100 with no strays. Paint that's only a cell or two
 wide is all edge, so trimming alone would break that rule in two ways, and there the rule wins:
