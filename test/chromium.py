@@ -5,6 +5,7 @@ import functools
 import http.server
 import json
 import os
+import re
 import shutil
 import signal
 import subprocess
@@ -31,6 +32,10 @@ def wait_for(find, wanted, what):
         time.sleep(0.05)
 
 
+class Navigated(Exception):
+    """A question was put to a page just as the next one took its place."""
+
+
 class Browser:
     """Speaks the DevTools protocol, which Chromium reads on descriptor 3 and answers on 4."""
 
@@ -52,6 +57,8 @@ class Browser:
             message, self.unread = self.unread.split(b"\0", 1)
             reply = json.loads(message)
             if reply.get("id") == self.last_id:
+                if re.search("navigated|context", reply.get("error", {}).get("message", "")):
+                    raise Navigated(reply)
                 assert "result" in reply, reply
                 return reply["result"]
 
@@ -78,7 +85,13 @@ class Tab:
         return reply["result"].get("value")
 
     def expect(self, code, wanted):
-        wait_for(lambda: self.evaluate(code), wanted, code)
+        def find():
+            try:
+                return self.evaluate(code)
+            except Navigated as interruption:
+                return interruption
+
+        wait_for(find, wanted, code)
 
     def load(self, rides, layout=None):
         """Opens the page on rides that go straight ahead, given the number of moves in each."""

@@ -27,6 +27,9 @@ def note_pictures(tab):
     while True:
         tab.evaluate(f"void (window.noted = {PIXELS})")
         time.sleep(0.5)
+
+        # On a busy machine, even that may have passed without a frame.
+        tab.evaluate("new Promise(drawn => requestAnimationFrame(() => requestAnimationFrame(drawn)))")
         if tab.evaluate(ARE_AS_NOTED):
             return
 
