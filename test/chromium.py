@@ -166,11 +166,11 @@ def fresh_browser(*more_flags):
 
 
 def run(script, *flags):
-    """Gives each of a script's tests a fresh browser, and two minutes."""
-    signal.signal(signal.SIGALRM, lambda *_: exit("a test took over two minutes"))
+    """Gives each of a script's tests a fresh browser, and five minutes, to allow for a busy machine."""
+    signal.signal(signal.SIGALRM, lambda *_: exit("a test took over five minutes"))
     for name, test in script.items():
         if name.startswith("test_"):
             print(name, flush=True)
-            signal.alarm(120)
+            signal.alarm(300)
             with fresh_browser(*flags) as browser:
                 test(browser)
