@@ -1,5 +1,7 @@
 import test_tabs { BrowserTab, TestColor, css, open_blank_tab, role, wait }
-import ./playing { canvas, color_at, figures, hold, is_dark, is_white, lead_to, open_job, point_to }
+import ./helpers/playing {
+  canvas, color_at, figures, hold, is_dark, is_white, lead_to, open_job, point_to,
+}
 
 with test_tabs
 

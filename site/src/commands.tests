@@ -1,5 +1,5 @@
 import test_tabs { BrowserTab, css, wait }
-import ./playing { figures, lead_to, open_job }
+import ./helpers/playing { figures, lead_to, open_job }
 
 with test_tabs
 

@@ -1,43 +1,10 @@
-import random
 import ./guide { Cell }
+import ./helpers/plain_trim { model_orders }
+import ./helpers/samples { dashes_layout, layout_of, straight_on, tangle }
 import ./paint { Color }
 import ./puddle_layout { Breadth, RoundPuddle }
 import ./score { Tally }
 import ./step { step_nearest }
-import ./trim { model_orders }
-import ./vector { xy }
-
-pub fn layout_of(puddles: [(Color?, Breadth, Int, Int)]) -> Layout {
-  Layout { puddles: puddles.map(((paint, breadth, x, y)) => RoundPuddle { paint, breadth, x, y }) }
-}
-
-pub fn dashes_layout() -> Layout { layout_of([(:white, :small, 160, 280)]) }
-
-pub fn straight_on(moves: Size) -> List<Step> {
-  List.filled(moves, step_nearest(Move { heading: 0 }))
-}
-
-// Twelve puddles, and a ride with curves and skids that soon meets the curb and slides along it.
-pub fn tangle(seed: Int, moves: Size) -> (Layout, List<Step>) {
-  var rng = random.new(seed), layout = Layout {}
-  _ = layout.add(RoundPuddle.near(:yellow, :medium, xy(160, 280)))
-  for i in 1..12 {
-    place = xy(rng.float() * 960.0, rng.float() * 560.0)
-    _ = layout.add(RoundPuddle.near(Color.all.get(i % 5), Breadth.all[rng.below(3)], place))
-  }
-
-  var steps = straight_on(100), heading = 0.0, turn = 0.0, is_skidding = false
-  while steps.size < moves {
-    if steps.size % 50 == 0 {
-      (turn, is_skidding) = ((rng.float() - 0.5) / 20.0, rng.below(5) == 0)
-    }
-
-    heading += turn
-    steps.push(step_nearest(Move { heading, is_skidding }))
-  }
-
-  (layout, steps)
-}
 
 fn design_of(layout: Layout, steps: [Step]) -> Design {
   (draft_of("A job", layout, steps) else panic("it's within the limits")).design

@@ -1,5 +1,5 @@
 import test_tabs { BrowserTab, css, open_tab, role, wait }
-import ./playing { canvas, color_at, figures, hold, is_dark, is_white, lead_to, open_job }
+import ./helpers/playing { canvas, figures, hold, lead_to, open_job }
 
 with test_tabs
 

@@ -1,5 +1,5 @@
 import test_tabs { role, wait }
-import ./playing { figures, open_job }
+import ./helpers/playing { figures, open_job }
 
 with test_tabs
 

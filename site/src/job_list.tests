@@ -1,11 +1,10 @@
 import json
-import test_tabs { BrowserTab, css, open_blank_tab, open_tab, role, wait }
-import ./design { dashes_layout, straight_on }
-import ./playing {
+import test_tabs { BrowserTab, css, open_blank_tab, open_tab, wait }
+import ./helpers/playing {
   add_puddle, color_at, drag_on_square, figures, hold, is_dark, is_white, lead_to, listed,
   make_dashes, make_job, open_job, open_listed, open_workshop_on, remove_job, title,
 }
-import ./shelf { shelf_of }
+import ./helpers/samples { dashes_layout, shelf_of, straight_on }
 
 with test_tabs
 

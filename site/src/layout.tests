@@ -1,9 +1,8 @@
 import json
 import test_tabs { BoundingBox, BrowserTab, css, open_blank_tab, wait }
+import ./helpers/playing { canvas, hold, lead_to, make_job, open_job, open_workshop_on }
+import ./helpers/samples { dashes_layout, shelf_of, straight_on }
 import ./town { TownJob }
-import ./design { dashes_layout, straight_on }
-import ./playing { canvas, hold, lead_to, make_job, open_job, open_workshop_on }
-import ./shelf { shelf_of }
 
 with test_tabs
 

@@ -1,4 +1,5 @@
-import ./design { bare_course, dashes_layout, straight_on, tangle }
+import ./design { bare_course }
+import ./helpers/samples { dashes_layout, flag_fragment, straight_on, tangle }
 import ./ride
 
 fn dashes() -> Draft {
@@ -29,11 +30,6 @@ test "links that have been sent go on meaning the same" {
       ("blue", 40, 480, 80), ("red", 40, 640, 80),
     ]
   expect read.moves()[106].is_skidding and read.moves()[106].heading.to_degrees() == 90.0
-}
-
-// This was sent before guides were trimmed, when it had 80 guide cells.
-pub fn flag_fragment() -> Text {
-  "job=BEZsYWcCAwEUIwQAFCOAAIAA" + "gACAAIAA".repeat(34) + "gACAAA42af0d52"
 }
 
 test "a link that was sent before trimming has trimmed guides" {

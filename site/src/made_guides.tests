@@ -1,13 +1,11 @@
 // A made job's trimmed guides, as the player meets them.
 import json
 import test_tabs { open_blank_tab, open_tab, wait }
-import ./design { dashes_layout, layout_of, straight_on }
-import ./link { flag_fragment }
-import ./playing {
-  add_puddle, color_at, counts, figures, is_dark, lead_to, listed, make_dashes, make_job, open_job,
-  open_listed, open_workshop_on, title,
+import ./helpers/playing {
+  add_puddle, color_at, counts, figures, is_dark, lead_to, listed, make_dashes, make_job, missed,
+  open_job, open_listed, open_workshop_on, print_color, title,
 }
-import ./report { missed, print_color }
+import ./helpers/samples { dashes_layout, flag_fragment, layout_of, straight_on }
 
 with test_tabs
 

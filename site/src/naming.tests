@@ -1,11 +1,10 @@
 import json
-import test_tabs { BrowserTab, becomes_true, css, open_blank_tab, role, wait }
-import ./design { dashes_layout, straight_on }
-import ./playing {
-  add_puddle, color_at, counts, drag_on_square, figures, is_dark, is_white, lead_to, make_dashes,
-  make_job, open_job, open_workshop_on, ride_dashes, title,
+import test_tabs { BrowserTab, becomes_true, css, open_blank_tab, wait }
+import ./helpers/playing {
+  add_puddle, color_at, counts, drag_on_square, figures, lead_to, make_dashes, make_job, open_job,
+  open_workshop_on, ride_dashes, title,
 }
-import ./shelf { shelf_of }
+import ./helpers/samples { dashes_layout, shelf_of, straight_on }
 
 with test_tabs
 

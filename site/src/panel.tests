@@ -1,5 +1,5 @@
 import test_tabs { css, role, wait }
-import ./playing { color_at, figures, hold, is_dark, is_white, lead_to, open_job }
+import ./helpers/playing { color_at, figures, hold, is_dark, is_white, lead_to, open_job }
 
 with test_tabs
 

@@ -1,8 +1,8 @@
 import random
-import test_tabs { BrowserTab, css, open_blank_tab, wait }
+import test_tabs { BrowserTab, css, open_blank_tab }
+import ./helpers/playing { add_puddle, figures, hold, open_job, rides_in, title }
+import ./helpers/samples { shelf_of }
 import ./jobs { fixed_jobs }
-import ./playing { add_puddle, figures, hold, open_job, title }
-import ./shelf { shelf_of }
 
 with test_tabs
 
@@ -39,13 +39,6 @@ const whole_room = 5 * 1024 * 1024
 fn leave_room(tab: BrowserTab, room: Size) {
   for key in tab.stored_keys(:session) { tab.store(:session, key, none) }
   tab.store(:session, "x", "x".repeat(whole_room - room - 1))
-}
-
-// Hiding a tab saves its rides, which shows them move for move.
-pub fn rides_in(tab: BrowserTab) -> Map<Text, List<Move>> {
-  tab.hide()
-  tab.show()
-  json.decode<Rides>(tab.stored(:session, "rides") else panic("the rides are saved")).moves
 }
 
 // Saves in the room that was left, and opens the page on what was saved. `reload` needs some of

@@ -1,6 +1,6 @@
 import json
-import test_tabs { BrowserTab, css, open_blank_tab, wait }
-import ./playing { figures, hold, open_job }
+import test_tabs { BrowserTab, css, open_blank_tab }
+import ./helpers/playing { figures, hold, open_job }
 
 with test_tabs
 

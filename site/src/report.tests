@@ -1,16 +1,9 @@
 import test_tabs { BrowserTab, TestColor, becomes_true, css, open_tab, role, wait }
-import ./camera { sidewalk }
-import ./playing { figures, hold, is_dark, is_white, lead_to, open_job }
+import ./helpers/playing {
+  figures, hold, is_dark, is_white, lead_to, missed, open_job, print_color,
+}
 
 with test_tabs
-
-pub const missed = TestColor { r: 53, g: 208, b: 176, a: 255 }
-
-pub fn print_color(tab: BrowserTab, x: F64, y: F64) -> TestColor {
-  scale = tab.bounding_box(css("#print")).width / poster.width
-  (left, top) = (36.0 + 1.5 * (x + sidewalk), 36.0 + 1.5 * (y + sidewalk))
-  tab.color_at(css("#print"), left * scale, top * scale)
-}
 
 fn first_jobs_stars(tab: BrowserTab) -> Text? {
   tab.attribute(css("nav button:first-child .stars"), "aria-label")

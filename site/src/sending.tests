@@ -1,11 +1,10 @@
 import json
 import test_tabs { BrowserTab, becomes_true, css, in_row, open_blank_tab, open_tab, wait }
-import ./design { dashes_layout, draft_of, straight_on, tangle }
-import ./playing {
-  color_at, figures, hold, lead_to, listed, make_dashes, make_job, open_job, open_workshop_on,
-  remove_job, title,
+import ./helpers/playing {
+  color_at, figures, lead_to, listed, make_dashes, make_job, open_job, open_workshop_on, remove_job,
+  title,
 }
-import ./shelf { Shelf, draft, shelf_of }
+import ./helpers/samples { draft, link_to, shelf_of, tangle }
 
 with test_tabs
 
@@ -19,8 +18,6 @@ fn copied_by(tab: BrowserTab, button: Str) -> Text {
   expect address.starts_with("http") and address.size <= 8000
   "/#{address.cut('#').1 else panic("it has a fragment")}"
 }
-
-fn link_to(job: Draft) -> Text { "/#{fragment_for(job)}" }
 
 fn open_elsewhere(link: Str) -> BrowserTab {
   tab = open_tab(link, browser: "friend")

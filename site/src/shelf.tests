@@ -1,16 +1,5 @@
 import json
-import ./design { dashes_layout, straight_on }
-
-pub fn draft(name: Name, moves: Size) -> Draft {
-  Draft { name, design: Design { layout: dashes_layout(), steps: straight_on(moves) } }
-}
-
-// The jobs are called "Job 1" and so on, and each is a little longer than the one before.
-pub fn shelf_of(count: Size) -> Shelf {
-  var shelf = Shelf()
-  for number in 1..=count { _ = shelf.keep(draft("Job {number}", 300 + number), 0) }
-  shelf
-}
+import ./helpers/samples { draft, shelf_of }
 
 test "the same design is the same job, and different ones may share a name" {
   var shelf = Shelf()

@@ -1,7 +1,6 @@
 import random
 import test_tabs { BrowserTab, css, role, wait }
-import ./parking { rides_in }
-import ./playing { color_at, figures, is_white, lead_to, open_job }
+import ./helpers/playing { color_at, figures, is_white, lead_to, open_job, rides_in }
 import ./town { TownJob }
 
 with test_tabs

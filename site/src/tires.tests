@@ -1,5 +1,5 @@
 import test_tabs { BrowserTab, css, wait }
-import ./playing { is_dark, is_white, lead_to, open_job }
+import ./helpers/playing { is_white, lead_to, open_job }
 
 with test_tabs
 

@@ -1,4 +1,4 @@
-import ./road { Order }
+import ./helpers/plain_trim { model_orders }
 
 // A picture has a color's initial for each painted cell.
 fn road_of(picture: [Str]) -> Road {
@@ -56,30 +56,6 @@ test "a sliver that's left beyond the margin isn't ordered, and keeps a margin o
 }
 
 expect orders_for(["..."]) == ["..."]
-
-// A plain model of the orders, given the top color of each painted cell. It leaves out bare cells.
-pub fn model_orders(tops: Map<Cell, Color>) -> Map<Cell, Order> {
-  var kept = tops.filter((cell, _) => {
-    (column, row) = (cell.column, cell.row)
-    tops.has(Cell { column, row: row - 1 })
-      and tops.has(Cell { column, row: row + 1 })
-      and tops.has(Cell { column: column - 1, row })
-      and tops.has(Cell { column: column + 1, row })
-  })
-
-  if kept.is_empty() { kept = tops }
-  var orders = Map<Cell, Order>()
-  for cell, _ in tops {
-    round = List.filled_by(25, i => cell.toward((i % 5 - 2, i / 5 - 2)))
-    is_sliver = not round.any(other => kept.has(other))
-    if kept.has(cell) or is_sliver {
-      for other in round { orders[other] = :margin }
-    }
-  }
-
-  for cell, color in kept { orders[cell] = :guide(color) }
-  orders
-}
 
 type Place = Int where -6 <= it <= 6
 type Length = Int where 1 <= it <= 5

@@ -1,5 +1,5 @@
 import test_tabs { BrowserTab, TestColor, css, open_blank_tab, role, wait }
-import ./playing {
+import ./helpers/playing {
   add_puddle, canvas, color_at, counts, drag_on_square, figures, hold, is_dark, is_white, lead_to,
   open_job, point_to, ride_dashes,
 }

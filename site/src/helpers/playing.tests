@@ -1,9 +1,11 @@
 // Steps and questions that the page tests share.
-import json
+import json { Json }
 import test_tabs { BrowserTab, TestColor, css, open_tab, wait }
-import ./camera { picture_width, sidewalk }
-import ./puddle_layout { Layout }
-import ./step { Step, move_of }
+import ../bicycle { Move }
+import ../camera { picture_width, sidewalk }
+import ../draw/poster
+import ../puddle_layout { Layout }
+import ../step { Step, move_of }
 
 pub const canvas = css("#board")
 
@@ -37,6 +39,16 @@ pub fn point_to(tab: BrowserTab, x: F64, y: F64) {
 pub fn color_at(tab: BrowserTab, x: F64, y: F64) -> TestColor {
   (left, top) = pixel_at(tab, x, y)
   tab.color_at(canvas, left, top)
+}
+
+// The print marks a missed cell in this color.
+pub const missed = TestColor { r: 53, g: 208, b: 176, a: 255 }
+
+// The color that the print has for a place on the square.
+pub fn print_color(tab: BrowserTab, x: F64, y: F64) -> TestColor {
+  scale = tab.bounding_box(css("#print")).width / poster.width
+  (left, top) = (36.0 + 1.5 * (x + sidewalk), 36.0 + 1.5 * (y + sidewalk))
+  tab.color_at(css("#print"), left * scale, top * scale)
 }
 
 pub fn is_white(color: TestColor) -> Bool { color.r > 190 and color.g > 190 and color.b > 180 }
@@ -128,4 +140,14 @@ pub fn remove_job(tab: BrowserTab, name: Str) {
   tab.click("Remove {name}")
   tab.click(css(".confirm button", text: "Remove"))
   tab.click("Close")
+}
+
+data SavedRides { moves: Map<Text, List<Move>> }
+SavedRides is Json
+
+// Hiding a tab saves its rides, which shows them move for move.
+pub fn rides_in(tab: BrowserTab) -> Map<Text, List<Move>> {
+  tab.hide()
+  tab.show()
+  json.decode<SavedRides>(tab.stored(:session, "rides") else panic("the rides are saved")).moves
 }
