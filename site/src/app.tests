@@ -1,7 +1,6 @@
-import test_tabs { BrowserTab, TestColor, css, open_blank_tab, role, wait }
-import ./helpers/playing {
-  canvas, color_at, figures, hold, is_dark, is_white, lead_to, open_job, point_to,
-}
+import test_tabs { BrowserTab, TestColor, css, role, wait }
+import ./helpers/opening { open_job, open_on_phone }
+import ./helpers/playing { canvas, color_at, figures, hold, is_dark, is_white, lead_to, point_to }
 
 with test_tabs
 
@@ -45,12 +44,7 @@ test "rails show where the next dash will fall, and a hovering mouse moves them 
 }
 
 test "on a phone the square is turned upright, and one finger leads while another skids" {
-  tab = open_blank_tab()
-  tab.add_touch_screen()
-  tab.resize(390, 800)
-  tab.visit("/")
-  tab.set_frame_rate(10)
-  tab.tap("Center line")
+  tab = open_on_phone("Center line", 390, 800)
   expect not tab.overflows_horizontally(css("html"))
   box = tab.bounding_box(canvas)
   expect box.height > box.width

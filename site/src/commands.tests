@@ -1,5 +1,6 @@
 import test_tabs { BrowserTab, css, wait }
-import ./helpers/playing { figures, lead_to, open_job }
+import ./helpers/opening { open_job }
+import ./helpers/playing { figures, lead_to }
 
 with test_tabs
 

@@ -1,5 +1,6 @@
 import test_tabs { BrowserTab, css, open_tab, role, wait }
-import ./helpers/playing { canvas, figures, hold, lead_to, open_job }
+import ./helpers/opening { open_job, open_welcome }
+import ./helpers/playing { canvas, figures, hold, lead_to }
 
 with test_tabs
 
@@ -13,8 +14,7 @@ test "the page opens on the foreman's print, and Start riding begins the first j
 }
 
 test "the press that ends the welcome doesn't ride off" {
-  tab = open_tab("/")
-  tab.set_frame_rate(10)
+  tab = open_welcome()
   lead_to(tab, 600, 100, 2s)
   expect tab.is_visible(role(:heading, "Center line")) and tab.is_disabled("Undo")
 }

@@ -1,5 +1,6 @@
 import test_tabs { role, wait }
-import ./helpers/playing { figures, open_job }
+import ./helpers/opening { open_job }
+import ./helpers/playing { figures }
 
 with test_tabs
 

@@ -1,21 +1,12 @@
-import json
-import test_tabs { BrowserTab, css, open_blank_tab, open_tab, wait }
+import test_tabs { css, open_tab, wait }
+import ./helpers/opening { make_dashes, open_job, open_welcome, open_workshop_on }
 import ./helpers/playing {
-  add_puddle, color_at, drag_on_square, figures, hold, is_dark, is_white, lead_to, listed,
-  make_dashes, make_job, open_job, open_listed, open_workshop_on, remove_job, title,
+  add_puddle, color_at, drag_on_square, figures, hold, is_dark, is_white, lead_to, listed, make_job,
+  open_listed, remove_job, title,
 }
-import ./helpers/samples { dashes_layout, shelf_of, straight_on }
+import ./helpers/samples { dashes_layout, saved_jobs, straight_on }
 
 with test_tabs
-
-// Opens the page with some jobs kept already.
-fn open_with_jobs(count: Size) -> BrowserTab {
-  tab = open_blank_tab()
-  tab.store(:local, "jobs", json.encode(shelf_of(count)))
-  tab.visit("/")
-  tab.set_frame_rate(10)
-  tab
-}
 
 test "with no jobs, the list says where to get one" {
   tab = open_job("Center line")
@@ -26,7 +17,7 @@ test "with no jobs, the list says where to get one" {
 
 test "the list has the newest first, each with its own stars and best" {
   set_time_limit(120s)
-  tab = open_with_jobs(3)
+  tab = open_welcome(jobs: 3)
   open_listed(tab, "Job 2")
   lead_to(tab, 600, 280, 6s)
   tab.press("f")
@@ -54,17 +45,15 @@ test "jobs that are made in two tabs are listed in both" {
 }
 
 test "a tab that hasn't heard of the 30th job still can't keep a 31st" {
-  tab = open_blank_tab()
-  tab.store(:local, "jobs", json.encode(shelf_of(29)))
-  open_workshop_on(tab, dashes_layout(), straight_on(251))
-  tab.store(:local, "jobs", json.encode(shelf_of(30)), is_heard: false)
+  tab = open_workshop_on(dashes_layout(), straight_on(251), jobs: 29)
+  tab.store(:local, "jobs", saved_jobs(30), is_heard: false)
   make_job(tab, "Dashes")
-  expect title(tab) == "Workshop" and tab.stored(:local, "jobs") == json.encode(shelf_of(30))
+  expect title(tab) == "Workshop" and tab.stored(:local, "jobs") == saved_jobs(30)
 }
 
 test "removing a job asks first, and takes its best and its rides, and no other's" {
   set_time_limit(120s)
-  tab = open_with_jobs(2)
+  tab = open_welcome(jobs: 2)
   for name in ["Job 1", "Job 2"] {
     open_listed(tab, name)
     lead_to(tab, 410, 280, 5s)
@@ -89,8 +78,7 @@ test "removing a job asks first, and takes its best and its rides, and no other'
   expect figures(tab)[0] == "40"
 
   // The same job, made again, starts afresh.
-  other = open_blank_tab()
-  open_workshop_on(other, dashes_layout(), straight_on(302))
+  other = open_workshop_on(dashes_layout(), straight_on(302))
   make_job(other, "Job 2")
   expect listed(tab)[0] == ("Job 2", "No best yet")
   open_listed(tab, "Job 2")
@@ -99,7 +87,7 @@ test "removing a job asks first, and takes its best and its rides, and no other'
 
 test "a job that's removed in one tab closes in another, even under its print" {
   set_time_limit(120s)
-  tab = open_with_jobs(1)
+  tab = open_welcome(jobs: 1)
   open_listed(tab, "Job 1")
   hold(tab, "up", 3s)
   tab.press("f")
@@ -110,8 +98,7 @@ test "a job that's removed in one tab closes in another, even under its print" {
 }
 
 test "a job that can't be saved says so, and can still be played" {
-  tab = open_blank_tab()
-  open_workshop_on(tab, dashes_layout(), straight_on(251))
+  tab = open_workshop_on(dashes_layout(), straight_on(251))
   tab.set_storage_full(true)
   make_job(tab, "Dashes")
   expect tab.is_visible("Your changes couldn't be saved on this device.") and title(tab) == "Dashes"
@@ -132,9 +119,7 @@ test "later work in the workshop never changes a job" {
 
 test "random clicks and keys don't break the workshop or a made job" {
   set_time_limit(120s)
-  tab = open_blank_tab()
-  tab.store(:local, "jobs", json.encode(shelf_of(2)))
-  open_workshop_on(tab, dashes_layout(), straight_on(251))
+  tab = open_workshop_on(dashes_layout(), straight_on(251), jobs: 2)
   if each(false, true) { make_job(tab, "Dashes") }
   tab.run_random_steps(30)
 }

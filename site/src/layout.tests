@@ -1,7 +1,8 @@
 import json
-import test_tabs { BoundingBox, BrowserTab, css, open_blank_tab, wait }
-import ./helpers/playing { canvas, hold, lead_to, make_job, open_job, open_workshop_on }
-import ./helpers/samples { dashes_layout, shelf_of, straight_on }
+import test_tabs { BoundingBox, BrowserTab, css, wait }
+import ./helpers/opening { open_job, open_on_phone, open_workshop_on }
+import ./helpers/playing { canvas, hold, lead_to, make_job }
+import ./helpers/samples { dashes_layout, straight_on }
 import ./town { TownJob }
 
 with test_tabs
@@ -60,21 +61,10 @@ fn expect_playable(tab: BrowserTab, width: Int, height: Int) {
   expect is_inside(tab.bounding_box(css(".app")), window_box(width, height))
 }
 
-fn open_on_phone(width: Int, height: Int) -> BrowserTab {
-  tab = open_blank_tab()
-  tab.add_touch_screen()
-  tab.resize(width, height)
-  tab.visit("/")
-  tab.set_frame_rate(10)
-  tab.tap("Double time")
-  wait(200ms)
-  tab
-}
-
 test "a phone on its side shows the square, the score and the four buttons together" {
   set_time_limit(120s)
   (width, height) = each((844, 390), (667, 375))
-  expect_playable(open_on_phone(width, height), width, height)
+  expect_playable(open_on_phone("Double time", width, height), width, height)
 }
 
 // These are phones, tablets and laptops, and sizes on each side of where the layout changes.
@@ -120,7 +110,7 @@ fn expect_verdict_in_view(tab: BrowserTab, width: Int, height: Int) {
 test "on a phone on its side, the print opens with its verdict and the whole score in view" {
   set_time_limit(120s)
   (width, height) = each((844, 390), (667, 375))
-  tab = open_on_phone(width, height)
+  tab = open_on_phone("Double time", width, height)
   hold(tab, "up", 3s)
   tab.tap("Finish")
   expect tab.texts(css(".report h2, .report .score strong")) == ["The inspector sighs.", "13"]
@@ -155,7 +145,7 @@ test "at any size, the print opens with its verdict and score in view, and clear
 test "on a phone, the help opens at its beginning" {
   set_time_limit(120s)
   (width, height) = each((844, 390), (320, 568))
-  tab = open_on_phone(width, height)
+  tab = open_on_phone("Double time", width, height)
   tab.tap("Help")
   expect is_inside(tab.bounding_box(css(".help h2")), tab.bounding_box(css(".help")))
 }
@@ -179,11 +169,7 @@ test "at any size, no zoom button lies over the print, even when it's zoomed in"
 
 // A workshop that's ready to make a job, in a browser that has 29.
 fn open_busy_workshop() -> BrowserTab {
-  tab = open_blank_tab()
-  tab.add_touch_screen()
-  tab.store(:local, "jobs", json.encode(shelf_of(29)))
-  open_workshop_on(tab, dashes_layout(), straight_on(2400))
-  tab
+  open_workshop_on(dashes_layout(), straight_on(2400), jobs: 29, has_touch: true)
 }
 
 test "on its side, a phone shows the square and all of the workshop's controls together" {
@@ -238,9 +224,7 @@ test "a job with the widest of names fits any window, and so does the list" {
 
 // Opens Center line, a made job and both sides of the workshop in turn.
 fn visit_each_screen(has_touch: Bool, look_at: fn(BrowserTab)) {
-  tab = open_blank_tab()
-  if has_touch { tab.add_touch_screen() }
-  open_workshop_on(tab, dashes_layout(), straight_on(2400))
+  tab = open_workshop_on(dashes_layout(), straight_on(2400), has_touch: has_touch)
   for step in ["Lay out", "Ride", "Make it a job", "Center line"] {
     tab.resize(1280, 800)
     if step == "Make it a job" { make_job(tab, "W".repeat(30)) } else { tab.click(step) }

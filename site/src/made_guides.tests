@@ -1,9 +1,10 @@
 // A made job's trimmed guides, as the player meets them.
 import json
-import test_tabs { open_blank_tab, open_tab, wait }
+import test_tabs { open_tab, wait }
+import ./helpers/opening { load_page, make_dashes, new_tab, open_job, open_workshop_on }
 import ./helpers/playing {
-  add_puddle, color_at, counts, figures, is_dark, lead_to, listed, make_dashes, make_job, missed,
-  open_job, open_listed, open_workshop_on, print_color, title,
+  add_puddle, color_at, counts, figures, is_dark, lead_to, listed, make_job, missed, open_listed,
+  print_color, title,
 }
 import ./helpers/samples { dashes_layout, flag_fragment, layout_of, straight_on }
 
@@ -32,8 +33,7 @@ test "a ride that's a little off still covers a made job's line" {
 
 test "the square and the print's missed cells go by the trimmed guides" {
   set_time_limit(120s)
-  tab = open_blank_tab()
-  open_workshop_on(tab, dashes_layout(), straight_on(251))
+  tab = open_workshop_on(dashes_layout(), straight_on(251))
   make_job(tab, "Dashes")
 
   // These are the centers of the edge cells round the first dash. A guide is lighter than the
@@ -57,11 +57,10 @@ test "a job that was kept before trimming is trimmed, and keeps its best" {
     design.replace("?", json.encode(List.filled(251, 32_768))),
   )
 
-  tab = open_blank_tab()
+  tab = new_tab()
   tab.store(:local, "jobs", kept)
   tab.store(:local, "records", `{"best":{"made_7":88}}`)
-  tab.visit("/")
-  tab.set_frame_rate(10)
+  load_page(tab)
   expect listed(tab) == [("Dashes", "Best 88")]
   open_listed(tab, "Dashes")
   expect tab.is_visible("0 of 64 cells")
@@ -82,8 +81,7 @@ test "a link that was sent before trimming opens with trimmed guides" {
 
 test "paint that's all edge still makes a job that can be done" {
   set_time_limit(120s)
-  tab = open_blank_tab()
-  open_workshop_on(tab, layout_of([(:white, :medium, 160, 320)]), straight_on(346))
+  tab = open_workshop_on(layout_of([(:white, :medium, 160, 320)]), straight_on(346))
   expect counts(tab)[0] == "108 painted cells"
   make_job(tab, "Thin")
   tab.click("Show me")

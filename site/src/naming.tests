@@ -1,10 +1,9 @@
-import json
-import test_tabs { BrowserTab, becomes_true, css, open_blank_tab, wait }
+import test_tabs { BrowserTab, becomes_true, css, wait }
+import ./helpers/opening { make_dashes, open_job, open_workshop_on, ride_dashes }
 import ./helpers/playing {
-  add_puddle, color_at, counts, drag_on_square, figures, lead_to, make_dashes, make_job, open_job,
-  open_workshop_on, ride_dashes, title,
+  add_puddle, color_at, counts, drag_on_square, figures, lead_to, make_job, title,
 }
-import ./helpers/samples { dashes_layout, shelf_of, straight_on }
+import ./helpers/samples { dashes_layout, saved_jobs, straight_on }
 
 with test_tabs
 
@@ -86,8 +85,7 @@ test "too little paint and a bad name are refused, saying what's wrong" {
 test "a ride of 2,400 moves makes a job, and one of 2,401 doesn't" {
   set_time_limit(120s)
   moves = each(2400, 2401)
-  tab = open_blank_tab()
-  open_workshop_on(tab, dashes_layout(), straight_on(moves))
+  tab = open_workshop_on(dashes_layout(), straight_on(moves))
   expect counts(tab)[1] == "{moves.with_commas()} moves"
   make_job(tab, "Long")
   if moves == 2400 {
@@ -115,17 +113,14 @@ test "the workshop stays as it was, and making the same job again opens the one 
 }
 
 test "a 31st job is refused, and all 30 stay" {
-  tab = open_blank_tab()
-  tab.store(:local, "jobs", json.encode(shelf_of(30)))
-  open_workshop_on(tab, dashes_layout(), straight_on(251))
+  tab = open_workshop_on(dashes_layout(), straight_on(251), jobs: 30)
   make_job(tab, "Dashes")
   expect refusals(tab) == [your_jobs.no_room] and title(tab) == "Workshop"
-  expect tab.stored(:local, "jobs") == json.encode(shelf_of(30))
+  expect tab.stored(:local, "jobs") == saved_jobs(30)
 }
 
 test "the keyboard alone names a job, and its letters aren't taken for shortcuts" {
-  tab = open_blank_tab()
-  open_workshop_on(tab, dashes_layout(), straight_on(251))
+  tab = open_workshop_on(dashes_layout(), straight_on(251))
   tab.press_in("Make it a job", "enter")
   expect tab.is_focused("Name")
   for key in ["r", "z", "x", "backspace", "left", "a", "enter"] { tab.press(key) }

@@ -1,5 +1,6 @@
 import test_tabs { css, role, wait }
-import ./helpers/playing { color_at, figures, hold, is_dark, is_white, lead_to, open_job }
+import ./helpers/opening { open_job }
+import ./helpers/playing { color_at, figures, hold, is_dark, is_white, lead_to }
 
 with test_tabs
 

@@ -1,6 +1,7 @@
 import random
-import test_tabs { BrowserTab, css, open_blank_tab }
-import ./helpers/playing { add_puddle, figures, hold, open_job, rides_in, title }
+import test_tabs { BrowserTab, css }
+import ./helpers/opening { new_tab, open_job }
+import ./helpers/playing { add_puddle, figures, hold, rides_in, title }
 import ./helpers/samples { shelf_of }
 import ./jobs { fixed_jobs }
 
@@ -25,7 +26,7 @@ test "saved rides are read if they can be, and otherwise the square is clean" {
     (`{"moves":{"center_line":[{"heading":1e999}]}}`, false),
     (`{"moves":{"center_li`, false),
   )
-  tab = open_blank_tab()
+  tab = new_tab()
   tab.store(:session, "rides", saved)
   tab.visit("/")
   tab.click("Center line")
@@ -46,7 +47,7 @@ fn leave_room(tab: BrowserTab, room: Size) {
 fn reloaded(tab: BrowserTab) -> BrowserTab {
   tab.hide()
   tab.store(:session, "x", none)
-  next = open_blank_tab()
+  next = new_tab()
   for key in tab.stored_keys(:session) { next.store(:session, key, tab.stored(:session, key)) }
   tab.close()
   next.visit("/")
@@ -68,8 +69,7 @@ test "whatever room there is, each ride outlasts a reload or is named, and the l
 
   saved = json.encode(Rides { moves: ridden })
   room = saved.size * percent / 100
-  var tab = open_blank_tab()
-  tab.store(:local, "jobs", json.encode(shelf_of(2)))
+  var tab = new_tab(jobs: 2)
   tab.store(:session, "rides", saved)
   tab.visit("/")
   tab.click("Workshop")

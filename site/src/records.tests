@@ -1,6 +1,7 @@
 import json
-import test_tabs { BrowserTab, css, open_blank_tab }
-import ./helpers/playing { figures, hold, open_job }
+import test_tabs { BrowserTab, css }
+import ./helpers/opening { new_tab, open_job, store_rides }
+import ./helpers/playing { figures, hold }
 
 with test_tabs
 
@@ -40,8 +41,8 @@ test "on every job, a better ride replaces the best with just its score, and tou
   jobs = TownJob.all.filter(job => job.is_scored())
   rides = Map.of(jobs, job => (job.name, job.plan().moves()))
   var best = Map.of(jobs, job => (job.name, 89))
-  tab = open_blank_tab()
-  tab.store(:session, "rides", `{"moves":` + json.encode(rides) + `}`)
+  tab = new_tab()
+  store_rides(tab, rides)
   tab.store(:local, "records", `{"best":` + json.encode(best) + `}`)
   tab.visit("/")
   for job in jobs {

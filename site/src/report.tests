@@ -1,7 +1,6 @@
 import test_tabs { BrowserTab, TestColor, becomes_true, css, open_tab, role, wait }
-import ./helpers/playing {
-  figures, hold, is_dark, is_white, lead_to, missed, open_job, print_color,
-}
+import ./helpers/opening { open_job, open_welcome }
+import ./helpers/playing { figures, hold, is_dark, is_white, lead_to, missed, print_color }
 
 with test_tabs
 
@@ -122,8 +121,7 @@ test "the best score that's saved has the cost of strays taken off" {
 }
 
 test "only the player's own ride can be handed in" {
-  tab = open_tab("/")
-  tab.set_frame_rate(10)
+  tab = open_welcome()
   wait(200ms)
   tab.press("f")
   expect not tab.is_visible(role(:dialog, "Your print")) and tab.is_visible("Start riding")

@@ -1,10 +1,7 @@
-import json
-import test_tabs { BrowserTab, becomes_true, css, in_row, open_blank_tab, open_tab, wait }
-import ./helpers/playing {
-  color_at, figures, lead_to, listed, make_dashes, make_job, open_job, open_workshop_on, remove_job,
-  title,
-}
-import ./helpers/samples { draft, link_to, shelf_of, tangle }
+import test_tabs { BrowserTab, becomes_true, css, in_row, open_tab, wait }
+import ./helpers/opening { make_dashes, new_tab, open_job, open_workshop_on }
+import ./helpers/playing { color_at, figures, lead_to, listed, make_job, remove_job, title }
+import ./helpers/samples { draft, link_to, saved_jobs, tangle }
 
 with test_tabs
 
@@ -62,8 +59,7 @@ test "a link keeps a name as it's written, and the list copies each job's own" {
 test "the largest job's link is short enough, and gives the same guides in another browser" {
   set_time_limit(120s)
   (layout, steps) = tangle(3, 2400)
-  maker = open_blank_tab()
-  open_workshop_on(maker, layout, steps)
+  maker = open_workshop_on(layout, steps)
   make_job(maker, "漆".repeat(30))
   link = copied_by(maker, "Copy link")
   (cells, picture) = (maker.texts(css(".scoreboard small")), picture_of(maker))
@@ -106,12 +102,11 @@ test "a bad link says so, and changes nothing" {
 }
 
 test "with 30 jobs kept, a new link is refused, and a link to one of them still opens it" {
-  tab = open_blank_tab()
-  tab.store(:local, "jobs", json.encode(shelf_of(30)))
+  tab = new_tab(jobs: 30)
   tab.visit(link_to(draft("New", 251)))
   expect tab.is_visible(your_jobs.no_room) and tab.is_visible("Start riding")
   tab.visit(link_to(draft("Renamed", 307)))
-  expect title(tab) == "Job 7" and tab.stored(:local, "jobs") == json.encode(shelf_of(30))
+  expect title(tab) == "Job 7" and tab.stored(:local, "jobs") == saved_jobs(30)
 }
 
 test "a link wins over the job that its tab had open, whose ride is kept" {

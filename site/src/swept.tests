@@ -1,6 +1,7 @@
 import random
 import test_tabs { BrowserTab, css, role, wait }
-import ./helpers/playing { color_at, figures, is_white, lead_to, open_job, rides_in }
+import ./helpers/opening { open_job }
+import ./helpers/playing { color_at, figures, is_white, lead_to, rides_in }
 import ./town { TownJob }
 
 with test_tabs

@@ -1,7 +1,8 @@
-import test_tabs { BrowserTab, TestColor, css, open_blank_tab, role, wait }
+import test_tabs { BrowserTab, TestColor, css, role, wait }
+import ./helpers/opening { open_job, open_on_phone, ride_dashes }
 import ./helpers/playing {
   add_puddle, canvas, color_at, counts, drag_on_square, figures, hold, is_dark, is_white, lead_to,
-  open_job, point_to, ride_dashes,
+  point_to,
 }
 
 with test_tabs
@@ -113,12 +114,7 @@ test "the keyboard alone adds, chooses, moves and removes puddles, and doesn't r
 }
 
 test "on an upright phone, a finger adds and drags a puddle, and an arrow goes as it points" {
-  tab = open_blank_tab()
-  tab.add_touch_screen()
-  tab.resize(390, 800)
-  tab.visit("/")
-  tab.set_frame_rate(10)
-  tab.tap("Workshop")
+  tab = open_on_phone("Workshop", 390, 800)
   box = tab.bounding_box(canvas)
   (x, scale) = (box.width / 2.0, box.height / 1056.0)
   tab.finger_down(canvas, x, 208.0 * scale)

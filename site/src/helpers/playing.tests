@@ -1,22 +1,11 @@
-// Steps and questions that the page tests share.
+// What a page test does in an open tab, and what it reads back.
 import json { Json }
-import test_tabs { BrowserTab, TestColor, css, open_tab, wait }
+import test_tabs { BrowserTab, TestColor, css, wait }
 import ../bicycle { Move }
 import ../camera { picture_width, sidewalk }
 import ../draw/poster
-import ../puddle_layout { Layout }
-import ../step { Step, move_of }
 
 pub const canvas = css("#board")
-
-// Opens the page on a job. Few frames keep the tests quick, and don't change where a ride goes.
-pub fn open_job(title: Str) -> BrowserTab {
-  tab = open_tab("/")
-  tab.set_frame_rate(10)
-  tab.click(title)
-  wait(200ms)
-  tab
-}
 
 pub fn hold(tab: BrowserTab, key: Str, time: Duration) {
   tab.key_down(key)
@@ -85,15 +74,6 @@ pub fn add_puddle(tab: BrowserTab, paint: Str, across: Int, x: F64, y: F64) {
   drag_on_square(tab, (940, 20), (x, y))
 }
 
-// Rides through a small white puddle in the workshop, as far as a place on the center line.
-pub fn ride_dashes(x: F64) -> BrowserTab {
-  tab = open_job("Workshop")
-  add_puddle(tab, "White", 40, 160, 280)
-  tab.click("Ride")
-  lead_to(tab, x, 280, 8s)
-  tab
-}
-
 pub fn make_job(tab: BrowserTab, name: Str) {
   tab.click("Make it a job")
   tab.type("Name", name)
@@ -101,26 +81,7 @@ pub fn make_job(tab: BrowserTab, name: Str) {
   wait(200ms)
 }
 
-pub fn make_dashes() -> BrowserTab {
-  tab = ride_dashes(600)
-  make_job(tab, "Dashes")
-  tab
-}
-
 pub fn title(tab: BrowserTab) -> Text { tab.texts(css("aside h2"))[0] }
-
-// Opens a blank tab's workshop on a layout and a ride, which would take long to make by hand.
-pub fn open_workshop_on(tab: BrowserTab, layout: Layout, steps: [Step]) {
-  tab.store(:session, "layout", json.encode(layout))
-  tab.store(
-    :session,
-    "rides",
-    json.fill(`{"moves":{"workshop":?}}`, steps.map(step => move_of(step))),
-  )
-  tab.visit("/")
-  tab.set_frame_rate(10)
-  tab.click("Workshop")
-}
 
 // The name and the best of each of Your jobs.
 pub fn listed(tab: BrowserTab) -> List<(Text, Text)> {

@@ -1,4 +1,5 @@
 // Layouts, rides and jobs for tests to use.
+import json
 import random
 import ../bicycle { Move }
 import ../design { Design, Draft, Name }
@@ -51,6 +52,9 @@ pub fn shelf_of(count: Size) -> Shelf {
   for number in 1..=count { _ = shelf.keep(draft("Job {number}", 300 + number), 0) }
   shelf
 }
+
+// Those jobs, as the browser keeps them.
+pub fn saved_jobs(count: Size) -> Text { json.encode(shelf_of(count)) }
 
 pub fn link_to(job: Draft) -> Text { "/#{fragment_for(job)}" }
 
