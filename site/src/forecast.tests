@@ -1,8 +1,9 @@
 import ./bicycle { Pose }
-import ./town { TownJob }
+import ./helpers/riding { ride_by }
 import ./ride { replay }
 import ./rider { Controls, Rider }
 import ./route { moves_along }
+import ./town { TownJob }
 import ./vector { xy }
 
 test "after a skid, the forecast has just the marks that riding on makes" {
@@ -26,15 +27,7 @@ test "the forecast goes through water and fresh paint as the ride does" {
 
 // Where the front wheel goes if the player pedals, or presses on a place, for ten seconds.
 fn track_ridden(start: Pose, lead: Vector?) -> List<Vector> {
-  var pose = copy start, rider = Rider(start), track: List<Vector> = [start.front]
-  for _ in 0..600 {
-    for move in rider.ride_for(1.0 / 60.0, Controls { is_pedaling: true, lead }, pose) {
-      pose = pose.steered(move.heading).rolled(2)
-      track.push(pose.front)
-    }
-  }
-
-  track
+  ride_by(start, 10, 60, _ => Controls { is_pedaling: true, lead }).map(seen => seen.pose.front)
 }
 
 fn place_for(at: (u8, u8)) -> Vector { xy(60.0 + 3.3 * F64(at.0), 60.0 + 1.7 * F64(at.1)) }

@@ -1,18 +1,8 @@
 import random
+import ./helpers/riding { Sighting, pose_after, ride_by }
 import ./square
 import ./town { center_line_start }
 import ./vector { xy }
-
-fn pose_after(from: Pose, seconds: Int, controls: Controls, frames_a_second: Int = 60) -> Pose {
-  var pose = copy from, rider = Rider(from)
-  for _ in 0..seconds * frames_a_second {
-    for move in rider.ride_for(1.0 / F64(frames_a_second), controls, pose) {
-      pose = pose.steered(move.heading).rolled(patch_length)
-    }
-  }
-
-  pose
-}
 
 const start = Pose(xy(100, 300), 0)
 
@@ -58,17 +48,15 @@ test "the pointer can lead the bicycle out of a corner" {
 // Holds a pointer for a minute, with a tremble. Returns how far the frame turned in all, and the
 // time of the last move that didn't bring it up to the pointer, since those can be very slow.
 fn hold_pointer(from: Pose, place: Vector, tremble: F64, frames_a_second: Int) -> (F64, F64) {
-  var pose = copy from, rider = Rider(from), turned = 0.0, last_moved = 0.0
-  for frame in 0..60 * frames_a_second {
-    controls = Controls { lead: place + polar(F64(frame), tremble) }
-    for move in rider.ride_for(1.0 / F64(frames_a_second), controls, pose) {
-      next = pose.steered(move.heading).rolled(patch_length)
-      turned += turn_between(pose.frame_angle(), next.frame_angle())
-      pose = next
-      if (place - pose.front).length() > lead_gap + patch_length {
-        last_moved = F64(frame) / F64(frames_a_second)
-      }
-    }
+  seen = ride_by(from, 60, frames_a_second, frame => {
+    Controls { lead: place + polar(F64(frame), tremble) }
+  })
+
+  var turned = 0.0, last_moved = 0.0
+  for at in 1..seen.size {
+    Sighting { pose, seconds } = seen[at]
+    turned += turn_between(seen[at - 1].pose.frame_angle(), pose.frame_angle())
+    if (place - pose.front).length() > lead_gap + patch_length { last_moved = seconds }
   }
 
   (turned.abs(), last_moved)
