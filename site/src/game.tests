@@ -1,4 +1,4 @@
-import test_tabs { BrowserTab, css, open_tab, role, wait }
+import test_tabs { css, open_tab, role, wait }
 import ./helpers/opening { open_job, open_welcome }
 import ./helpers/playing { canvas, figures, hold, lead_to }
 
@@ -67,42 +67,6 @@ test "however the player takes the bicycle back, none of the foreman's ride come
 test "the foreman's welcome isn't kept as the player's free ride" {
   tab = open_job("Free ride")
   expect tab.is_disabled("Finish") and tab.is_visible("Front: clean")
-}
-
-test "bringing back a swept ride offers the newer one back in its turn" {
-  tab = open_job("Center line")
-  hold(tab, "up", 3200ms)
-  tab.press("r")
-  hold(tab, "up", 2200ms)
-  expect figures(tab)[0] == "14"
-  tab.click("Bring it back")
-  expect figures(tab)[0] == "28" and tab.is_visible("Bring it back")
-  tab.click("Bring it back")
-  expect figures(tab)[0] == "14"
-}
-
-// This tells the three rides below apart.
-fn ride_shown(tab: BrowserTab) -> List<Text> { figures(tab) + tab.texts(css(".tires span")) }
-
-test "wherever the player goes, Start over and Bring it back keep every ride within reach" {
-  set_time_limit(120s)
-  detour = each("Center line", "Top coat", "Show me", "Finish")
-  tab = open_job("Center line")
-  var rides = List<List<Text>>()
-  for time in [3200ms, 2200ms, 900ms] {
-    tab.press("r")
-    hold(tab, "up", time)
-    expect not rides.has(ride_shown(tab))
-    rides.push(ride_shown(tab))
-  }
-
-  // The oldest notice is the last, so the rides come round in the order that they were made.
-  for ride in rides {
-    tab.click(detour)
-    expect tab.count(css(".toast")) == 2
-    tab.click(css(".toast:last-child button", text: "Bring it back"))
-    expect ride_shown(tab) == ride
-  }
 }
 
 test "a ride outlasts a reload" {

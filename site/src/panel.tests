@@ -1,6 +1,6 @@
-import test_tabs { css, role, wait }
+import test_tabs { css, wait }
 import ./helpers/opening { open_job }
-import ./helpers/playing { color_at, figures, hold, is_dark, is_white, lead_to }
+import ./helpers/playing { color_at, figures, hold, is_white, lead_to }
 
 with test_tabs
 
@@ -34,19 +34,6 @@ test "Undo takes a dash off the road, and puts its paint back on the tire" {
   expect figures(tab)[0] == "14" and not is_white(color_at(tab, 352, 283))
   lead_to(tab, 890, 280, 8s)
   expect figures(tab)[0] == "100"
-}
-
-test "Start over sweeps the square, and can be taken back even from another job" {
-  tab = open_job("Center line")
-  lead_to(tab, 410, 280, 5s)
-  tab.click("Start over")
-  wait(200ms)
-  expect figures(tab)[0] == "0" and is_dark(color_at(tab, 256, 282))
-  tab.click("Top coat")
-  tab.click("Bring it back")
-  wait(200ms)
-  expect tab.is_visible(role(:heading, "Center line"))
-  expect figures(tab)[0] == "28" and is_white(color_at(tab, 256, 282))
 }
 
 test "a ride waits while the player looks at another job" {

@@ -1,10 +1,59 @@
 import random
 import test_tabs { BrowserTab, css, role, wait }
 import ./helpers/opening { open_job }
-import ./helpers/playing { color_at, figures, is_white, lead_to, rides_in }
+import ./helpers/playing { color_at, figures, hold, is_dark, is_white, lead_to, rides_in }
 import ./town { TownJob }
 
 with test_tabs
+
+test "Start over sweeps the square, and can be taken back even from another job" {
+  tab = open_job("Center line")
+  lead_to(tab, 410, 280, 5s)
+  tab.click("Start over")
+  wait(200ms)
+  expect figures(tab)[0] == "0" and is_dark(color_at(tab, 256, 282))
+  tab.click("Top coat")
+  tab.click("Bring it back")
+  wait(200ms)
+  expect tab.is_visible(role(:heading, "Center line"))
+  expect figures(tab)[0] == "28" and is_white(color_at(tab, 256, 282))
+}
+
+test "bringing back a swept ride offers the newer one back in its turn" {
+  tab = open_job("Center line")
+  hold(tab, "up", 3200ms)
+  tab.press("r")
+  hold(tab, "up", 2200ms)
+  expect figures(tab)[0] == "14"
+  tab.click("Bring it back")
+  expect figures(tab)[0] == "28" and tab.is_visible("Bring it back")
+  tab.click("Bring it back")
+  expect figures(tab)[0] == "14"
+}
+
+// This tells the three rides below apart.
+fn ride_shown(tab: BrowserTab) -> List<Text> { figures(tab) + tab.texts(css(".tires span")) }
+
+test "wherever the player goes, Start over and Bring it back keep every ride within reach" {
+  set_time_limit(120s)
+  detour = each("Center line", "Top coat", "Show me", "Finish")
+  tab = open_job("Center line")
+  var rides = List<List<Text>>()
+  for time in [3200ms, 2200ms, 900ms] {
+    tab.press("r")
+    hold(tab, "up", time)
+    expect not rides.has(ride_shown(tab))
+    rides.push(ride_shown(tab))
+  }
+
+  // The oldest notice is the last, so the rides come round in the order that they were made.
+  for ride in rides {
+    tab.click(detour)
+    expect tab.count(css(".toast")) == 2
+    tab.click(css(".toast:last-child button", text: "Bring it back"))
+    expect ride_shown(tab) == ride
+  }
+}
 
 test "a minute after Start over, Undo brings the ride back whole, on its own job alone" {
   set_time_limit(120s)
