@@ -1,3 +1,4 @@
+// The page in windows of every size and shape.
 import json
 import test_tabs { BoundingBox, BrowserTab, css, wait }
 import ./helpers/opening { open_job, open_on_phone, open_workshop_on }
@@ -7,35 +8,27 @@ import ./town { TownJob }
 
 with test_tabs
 
-test "at any size, the page fits the window's width, and a notice covers no button" {
-  set_time_limit(120s)
-  tab = open_job("Double time")
-  for (width, height) in [
-    (320, 568),
-    (390, 800),
-    (512, 288),
-    (568, 320),
-    (844, 390),
-    (768, 1024),
-    (1024, 768),
-    (1024, 1366),
-    (1280, 800),
-    (1920, 1080),
-  ] {
-    tab.resize(width, height)
-    expect not tab.overflows_horizontally(css("html"))
-    hold(tab, "up", 300ms)
-    tab.click("Start over")
-    wait(300ms)
-    notice = tab.bounding_box(css(".toast"))
-    expect notice.y >= 0.0 and notice.y + notice.height <= F64(height)
-    for button in tab.bounding_boxes(css("nav button, main button")) {
-      expect not button.overlaps(notice)
-    }
+// Every size that these tests try is here, as a width and a height.
+const upright_phones: List<(Int, Int)> = [(320, 568), (320, 800), (390, 800)]
+const sideways_phones: List<(Int, Int)> = [(568, 320), (667, 375), (844, 390)]
 
-    tab.click("Dismiss")
-  }
-}
+// These two add tablets, laptops, and sizes on each side of where the page changes its shape.
+const tall_windows =
+  upright_phones + [(280, 300), (320, 480), (500, 500), (768, 1024), (990, 1000), (1024, 1366)]
+
+const wide_windows = sideways_phones
+  + [(512, 288), (700, 690), (740, 300), (800, 600), (932, 430), (960, 704), (960, 720)]
+  + [(1024, 600), (1024, 768), (1130, 630), (1280, 560), (1280, 800), (1366, 630), (1366, 768)]
+  + [(1920, 400), (1920, 1080)]
+
+// These are about half of a phone's screen, where the toolbar takes two rows.
+const half_screens: List<(Int, Int)> = [
+  (360, 320), (360, 330), (360, 350), (412, 380), (480, 320), (480, 400), (503, 320), (503, 500),
+]
+
+// Each of these widths is tried at each height. They go up in small steps where room is short.
+const widths = [360, 400, 440, 480, 503, 504, 511, 512, 568, 768, 992, 993, 1300]
+const heights = [320, 353, 354, 369, 370, 420, 500, 624, 705]
 
 fn is_inside(part: BoundingBox, whole: BoundingBox) -> Bool {
   part.x >= whole.x
@@ -61,32 +54,28 @@ fn expect_playable(tab: BrowserTab, width: Int, height: Int) {
   expect is_inside(tab.bounding_box(css(".app")), window_box(width, height))
 }
 
-test "a phone on its side shows the square, the score and the four buttons together" {
+test "at any size, the page fits the window's width, and a notice covers no button" {
   set_time_limit(120s)
-  (width, height) = each((844, 390), (667, 375))
-  expect_playable(open_on_phone("Double time", width, height), width, height)
+  tab = open_job(each("Center line", "Double time"))
+  for (width, height) in each(tall_windows, wide_windows, half_screens) {
+    tab.resize(width, height)
+    expect not tab.overflows_horizontally(css("html"))
+    hold(tab, "up", 300ms)
+    tab.click("Start over")
+    wait(300ms)
+    notice = tab.bounding_box(css(".toast"))
+    expect notice.y >= 0.0 and notice.y + notice.height <= F64(height)
+    expect is_inside(tab.bounding_box("Bring it back"), notice)
+    expect not tab.bounding_boxes(css("nav button, main button")).any(it => it.overlaps(notice))
+    tab.click("Dismiss")
+  }
 }
 
-// These are phones, tablets and laptops, and sizes on each side of where the layout changes.
-const wide_windows = [
-  (512, 288),
-  (568, 320),
-  (667, 375),
-  (740, 300),
-  (844, 390),
-  (932, 430),
-  (800, 600),
-  (700, 690),
-  (960, 704),
-  (960, 720),
-  (1024, 600),
-  (1024, 768),
-  (1130, 630),
-  (1280, 560),
-  (1366, 630),
-  (1920, 400),
-  (1920, 1080),
-]
+test "a phone on its side shows the square, the score and the four buttons together" {
+  set_time_limit(120s)
+  (width, height) = each(sideways_phones)
+  expect_playable(open_on_phone("Double time", width, height), width, height)
+}
 
 test "any window that's wider than it's tall shows all that a job needs, without scrolling" {
   set_time_limit(120s)
@@ -109,7 +98,7 @@ fn expect_verdict_in_view(tab: BrowserTab, width: Int, height: Int) {
 
 test "on a phone on its side, the print opens with its verdict and the whole score in view" {
   set_time_limit(120s)
-  (width, height) = each((844, 390), (667, 375))
+  (width, height) = each(sideways_phones)
   tab = open_on_phone("Double time", width, height)
   hold(tab, "up", 3s)
   tab.tap("Finish")
@@ -117,13 +106,9 @@ test "on a phone on its side, the print opens with its verdict and the whole sco
   expect_verdict_in_view(tab, width, height)
 }
 
-const tall_windows = [
-  (280, 300), (320, 480), (320, 568), (390, 800), (500, 500), (990, 1000), (1024, 1366),
-]
-
 test "at any size, the print opens with its verdict and score in view, and clear of a notice" {
   set_time_limit(120s)
-  sizes = each(wide_windows[..8], wide_windows[8..], tall_windows[..])
+  sizes = each(wide_windows[..10], wide_windows[10..], tall_windows[..])
   tab = open_job("Center line")
   lead_to(tab, 890, 280, 9s)
 
@@ -144,7 +129,7 @@ test "at any size, the print opens with its verdict and score in view, and clear
 
 test "on a phone, the help opens at its beginning" {
   set_time_limit(120s)
-  (width, height) = each((844, 390), (320, 568))
+  (width, height) = each(sideways_phones + upright_phones)
   tab = open_on_phone("Double time", width, height)
   tab.tap("Help")
   expect is_inside(tab.bounding_box(css(".help h2")), tab.bounding_box(css(".help")))
@@ -157,7 +142,7 @@ test "at any size, no zoom button lies over the print, even when it's zoomed in"
   tab.press("f")
   for is_zoomed in [false, true] {
     if is_zoomed { tab.click("Zoom in") }
-    for (width, height) in wide_windows[..] + tall_windows + [(1366, 768)] {
+    for (width, height) in wide_windows + tall_windows {
       tab.resize(width, height)
       picture = tab.bounding_box(css(if is_zoomed { ".zoomable-frame" } else { "#print" }))
       for label in ["Zoom in", "Zoom out", "Show all"] {
@@ -175,7 +160,7 @@ fn open_busy_workshop() -> BrowserTab {
 test "on its side, a phone shows the square and all of the workshop's controls together" {
   set_time_limit(120s)
   tab = open_busy_workshop()
-  for (width, height) in wide_windows[1..] {
+  for (width, height) in wide_windows.filter(size => size.1 >= 300) {
     tab.resize(width, height)
     for work in ["Ride", "Lay out"] {
       tab.click(work)
@@ -193,7 +178,8 @@ test "on its side, a phone shows the square and all of the workshop's controls t
 test "on an upright phone, the square stays put while puddles come and go" {
   set_time_limit(120s)
   tab = open_busy_workshop()
-  tab.resize(each(320, 390), 800)
+  (width, height) = each(upright_phones)
+  tab.resize(width, height)
   var gaps = List<F64>()
   for control in ["Remove the puddle", "Yellow", "160 across", "Add a puddle"] {
     tab.tap(control)
@@ -215,7 +201,7 @@ test "a job with the widest of names fits any window, and so does the list" {
   }
 
   tab.click("Your jobs")
-  for (width, height) in [(320, 568), (390, 800), (568, 320), (844, 390)] {
+  for (width, height) in upright_phones + sideways_phones {
     tab.resize(width, height)
     expect not tab.overflows_horizontally(css("html, .job-list"))
     expect is_inside(tab.bounding_box(css(".job-list")), window_box(width, height))
@@ -256,7 +242,7 @@ fn expect_buttons_fit(tab: BrowserTab, width: Int, height: Int) {
 test "in half of a phone's screen, each button is whole and free to press" {
   set_time_limit(120s)
   visit_each_screen(each(false, true), tab => {
-    for (width, height) in [(412, 380), (360, 330), (480, 400)] {
+    for (width, height) in half_screens {
       expect_buttons_fit(tab, width, height)
       tab.click("Help")
       expect tab.is_visible("How to play")
@@ -264,10 +250,6 @@ test "in half of a phone's screen, each button is whole and free to press" {
     }
   })
 }
-
-// These go up in small steps where room is short, and either side of where the layout changes.
-const widths = [360, 400, 440, 480, 503, 504, 511, 512, 568, 768, 992, 993, 1300]
-const heights = [320, 353, 354, 369, 370, 420, 500, 624, 705]
 
 test "in any window from 360 by 320 up, each button is whole and free to press" {
   set_time_limit(120s)
@@ -277,17 +259,4 @@ test "in any window from 360 by 320 up, each button is whole and free to press" 
       for height in heights { expect_buttons_fit(tab, width, height) }
     }
   })
-}
-
-test "in a small window too, a notice covers no button" {
-  set_time_limit(120s)
-  tab = open_job("Center line")
-  hold(tab, "up", 300ms)
-  tab.click("Start over")
-  for (width, height) in [(360, 320), (360, 350), (412, 380), (480, 320), (503, 320), (503, 500)] {
-    tab.resize(width, height)
-    notice = tab.bounding_box(css(".toast"))
-    expect is_inside(tab.bounding_box("Bring it back"), notice)
-    expect not tab.bounding_boxes(css("nav button, main button")).any(it => it.overlaps(notice))
-  }
 }
