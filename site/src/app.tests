@@ -1,6 +1,8 @@
 import test_tabs { BrowserTab, TestColor, css, role, wait }
 import ./helpers/opening { open_job, open_on_phone }
-import ./helpers/playing { canvas, color_at, figures, hold, is_dark, is_white, lead_to, point_to }
+import ./helpers/playing {
+  canvas, color_at, counts, figures, has_vest_near, hold, is_dark, is_white, lead_to, point_to,
+}
 
 with test_tabs
 
@@ -101,14 +103,6 @@ test "the arrow keys and their letters steer the front wheel" {
   expect has_vest_near(tab, 130, 280.0 + 104.0 * side)
 }
 
-fn has_vest_near(tab: BrowserTab, x: F64, y: F64) -> Bool {
-  [-12.0, -8.0, -4.0, 0.0, 4.0, 8.0, 12.0].any(dy => {
-    [-6.0, -3.0, 0.0, 3.0, 6.0].any(
-      dx => color_at(tab, x + dx, y + dy) == TestColor { r: 255, g: 138, b: 43, a: 255 }
-    )
-  })
-}
-
 test "the down arrow pedals slowly" {
   tab = open_job("Center line")
   hold(tab, "down", 6s)
@@ -204,4 +198,46 @@ test "led along the curb and then back, the bicycle turns round and rides there"
 
   // The rider is some 30 behind the front wheel, which comes in from a little above.
   expect has_vest_near(tab, 138, 535)
+}
+
+fn moves_made(tab: BrowserTab) -> Int {
+  counts(tab)[1].cut(' ').0.to_int() else panic("it begins with a number")
+}
+
+test "a slow pedal or a skid rides on past a pointer that had stopped the bicycle" {
+  set_time_limit(120s)
+  key = each("down", "space")
+  tab = open_job("Workshop")
+  tab.click("Ride")
+  point_to(tab, 60, 280)
+  tab.pointer_down()
+  wait(10s)
+  stopped = moves_made(tab)
+  wait(2s)
+  expect stopped > 0 and moves_made(tab) == stopped
+
+  tab.key_down(key)
+  for _ in 0..15 {
+    before = moves_made(tab)
+    wait(1s)
+    expect 16 <= moves_made(tab) - before <= 20
+  }
+
+  // A lap of the tightest turn is about 155 moves.
+  tab.key_up(key)
+  let_go = moves_made(tab)
+  wait(10s)
+  stopped_again = moves_made(tab)
+  wait(3s)
+  expect stopped_again - let_go <= 155 and moves_made(tab) == stopped_again
+}
+
+// A Mac never reports a key that's let go while Command is down.
+test "pressing Command lets go of the pedals" {
+  tab = open_job("Center line")
+  tab.key_down("up")
+  wait(2200ms)
+  tab.press("meta")
+  wait(3s)
+  expect figures(tab)[0] == "14"
 }

@@ -1,6 +1,7 @@
 import test_tabs { css, open_tab, role, wait }
-import ./helpers/opening { open_job, open_welcome }
-import ./helpers/playing { canvas, figures, hold, lead_to }
+import ./helpers/opening { load_page, new_tab, open_job, open_welcome }
+import ./helpers/playing { canvas, color_at, figures, has_vest_near, hold, lead_to }
+import ./route { track_of }
 
 with test_tabs
 
@@ -11,6 +12,25 @@ test "the page opens on the foreman's print, and Start riding begins the first j
   tab.press("enter")
   expect tab.is_visible(role(:heading, "Center line")) and tab.is_visible("Rear: clean")
   expect figures(tab) == ["0", "0%", "0"]
+}
+
+test "for someone who asks for less motion, the welcome opens at the end, and stands still" {
+  set_time_limit(120s)
+  is_reduced = each(true, false)
+  tab = new_tab()
+  tab.set_reduced_motion(is_reduced)
+  load_page(tab)
+  wait(200ms)
+
+  // The bicycle is always over one of these places, and its rider is some 30 behind the wheel.
+  welcome = TownJob.free_ride.plan()
+  track = track_of(welcome.course.start, welcome.moves())
+  places = List.filled_by(track.size / 20, at => track[20 * at])
+  last_seat = track[track.size - 15]
+  expect has_vest_near(tab, last_seat.x, last_seat.y) == is_reduced
+  before = places.map(place => color_at(tab, place.x, place.y))
+  wait(2s)
+  expect (places.map(place => color_at(tab, place.x, place.y)) == before) == is_reduced
 }
 
 test "the press that ends the welcome doesn't ride off" {

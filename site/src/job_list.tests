@@ -1,10 +1,12 @@
 import test_tabs { css, open_tab, wait }
-import ./helpers/opening { make_dashes, open_job, open_welcome, open_workshop_on }
+import ./helpers/opening {
+  load_page, make_dashes, new_tab, open_job, open_welcome, open_workshop_on,
+}
 import ./helpers/playing {
   add_puddle, color_at, drag_on_square, figures, hold, is_dark, is_white, lead_to, listed, make_job,
   open_listed, remove_job, title,
 }
-import ./helpers/samples { dashes_layout, saved_jobs, straight_on }
+import ./helpers/samples { dashes_layout, draft, link_to, saved_jobs, straight_on }
 
 with test_tabs
 
@@ -122,4 +124,15 @@ test "random clicks and keys don't break the workshop or a made job" {
   tab = open_workshop_on(dashes_layout(), straight_on(251), jobs: 2)
   if each(false, true) { make_job(tab, "Dashes") }
   tab.run_random_steps(30)
+}
+
+test "removing the open job goes on to the town's first job without a star, and keeps the bests" {
+  set_time_limit(120s)
+  bests = `{"best":{"center_line":50,"there_and_back":49}}`
+  tab = new_tab()
+  tab.store(:local, "records", bests)
+  load_page(tab, link_to(draft("Dashes", 251)))
+  expect title(tab) == "Dashes"
+  remove_job(tab, "Dashes")
+  expect title(tab) == "There and back" and tab.stored(:local, "records") == bests
 }

@@ -1,7 +1,7 @@
 import random
-import test_tabs { BrowserTab, css }
-import ./helpers/opening { new_tab, open_job }
-import ./helpers/playing { add_puddle, figures, hold, rides_in, title }
+import test_tabs { BrowserTab, css, wait }
+import ./helpers/opening { load_page, new_tab, open_job, store_rides }
+import ./helpers/playing { add_puddle, figures, hold, lead_to, rides_in, title }
 import ./helpers/samples { shelf_of }
 import ./jobs { fixed_jobs }
 
@@ -105,4 +105,27 @@ test "nothing is cut while the page stays open, and a ride that fits again is ke
   leave_room(tab, 20_000)
   tab.reload()
   expect figures(tab)[0] == "28" and notices(tab) == ""
+}
+
+// test/full_tab.py has the same rides fill the whole of a real tab.
+test "three rides that are equally long give way together, and the notice of that stays up" {
+  set_time_limit(120s)
+  long_ones = ["top_coat", "zebra", "free_ride"]
+  var tab = new_tab()
+  store_rides(tab, Map.of(long_ones, key => (key, List.filled(600, Move { heading: 0 }))))
+  load_page(tab)
+  tab.click("Center line")
+  room = json.encode(Rides { moves: rides_in(tab) }).size + 1000
+  lead_to(tab, 600, 280, 6s)
+  leave_room(tab, room)
+  tab = reloaded(tab)
+  tab.set_frame_rate(10)
+  expect title(tab) == "Center line" and figures(tab)[0] == "57"
+  wait(15s)
+  expect tab.is_visible(
+    "Your rides on “Top coat”, “Zebra crossing” and “Free ride” were cut short, since this tab had no room to save it all."
+  )
+
+  kept = rides_in(tab)
+  expect long_ones.all(key => kept[key].size == kept["zebra"].size and kept[key].size < 600)
 }

@@ -1,7 +1,7 @@
 import json
 import test_tabs { BrowserTab, css }
-import ./helpers/opening { new_tab, open_job, store_rides }
-import ./helpers/playing { figures, hold }
+import ./helpers/opening { load_page, new_tab, open_job, store_rides }
+import ./helpers/playing { figures, hold, title }
 
 with test_tabs
 
@@ -53,4 +53,13 @@ test "on every job, a better ride replaces the best with just its score, and tou
     tab.click("Keep riding")
     expect best_in_list(tab, job) == "Your best is {figures(tab)[0]}."
   }
+}
+
+test "with a star on all seven jobs, Start riding opens Free ride" {
+  best = Map.of(TownJob.all.filter(job => job.is_scored()), job => (job.name, 50))
+  tab = new_tab()
+  tab.store(:local, "records", json.fill(`{"best":?}`, best))
+  load_page(tab)
+  tab.click("Start riding")
+  expect best.size == 7 and title(tab) == "Free ride"
 }

@@ -1,6 +1,6 @@
 import test_tabs { BrowserTab, TestColor, becomes_true, css, open_tab, role, wait }
 import ./helpers/opening { open_job, open_welcome }
-import ./helpers/playing { figures, hold, is_dark, is_white, lead_to, missed, print_color }
+import ./helpers/playing { figures, hold, is_dark, is_white, lead_to, missed, print_color, title }
 
 with test_tabs
 
@@ -261,4 +261,18 @@ test "a print opens with its missed cells shown under 50, and not at 50" {
     expect (print_color(tab, 642, 282) == missed) == (score == "42")
     tab.click("Keep riding")
   }
+}
+
+test "the last job's print leads on to Free ride, whose own leads nowhere" {
+  set_time_limit(120s)
+  tab = open_job("Roundabouts")
+  hold(tab, "up", 1s)
+  tab.click("Finish")
+  expect tab.texts(css(".choices button")) == ["Save the print", "Keep riding", "Next: Free ride"]
+  expect tab.is_focused("Next: Free ride")
+  tab.press("enter")
+  hold(tab, "up", 1s)
+  tab.click("Finish")
+  expect tab.texts(css(".choices button")) == ["Save the print", "Keep riding"]
+  expect tab.is_focused("Keep riding") and title(tab) == "Free ride"
 }

@@ -140,3 +140,36 @@ test "a drag that's still held moves nothing once another job is open" {
   tab.click("Workshop")
   expect status(tab) == ["1 of 12 puddles", "White 40 at (160, 280)"]
 }
+
+test "Add takes the first free place, Remove rings the newest, and so does a reload" {
+  set_time_limit(120s)
+  tab = open_job("Workshop")
+  for (paint, x) in [("White", 160), ("Yellow", 224), ("Blue", 288)] {
+    tab.click(paint)
+    tab.click("Add a puddle")
+    expect status(tab)[1] == "{paint} 40 at ({x}, 280)"
+  }
+
+  for (control, count, ringed) in [
+    ("Next puddle", 3, "White 40 at (160, 280)"),
+    ("Remove the puddle", 2, "Blue 40 at (288, 280)"),
+    ("Add a puddle", 3, "Blue 40 at (160, 280)"),
+    ("Next puddle", 3, "Yellow 40 at (224, 280)"),
+  ] {
+    tab.click(control)
+    expect status(tab) == ["{count} of 12 puddles", ringed]
+  }
+
+  expect status(open_job("Workshop")) == ["0 of 12 puddles"]
+  tab.reload()
+  expect status(tab) == ["3 of 12 puddles", "Blue 40 at (160, 280)"]
+}
+
+test "the right mouse button adds no puddle" {
+  tab = open_job("Workshop")
+  point_to(tab, 600, 280)
+  tab.right_click(canvas)
+  expect status(tab) == ["0 of 12 puddles"]
+  drag_on_square(tab, (600, 280), (600, 280))
+  expect status(tab) == ["1 of 12 puddles", "White 40 at (600, 280)"]
+}

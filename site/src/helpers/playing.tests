@@ -45,6 +45,15 @@ pub fn is_white(color: TestColor) -> Bool { color.r > 190 and color.g > 190 and 
 // This is true of bare asphalt, and of a guide that has no paint on it.
 pub fn is_dark(color: TestColor) -> Bool { color.r < 100 and color.g < 100 and color.b < 110 }
 
+// Whether the rider's orange vest is drawn close to a place.
+pub fn has_vest_near(tab: BrowserTab, x: F64, y: F64) -> Bool {
+  [-12.0, -8.0, -4.0, 0.0, 4.0, 8.0, 12.0].any(dy => {
+    [-6.0, -3.0, 0.0, 3.0, 6.0].any(
+      dx => color_at(tab, x + dx, y + dy) == TestColor { r: 255, g: 138, b: 43, a: 255 }
+    )
+  })
+}
+
 // Leads the bicycle until it stops, which is about 8 short of the place.
 pub fn lead_to(tab: BrowserTab, x: F64, y: F64, time: Duration) {
   point_to(tab, x, y)
