@@ -2,13 +2,14 @@
 """Restarts Chromium's GPU process, as a graphics driver's reset does, which a page test can't."""
 import time
 
-from chromium import PRINTED_SCORE, run
-from graphics import ARE_AS_NOTED, GPU, crash_gpu, is_pale, note_pictures, open_ride_of_57
-from graphics import reset_graphics, save_print, visit_every_screen
+from helpers.chromium import PRINTED_SCORE, run
+from helpers.graphics import ARE_AS_NOTED, GPU, crash_gpu, is_pale, note_pictures, reset_graphics
+from helpers.graphics import save_print, visit_every_screen
 
 
 def test_the_square_comes_back_and_can_be_ridden_on(browser):
-    tab = open_ride_of_57(browser)
+    tab = browser.open_tab()
+    tab.load_ride_of_57()
     note_pictures(tab)
     reset_graphics(tab)
     tab.expect(ARE_AS_NOTED, True)
@@ -23,7 +24,8 @@ def test_the_square_comes_back_and_can_be_ridden_on(browser):
 
 
 def test_the_print_comes_back_and_is_saved_as_before(browser):
-    tab = open_ride_of_57(browser)
+    tab = browser.open_tab()
+    tab.load_ride_of_57()
     tab.press("f", "KeyF")
     note_pictures(tab)
     file = save_print(tab)
@@ -41,7 +43,8 @@ def test_every_picture_on_every_screen_comes_back(browser):
 
 
 def test_a_tab_that_was_hidden_during_the_reset_comes_back(browser):
-    tab = open_ride_of_57(browser)
+    tab = browser.open_tab()
+    tab.load_ride_of_57()
     note_pictures(tab)
     browser.open_tab().call("Page.bringToFront")
     tab.expect("document.hidden", True)

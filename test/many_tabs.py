@@ -4,7 +4,7 @@ import itertools
 import random
 import time
 
-from chromium import NOTICES, PRINTED_SCORE, SCORE, TITLE, fresh_browser, link_to, run, wait_for
+from helpers.chromium import NOTICES, PRINTED_SCORE, SCORE, TITLE, link_to, repeated, run, wait_for
 
 LINKS = {
     "Ann": link_to("Ann", [(1, 160, 280)]),
@@ -57,10 +57,9 @@ def open_the_five(browser):
     return tabs
 
 
-def test_five_links_at_once_each_open_their_job(_):
-    for _ in range(9):
-        with fresh_browser() as browser:
-            open_the_five(browser)
+@repeated(9)
+def test_five_links_at_once_each_open_their_job(browser):
+    open_the_five(browser)
 
 
 def test_jobs_that_came_at_once_have_their_own_bests_and_can_be_removed(browser):
@@ -187,8 +186,7 @@ def test_a_reload_while_waiting_for_a_turn_loses_no_score_and_no_link(browser):
     holder.expect(TITLE, "Ann")
     holder.evaluate(HOLD_TURN)
     holder.expect("window.hasTurn", True)
-    tab.load({"center_line": 250})
-    tab.open_job("Center line")
+    tab.load_ride_of_57()
     tab.press("f", "KeyF")
     tab.expect("document.querySelector('.report .best')?.textContent", "Your best is 57.")
     tab.evaluate(f"location.hash = '{LINKS['Bob']}'")

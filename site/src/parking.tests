@@ -43,7 +43,7 @@ fn leave_room(tab: BrowserTab, room: Size) {
 }
 
 // Saves in the room that was left, and opens the page on what was saved. `reload` needs some of
-// that room for the test's own state, so it's test/in_chromium.py that really reloads a full tab.
+// that room for the test's own state, so it's test/full_tab.py that really reloads a full tab.
 fn reloaded(tab: BrowserTab) -> BrowserTab {
   tab.hide()
   tab.store(:session, "x", none)

@@ -1,4 +1,4 @@
-"""Drives the built site in Chromium, for the scripts beside this file."""
+"""Drives the built site in Chromium, for the scripts in test/."""
 import base64
 import contextlib
 import functools
@@ -106,6 +106,19 @@ class Tab:
         self.expect("!window.isOld && document.querySelector('.welcoming') !== null", True)
         self.call("Page.removeScriptToEvaluateOnNewDocument", **script)
 
+    def load_ride_of_57(self):
+        """This stops within a move of where leading the bicycle to (600, 280) on Center line does."""
+        self.load({"center_line": 250})
+        self.open_job("Center line")
+        self.expect(SCORE, "57")
+
+    def paste_link_to_dashes(self, name):
+        """Only the fragment changes, so the page isn't loaded again."""
+        self.load({})
+        self.evaluate(f"window.stayed = true; location.hash = {json.dumps(link_to(name))}")
+        self.expect(TITLE, name)
+        self.expect("[window.stayed, location.hash]", [True, ""])
+
     def open_job(self, title):
         self.evaluate(f"document.querySelector('nav [aria-label=\"{title}\"]').click()")
         self.expect(TITLE, title)
@@ -165,6 +178,16 @@ def fresh_browser(*more_flags):
                 process.terminate()
 
 
+def repeated(times):
+    """Has `run` try a test this many times, each in a fresh browser."""
+
+    def mark(test):
+        test.times = times
+        return test
+
+    return mark
+
+
 def run(script, *flags):
     """Gives each of a script's tests a fresh browser, and five minutes, to allow for a busy machine."""
     signal.signal(signal.SIGALRM, lambda *_: exit("a test took over five minutes"))
@@ -172,5 +195,6 @@ def run(script, *flags):
         if name.startswith("test_"):
             print(name, flush=True)
             signal.alarm(300)
-            with fresh_browser(*flags) as browser:
-                test(browser)
+            for _ in range(getattr(test, "times", 1)):
+                with fresh_browser(*flags) as browser:
+                    test(browser)

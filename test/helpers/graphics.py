@@ -1,9 +1,9 @@
-"""Reads the page's pictures and loses them, for the scripts beside this file."""
+"""Reads the page's pictures and loses them, for the scripts in test/."""
 import pathlib
 import tempfile
 import time
 
-from chromium import NOTICES, wait_for
+from helpers.chromium import NOTICES, wait_for
 
 # Only a canvas that's drawn by a GPU is lost, and this one is emulated.
 GPU = """--enable-gpu --use-gl=angle --use-angle=swiftshader --enable-unsafe-swiftshader --ignore-gpu-blocklist
@@ -52,13 +52,6 @@ def crash_gpu(tab):
 def reset_graphics(tab):
     crash_gpu(tab)
     tab.expect("events.includes('contextrestored')", True)
-
-
-def open_ride_of_57(browser):
-    tab = browser.open_tab()
-    tab.load({"center_line": 250})
-    tab.open_job("Center line")
-    return tab
 
 
 def save_print(tab):
