@@ -137,15 +137,21 @@ class Tab:
         self.call("Page.reload")
         self.expect("!window.isOld && document.querySelector('aside h2') !== null", True)
 
-    def lead_to(self, x, y, score):
-        """Holds the mouse at a place on the square until the ride has that score."""
+    @contextlib.contextmanager
+    def mouse_held(self, x, y, button="left"):
+        """Holds a button down at a place on the square."""
         self.call("Page.bringToFront")
         box = self.evaluate("document.querySelector('#board').getBoundingClientRect().toJSON()")
         scale = box["width"] / 1056
-        mouse = {"x": box["x"] + (x + 48) * scale, "y": box["y"] + (y + 48) * scale, "button": "left"}
+        mouse = {"x": box["x"] + (x + 48) * scale, "y": box["y"] + (y + 48) * scale, "button": button}
         self.call("Input.dispatchMouseEvent", type="mousePressed", **mouse)
-        self.expect(SCORE, score)
+        yield
         self.call("Input.dispatchMouseEvent", type="mouseReleased", **mouse)
+
+    def lead_to(self, x, y, score):
+        """Holds the mouse at a place on the square until the ride has that score."""
+        with self.mouse_held(x, y):
+            self.expect(SCORE, score)
 
 
 def link_to(name, puddles=((1, 160, 280),), moves=251):
