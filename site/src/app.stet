@@ -2,6 +2,7 @@ import icons { Icon }
 import widgets/dialog
 import widgets/toasts
 import ./bench { Bench }
+import ./bests
 import ./board { Board, press_layout_key }
 import ./commands
 import ./controls
@@ -26,10 +27,10 @@ import ./your_jobs
 
 // No handler saves anything but the score of a ride that's handed in, a job that's kept or
 // removed, the stamp of a turn, and this tab's own things.
-claim never uses Records.enter except [game.save_score]
+claim never uses Records.enter except [bests.enter]
 
 claim never uses Storage.set except [
-  game.save_score,
+  bests.enter,
   parking.save,
   turns.next_turn,
   turns.leave_stamp,
@@ -37,8 +38,15 @@ claim never uses Storage.set except [
   your_jobs.remove,
 ]
 
-// What's entered is a score as it was worked out, under a job that was found to have one. With
-// what `save_score` requires, those are the open job and its ride's score.
+// A score is entered only for the open job's ride, once that's handed in, and it's that ride's own.
+claim before bests.enter(job, score) {
+  game.mode == :handed_in
+    and job == game.job
+    and job.is_scored()
+    and if game.tally.score() returns earned { score == earned }
+}
+
+// After the wait for a turn, it's still a score as it was worked out, under a job that has one.
 claim before Records.enter(_, job, score) {
   Job.is_scored(job) returned true and Tally.score returned score
 }
@@ -52,7 +60,7 @@ claim never uses Records.forget except [your_jobs.remove]
 claim before Shelf.keep(_, _, _) { turns.next_turn called }
 claim before Shelf.remove(_, _) { turns.next_turn called }
 claim before Records.forget(_, _) { turns.next_turn called }
-claim before Records.enter(_, _, _) { turns.next_turn called or game.wait_for_closing returned _ }
+claim before Records.enter(_, _, _) { turns.next_turn called or bests.wait_for_closing returned _ }
 
 // Only time moves a ride on, and it's proved not to while the print is showing.
 claim never uses Ride.advance except [game.pass_time, replay]
@@ -115,11 +123,11 @@ view JobButton(job: Job) {
   <button
     class="plain"
     aria-label={job.title()}
-    aria-description={game.records.best_for(job).map(best => "Your best is {best}.")}
+    aria-description={bests.records.best_for(job).map(best => "Your best is {best}.")}
     aria-current={job == game.job and game.mode != :welcome}
     on.click={commands.run(:open(job))}
   >
     <span>{job.title()}</span>
-    if job.is_scored() { <Stars count={game.records.stars(job)}/> }
+    if job.is_scored() { <Stars count={bests.records.stars(job)}/> }
   </button>
 }

@@ -1,6 +1,6 @@
 // The job that's on the square, who is riding it, and the ride so far.
-import storage
 import widgets/toasts
+import ./bests
 import ./bicycle { Move }
 import ./controls
 import ./forecast { Aim }
@@ -16,7 +16,6 @@ import ./step { rounded }
 import ./swept { SweptRides }
 import ./tire { sector_count }
 import ./town { TownJob }
-import ./turns { in_turn }
 import ./workshop
 import ./your_jobs
 
@@ -39,10 +38,6 @@ var swept = SweptRides()
 // This goes up whenever the ride is replaced, so that the board knows to paint it afresh.
 pub var edition = 0
 
-live saved = storage.slot("records", Records {})
-
-pub live records = @saved.value
-pub live best_score = @records.best_for(@job)
 pub live plan = @job.plan(workshop.layout)
 pub live tally = @ride.road.tally()
 pub live is_foreman_riding = @mode is :welcome | :watching
@@ -124,7 +119,7 @@ pub fn watch_foreman() {
 
 // Gives the bicycle to the player.
 pub fn take_over() {
-  open(if @mode == :welcome { @records.next_job() } else { @job })
+  open(if @mode == :welcome { bests.records.next_job() } else { @job })
 }
 
 pub fn hand_in() {
@@ -132,41 +127,16 @@ pub fn hand_in() {
   proved require @mode is not :welcome | :watching
 
   // No score is too high or too low to count.
-  claim if (old @job).is_scored() { save_score called }
+  claim if (old @job).is_scored() { bests.enter called }
 
   @mode = :handed_in
   controls.release_all()
-  if @job.is_scored() { save_score(@job, @tally.score()) }
+  if @job.is_scored() { bests.enter(@job, @tally.score()) }
 }
-
-// This is the only way to enter a score.
-pub fn save_score(finished: Job, score: Percent) {
-  proved require @mode == :handed_in and finished == @job and finished.is_scored()
-  proved require if @tally.score() returns earned { score == earned }
-
-  enter(finished, score)
-}
-
-action enter(finished: Job, score: Percent) {
-  overlap if running
-
-  await race(
-    () => await in_turn(() => @saved.change(it => it.enter(finished, score))),
-    // A page that's going can't wait for its turn.
-    () => {
-      await wait_for_closing()
-      @saved.change(it => it.enter(finished, score))
-    },
-  )
-}
-
-pub fn wait_for_closing() { await Window.wait_for(["pagehide"]) }
-
-pub fn forget_best(removed: MadeJob) { @saved.change(it => it.forget(removed)) }
 
 // A job that's been removed, in this tab or another, is closed, and its rides go.
 pub fn let_go_of_removed_jobs() {
-  if not your_jobs.is_offered(@job) { open(@records.next_job()) }
+  if not your_jobs.is_offered(@job) { open(bests.records.next_job()) }
   parking.keep_only(your_jobs.offered())
   for id, kept in copy @swept.rides {
     if kept is some(it) and not your_jobs.is_offered(it.job) {

@@ -1,6 +1,7 @@
 // The list of the jobs that this browser keeps.
 import icons { Icon }
 import widgets/dialog
+import ./bests
 import ./commands
 import ./game
 import ./jobs { Job }
@@ -28,7 +29,7 @@ pub view JobList() {
 }
 
 view Row(job: MadeJob) {
-  live best = game.records.best_for(:made(job))
+  live best = bests.records.best_for(:made(job))
 
   <li>
     <button
@@ -38,7 +39,7 @@ view Row(job: MadeJob) {
     >
       <strong>{job.name}</strong>
       <small>
-        <Stars count={game.records.stars(:made(job))}/>
+        <Stars count={bests.records.stars(:made(job))}/>
         <span class="best">
           if @best is some(best) { "Best {best}" } else { "No best yet" }
         </span>

@@ -5,6 +5,7 @@ import unicode
 import extra/zoomable { Zoomable }
 import widgets/dialog
 import widgets/toasts
+import ./bests
 import ./commands
 import ./draw/poster { draw_poster }
 import ./game
@@ -57,7 +58,8 @@ pub view Report() {
         <h2>{verdict(stars_for(game.tally.score()))}</h2>
         <Scoreboard tally={game.tally}/>
         // This score may still be waiting for its turn to be saved.
-        <p class="best">"Your best is {max(game.best_score else 0, game.tally.score())}."</p>
+        best = max(bests.records.best_for(game.job) else 0, game.tally.score())
+        <p class="best">"Your best is {best}."</p>
         <label>
           <input type="checkbox" role="switch" checked={edit @shows_faults}/>
           <span>

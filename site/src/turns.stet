@@ -20,7 +20,7 @@ pub fn in_turn<R: Owned>(save: fn() -> R) -> R {
   saved
 }
 
-pub fn leave_stamp(stamps: IDBObjectStore, stamp: Int) {
+fn leave_stamp(stamps: IDBObjectStore, stamp: Int) {
   claim before Storage.set(_, key, _) { key == "last_turn" }
 
   // If either fails, the next turn just has nothing to wait for.
@@ -30,7 +30,7 @@ pub fn leave_stamp(stamps: IDBObjectStore, stamp: Int) {
 }
 
 // The turn lasts until the caller next waits. This gives its store, and the last turn's stamp.
-pub fn next_turn() -> (IDBObjectStore, Int) fails BrowserError {
+fn next_turn() -> (IDBObjectStore, Int) fails BrowserError {
   claim Storage.set never called
 
   loop {

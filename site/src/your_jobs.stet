@@ -2,6 +2,7 @@
 import storage
 import widgets/dialog
 import widgets/toasts
+import ./bests
 import ./commands
 import ./design { Draft }
 import ./game
@@ -34,7 +35,7 @@ pub fn keep_and_open(draft: Draft) -> Bool {
   true
 }
 
-pub fn keep(draft: Draft) -> Keeping {
+fn keep(draft: Draft) -> Keeping {
   now = Clock.now().ms()
   @saved.change(it => it.keep(draft, now))
 }
@@ -53,9 +54,9 @@ pub action ask_to_remove(job: MadeJob) {
   }
 }
 
-pub fn remove(job: MadeJob) {
+fn remove(job: MadeJob) {
   @saved.change(it => it.remove(job.number))
-  game.forget_best(job)
+  bests.forget(job)
   game.let_go_of_removed_jobs()
 }
 
