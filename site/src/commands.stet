@@ -4,6 +4,7 @@ import ./controls
 import ./game
 import ./jobs { Job }
 import ./keyboard { in_latin }
+import ./sweeping
 
 pub type Command =
   | open(Job)
@@ -38,7 +39,7 @@ var is_rewinding = false
 
 pub fn is_available(command: Command) -> Bool {
   match command {
-    :undo => game.can_undo
+    :undo => game.mode == :riding and (game.has_moved or sweeping.latest is not none)
     :start_over => game.has_moved
     :hand_in => game.has_moved and game.job != :workshop
     :take_over => game.is_foreman_riding
@@ -65,8 +66,8 @@ pub fn run(command: Command) {
       @dialog = none
       game.open(job)
     }
-    :undo => game.undo()
-    :start_over => game.start_over()
+    :undo => undo()
+    :start_over => sweeping.start_over()
     :watch => game.watch_foreman()
     :take_over => game.take_over()
     :hand_in => game.hand_in()
@@ -81,6 +82,16 @@ pub fn run(command: Command) {
 
   // If the focus stayed on a button, Space would press it again in place of a skid.
   Window.focus("board")
+}
+
+fn undo() {
+  proved require game.mode == :riding
+
+  if game.has_moved {
+    game.rewind()
+  } else if sweeping.latest is some(id) {
+    sweeping.bring_back(id)
+  }
 }
 
 fn show(choice: Dialog) {

@@ -1,5 +1,4 @@
 // The job that's on the square, who is riding it, and the ride so far.
-import widgets/toasts
 import ./bests
 import ./bicycle { Move }
 import ./controls
@@ -13,7 +12,7 @@ import ./rider { Rider }
 import ./score { Percent }
 import ./shelf { MadeJob }
 import ./step { rounded }
-import ./swept { SweptRides }
+import ./sweeping
 import ./tire { sector_count }
 import ./town { TownJob }
 import ./workshop
@@ -33,7 +32,6 @@ pub var job = Job.town(:free_ride)
 pub var ride = Ride(TownJob.free_ride.plan().course)
 var rider = Rider(TownJob.free_ride.plan().course.start)
 var foreman = foreman_for(TownJob.free_ride.plan())
-var swept = SweptRides()
 
 // This goes up whenever the ride is replaced, so that the board knows to paint it afresh.
 pub var edition = 0
@@ -42,7 +40,6 @@ pub live plan = @job.plan(workshop.layout)
 pub live tally = @ride.road.tally()
 pub live is_foreman_riding = @mode is :welcome | :watching
 pub live has_moved = @mode is :riding | :laying_out and not @ride.moves.is_empty()
-pub live can_undo = @mode == :riding and (@has_moved or @swept.latest(@job) is not none)
 
 pub live is_skidding = if @mode == :riding {
   controls.held.is_skidding
@@ -138,12 +135,7 @@ pub fn hand_in() {
 pub fn let_go_of_removed_jobs() {
   if not your_jobs.is_offered(@job) { open(bests.records.next_job()) }
   parking.keep_only(your_jobs.offered())
-  for id, kept in copy @swept.rides {
-    if kept is some(it) and not your_jobs.is_offered(it.job) {
-      _ = @swept.take_back(it.job, id)
-      offer_back.stop_for(id)
-    }
-  }
+  sweeping.keep_only(your_jobs.offered())
 }
 
 fn park() {
@@ -174,46 +166,17 @@ fn show(take next: Ride) {
   @edition += 1
 }
 
-pub fn undo() {
+pub fn rewind() {
   proved require @mode == :riding
 
-  if @has_moved {
-    show(@ride.rewound(moves_per_undo))
-  } else if @swept.latest(@job) is some(id) {
-    bring_back(id)
-  }
+  show(@ride.rewound(moves_per_undo))
 }
 
-pub fn start_over() {
-  // The foreman's ride is never swept, or it would be offered back as the player's.
+// Puts other moves in place of the player's.
+pub fn replace_moves(moves: [Move]) {
   proved require @mode is :riding | :laying_out
 
-  swap_ride([], "The square is swept clean.")
-}
-
-fn bring_back(id: Size) {
-  proved require @mode is :riding | :laying_out
-
-  swap_ride(@swept.take_back(@job, id), "The other ride is swept away.")
-  offer_back.stop_for(id)
-}
-
-// Puts other moves in place of the player's ride, which is kept and offered back.
-fn swap_ride(moves: [Move], notice: Str) {
-  proved require @mode is :riding | :laying_out
-
-  kept = if @has_moved { some(@swept.keep(@job, @ride.moves)) } else { none }
   show(replay(@plan.course, moves))
-  if kept is some(id) { offer_back(id, @job, notice) }
-}
-
-action offer_back(id: Size, swept_job: Job, notice: Text) {
-  skip if running for id
-
-  if await toasts.show_with_button(notice, "Bring it back", duration: 6s) {
-    open(swept_job)
-    bring_back(id)
-  }
 }
 
 pub fn pass_time(seconds: F64) {
