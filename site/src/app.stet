@@ -16,6 +16,7 @@ import ./panel { Stars, WorkOrder }
 import ./parking
 import ./records { Records }
 import ./report { Report }
+import ./returning  // Its tasks start with the page.
 import ./ride { Ride, replay }
 import ./score { Tally }
 import ./sending { UncopiedLink }

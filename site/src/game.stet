@@ -6,17 +6,12 @@ import ./forecast { Aim }
 import ./jobs { Job, Plan }
 import ./parking
 import ./playback { Playback }
-import ./records { Records }
 import ./ride { Ride, replay }
 import ./rider { Rider }
-import ./score { Percent }
-import ./shelf { MadeJob }
 import ./step { rounded }
-import ./sweeping
 import ./tire { sector_count }
 import ./town { TownJob }
 import ./workshop
-import ./your_jobs
 
 // Undo goes back half a turn of the front wheel.
 const moves_per_undo = sector_count / 2
@@ -61,28 +56,6 @@ pub fn aim() -> Aim? {
 }
 
 fn foreman_for(orders: Plan) -> Playback { Playback(orders.moves(), foreman_speed) }
-
-task begin {
-  let_go_of_removed_jobs()
-  parking.tell_of_cuts(your_jobs.offered())
-
-  // A link may have opened its job already.
-  if @mode != :welcome { return }
-  key = parking.key_left_open()
-  if your_jobs.offered().first_where(it => it.key() == key) is some(left) {
-    open(left)
-    if left == :workshop { set_laying_out(parking.was_laying_out()) }
-  } else {
-    skip_ahead()
-  }
-}
-
-// The welcome opens partway through the foreman's ride, so that there's paint to see at once. For
-// someone who has asked for less motion, it opens at the end.
-fn skip_ahead() {
-  head_start = if Window.matches_media("(prefers-reduced-motion: reduce)") { 600.0 } else { 38.0 }
-  pass_time(head_start)
-}
 
 pub fn open(choice: Job) {
   park()
@@ -131,30 +104,9 @@ pub fn hand_in() {
   if @job.is_scored() { bests.enter(@job, @tally.score()) }
 }
 
-// A job that's been removed, in this tab or another, is closed, and its rides go.
-pub fn let_go_of_removed_jobs() {
-  if not your_jobs.is_offered(@job) { open(bests.records.next_job()) }
-  parking.keep_only(your_jobs.offered())
-  sweeping.keep_only(your_jobs.offered())
-}
-
-fn park() {
+// Leaves the player's ride where it can be found again.
+pub fn park() {
   if not @is_foreman_riding { parking.leave(@job, @ride.moves) }
-}
-
-// A phone can drop a hidden tab with no further warning.
-task save_on_leaving {
-  loop {
-    await Window.wait_for(["pagehide", "visibilitychange"])
-    park()
-    place = parking.Place {
-      job: @job,
-      layout: workshop.layout,
-      is_laying_out: @mode == :laying_out,
-    }
-
-    parking.save(if @mode == :welcome { none } else { place })
-  }
 }
 
 fn show(take next: Ride) {

@@ -6,6 +6,7 @@ import widgets/dialog
 import widgets/toasts
 import ./design { Draft }
 import ./link { Refusal, fragment_for, read_fragment }
+import ./returning  // A file starts after its imports, so a link is opened after the return.
 import ./shelf { MadeJob }
 import ./your_jobs
 

@@ -6,14 +6,14 @@ import ./parking
 import ./puddle_layout { Breadth, Layout, RoundPuddle, most_puddles, snap }
 import ./vector { Vector, xy }
 
-pub var layout = parking.layout_left()
+pub var layout = parking.last_place.layout
 
 // What the next puddle will be. With no paint, it's water.
 pub var paint: Color? = :white
 pub var breadth = Breadth.small
 
 // The position of the puddle that the keys move, and that Remove takes.
-var selected: Size? = parking.layout_left().puddles.find_last_where(_ => true)
+var selected: Size? = parking.last_place.layout.puddles.find_last_where(_ => true)
 pub live selection = @selected.map(at => @layout.puddles[at])
 
 // The pointer that's dragging the selected puddle, and the way from it to the puddle's center.

@@ -7,7 +7,9 @@ import ./commands
 import ./design { Draft }
 import ./game
 import ./jobs { Job, fixed_jobs }
+import ./parking
 import ./shelf { Keeping, MadeJob, Shelf, most_jobs }
+import ./sweeping
 import ./turns { in_turn }
 
 live saved = storage.slot("jobs", Shelf(), on.outside_change: follow_other_tab())
@@ -17,7 +19,7 @@ pub live all = @saved.value.jobs
 // All that can be opened.
 pub fn offered() -> List<Job> { fixed_jobs() + @all.map(job => Job.made(job)) }
 
-pub fn is_offered(job: Job) -> Bool { job is not :made(_) or offered().has(job) }
+fn is_offered(job: Job) -> Bool { job is not :made(_) or offered().has(job) }
 
 pub const no_room = "This browser already keeps {most_jobs} jobs, which is all that it can. Remove one from Your jobs first."
 
@@ -57,7 +59,7 @@ pub action ask_to_remove(job: MadeJob) {
 fn remove(job: MadeJob) {
   @saved.change(it => it.remove(job.number))
   bests.forget(job)
-  game.let_go_of_removed_jobs()
+  let_go_of_removed()
 }
 
 fn follow_other_tab() {
@@ -65,5 +67,12 @@ fn follow_other_tab() {
     toasts.show("“{game.job.title()}” was removed in another tab.")
   }
 
-  game.let_go_of_removed_jobs()
+  let_go_of_removed()
+}
+
+// A job that's been removed, in this tab or another, is closed, and its rides go.
+pub fn let_go_of_removed() {
+  if not is_offered(game.job) { game.open(bests.records.next_job()) }
+  parking.keep_only(offered())
+  sweeping.keep_only(offered())
 }
