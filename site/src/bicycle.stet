@@ -36,6 +36,17 @@ pub fn Pose.rolled(self, distance: F64) -> Pose {
   Pose { ..self, front, rear: front - (front - @rear).unit() * wheelbase }
 }
 
+// Where one move takes the bicycle.
+pub fn Pose.moved(self, heading: F64) -> Pose { @steered(heading).rolled(patch_length) }
+
+// A wheel that's nearly square to the curb would creep along it for a long time. So one that slides
+// less than this in a move, as it does within about 14 degrees of square, counts as stopped.
+const least_slide = patch_length / 4.0
+
+pub fn Pose.is_stopped_by_curb(self, heading: F64) -> Bool {
+  (@moved(heading).front - @front).length() < least_slide
+}
+
 fn Pose.front_stride(self, next: Pose) -> Stride {
   Stride { from: @front, to: next.front, facing: polar(next.heading, 1) }
 }
@@ -94,7 +105,7 @@ pub fn Bicycle.advance(edit self, move: Move, puddles: [Puddle]) -> List<Mark> {
     @laid(color) == (old self).laid(color) + paint_in(result, color)
   }
 
-  next = @pose.steered(move.heading).rolled(patch_length)
+  next = @pose.moved(move.heading)
   front_marks = @front.travel(@pose.front_stride(next), puddles)
   rear_marks = @rear.travel(@pose.rear_stride(next, move.is_skidding), puddles)
   @pose = next

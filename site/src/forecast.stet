@@ -1,8 +1,9 @@
 // Where the bicycle will go, and what it will print, if the player pedals on without steering, or
 // presses where the pointer is.
 import ./bicycle { Bicycle, Move }
+import ./leading { heading_for, stops_short_of }
 import ./puddle { Puddle }
-import ./rider { heading_for, is_abreast_of, is_stopped_by_curb, turn_to_straighten }
+import ./rider { turn_to_straighten }
 import ./tire { sector_count }
 import ./vector { Vector }
 import ./wheel { Mark }
@@ -23,13 +24,13 @@ pub fn Forecast.new(take bicycle: Bicycle, aim: Aim, puddles: [Puddle]) -> Forec
   for _ in 0..moves_ahead {
     // Once it has reached the pointer, it goes straight on.
     if lead is some(place) and heading_for(place, bicycle.pose) is some(way) {
-      if is_abreast_of(place, bicycle.pose) { break }
+      if stops_short_of(place, bicycle.pose) { break }
       heading = way
     } else {
       lead = none
     }
 
-    if is_stopped_by_curb(bicycle.pose, heading) { break }
+    if bicycle.pose.is_stopped_by_curb(heading) { break }
     forecast.marks.append(bicycle.advance(Move { heading }, puddles))
     forecast.front_track.push(bicycle.pose.front)
     forecast.rear_track.push(bicycle.pose.rear)

@@ -33,7 +33,7 @@ pub fn moves_along(start: Pose, route: [Leg]) -> List<Move> {
         is_skidding: leg is :skid(_),
       }
 
-      pose = pose.steered(move.heading).rolled(patch_length)
+      pose = pose.moved(move.heading)
       moves.push(move)
     }
 
@@ -47,7 +47,7 @@ pub fn moves_along(start: Pose, route: [Leg]) -> List<Move> {
 pub fn track_of(start: Pose, moves: [Move]) -> List<Vector> {
   var track: List<Vector> = [start.rear], pose = copy start
   for move in moves {
-    pose = pose.steered(move.heading).rolled(patch_length)
+    pose = pose.moved(move.heading)
     track.push(pose.front)
   }
 

@@ -2,8 +2,8 @@
 import browser
 import math { tau }
 import ../forecast { Forecast }
+import ../leading { lead_gap }
 import ../puddle_layout { RoundPuddle }
-import ../rider { lead_gap }
 import ../tire { rib_count }
 import ../vector { Vector }
 import ../wheel { Mark }
