@@ -7,7 +7,7 @@ pub const cell_size = 4.0
 pub const guide_width = 8.0
 
 // Paint within this distance of a guide isn't held against the rider.
-pub const leeway = 8.0
+const leeway = 8.0
 
 pub data Cell { column: Int, row: Int }
 
@@ -50,25 +50,27 @@ pub fn curved(color: Color, center: Vector, radius: F64, from: F64, to: F64) -> 
   Guide { color, shape: :band(Band { spine }) }
 }
 
-// The cells whose centers are in the guide, once it's grown by a margin on every side.
-pub fn Guide.cells(self, margin: F64 = 0.0) -> Set<Cell> {
-  claim if margin == 0.0 and @shape is :traced(tracing) { identical(result, tracing.cells) }
-  claim if margin == leeway and @shape is :traced(tracing) {
+// The cells that the guide orders.
+pub fn Guide.cells(self) -> Set<Cell> {
+  claim if @shape is :traced(tracing) { identical(result, tracing.cells) }
+
+  match @shape {
+    :band(band) => band.cells(0)
+    :traced(tracing) => tracing.cells
+  }
+}
+
+// The cells where paint isn't stray, which are the guide's own and those of its margin.
+pub fn Guide.cells_with_margin(self) -> Set<Cell> {
+  claim if @shape is :band(band) { identical(result, band.cells(8)) }
+  claim if @shape is :traced(tracing) {
     every cell: Cell { result.has(cell) == tracing.is_near(cell) }
   }
 
   match @shape {
-    :band(band) => band.cells(margin)
-    :traced(tracing) if margin == 0.0 => tracing.cells
-    :traced(tracing) => grown(tracing.cells.union(tracing.slivers), index_at(margin))
+    :band(band) => band.cells(leeway)
+    :traced(tracing) => with_margin(tracing.cells.union(tracing.slivers))
   }
-}
-
-// Some cells, and those that would be in their margin.
-pub fn with_margin(cells: Set<Cell>) -> Set<Cell> {
-  claim every cell: Cell { result.has(cell) == is_within(2, cells, cell) }
-
-  grown(cells, index_at(leeway))
 }
 
 // Diagonals count as one.
@@ -80,10 +82,11 @@ pub spec fn is_within(reach: Int, cells: Set<Cell>, cell: Cell) -> Bool {
   }
 }
 
-// Growing them across and then down takes in the diagonals.
-fn grown(cells: Set<Cell>, reach: Int) -> Set<Cell> {
-  claim every cell: Cell { result.has(cell) == is_within(reach, cells, cell) }
+// Some cells, and the margin round them. Growing them across and then down takes in the diagonals.
+pub fn with_margin(cells: Set<Cell>) -> Set<Cell> {
+  claim every cell: Cell { result.has(cell) == is_within(2, cells, cell) }
 
+  reach = index_at(leeway)
   var wider = Set<Cell>(), taller = Set<Cell>()
   for cell in cells {
     invariant every near: Cell {
@@ -141,7 +144,8 @@ fn grown(cells: Set<Cell>, reach: Int) -> Set<Cell> {
   taller
 }
 
-fn Band.cells(self, margin: F64) -> Set<Cell> {
+// The cells whose centers are in the band, once it's grown by a margin on every side.
+pub fn Band.cells(self, margin: F64) -> Set<Cell> {
   var cells = Set<Cell>()
   for i in 1..@spine.size {
     // Pieces overlap a little where they join, so that a bend leaves no gap between them.

@@ -5,7 +5,7 @@ test "a straight guide has the cells under it, and a margin adds those round it"
   expect guide.cells().size == 8 * 2
   expect guide.cells().has(Cell { column: 10, row: 4 })
   expect guide.cells().has(Cell { column: 17, row: 5 })
-  expect guide.cells(margin: 8).size == 12 * 6
+  expect guide.cells_with_margin().size == 12 * 6
 }
 
 test "a curved guide has no gaps" {
@@ -28,7 +28,8 @@ expect straight(:red, xy(0, 4), xy(32, 4)).outlines()
 test "at any slant, a guide has the cells whose centers are in its band" (x: u8, y: u8, turn: u8) {
   margin = each(0.0, 8.0)
   (from, angle) = (xy(F64(x), F64(y)) * 1.1, F64(turn) / 40.0)
-  cells = straight(:white, from, from + polar(angle, 30)).cells(margin: margin)
+  guide = straight(:white, from, from + polar(angle, 30))
+  cells = if margin == 0.0 { guide.cells() } else { guide.cells_with_margin() }
   start = cell_at(from)
   for row in start.row - 14..=start.row + 14 {
     for column in start.column - 14..=start.column + 14 {
@@ -45,12 +46,12 @@ type Near = Int where -6 <= it <= 6
 test "a traced guide's margin is two cells, diagonals included" (places: List<(Near, Near)>) {
   cells = Set.of(places.map(((column, row)) => Cell { column, row }))
   guide = Guide { color: :red, shape: :traced(Tracing { cells }) }
-  with_margin = guide.cells(margin: leeway)
+  near = guide.cells_with_margin()
   expect guide.cells() == cells
   for row in -10..=10 {
     for column in -10..=10 {
       is_near = places.any(place => max((place.0 - column).abs(), (place.1 - row).abs()) <= 2)
-      expect with_margin.has(Cell { column, row }) == is_near
+      expect near.has(Cell { column, row }) == is_near
     }
   }
 }
@@ -60,6 +61,6 @@ test "a sliver has a margin, but isn't one of its guide's cells, and isn't outli
   slivers = Set.of([Cell { column: 10, row: 0 }])
   guide = Guide { color: :red, shape: :traced(Tracing { cells, slivers }) }
   expect guide.cells() == cells and guide.outlines() == outlines_of(cells)
-  expect guide.cells(margin: leeway).size == 2 * 5 * 5
-  expect guide.cells(margin: leeway).has(Cell { column: 12, row: -2 })
+  expect guide.cells_with_margin().size == 2 * 5 * 5
+  expect guide.cells_with_margin().has(Cell { column: 12, row: -2 })
 }

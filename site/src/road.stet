@@ -1,5 +1,5 @@
 // The road remembers the top color of each cell, and keeps the counts that the score comes from.
-import ./guide { Cell, Guide, leeway }
+import ./guide { Cell, Guide }
 import ./paint { Color }
 import ./score { Tally }
 
@@ -36,7 +36,7 @@ spec fn ordered_color(guides: [Guide], cell: Cell) -> Color? {
 spec fn is_near(guides: [Guide], cell: Cell) -> Bool {
   last = guides.last() else return false
   is_near_last = match last.shape {
-    :band(_) => last.cells(margin: 8).has(cell)
+    :band(band) => band.cells(8).has(cell)
     :traced(tracing) => tracing.is_near(cell)
   }
 
@@ -57,7 +57,19 @@ pub fn Road.new(guides: [Guide]) -> Road {
     invariant every _, surface in cells { surface == Surface { order: :margin } }
     invariant every cell: Cell { cells.has(cell) == is_near(guides[..done], cell) }
 
-    for cell in guide.cells(margin: leeway) { cells[cell] = Surface { order: :margin } }
+    near = guide.cells_with_margin()
+    for cell in near {
+      invariant every other: Cell {
+        cells.has(other)
+          == (is_near(guides[..done], other) or (near.has(other) and not _rest.has(other)))
+      }
+
+      cells[cell] = Surface { order: :margin }
+    }
+
+    prove every cell: Cell {
+      is_near(guides[..done + 1], cell) == (near.has(cell) or is_near(guides[..done], cell))
+    }
   }
 
   spec margins = cells
@@ -72,11 +84,11 @@ pub fn Road.new(guides: [Guide]) -> Road {
     }
 
     spec before = cells
-    band = guide.cells()
-    for cell in band {
+    guide_cells = guide.cells()
+    for cell in guide_cells {
       invariant every other: Cell {
         cells.get(other)
-          == if band.has(other) and not _rest.has(other) {
+          == if guide_cells.has(other) and not _rest.has(other) {
             some(Surface { order: :guide(guide.color) })
           } else {
             before.get(other)
@@ -88,7 +100,11 @@ pub fn Road.new(guides: [Guide]) -> Road {
 
     prove every cell: Cell {
       ordered_color(guides[..done + 1], cell)
-        == if band.has(cell) { some(guide.color) } else { ordered_color(guides[..done], cell) }
+        == if guide_cells.has(cell) {
+          some(guide.color)
+        } else {
+          ordered_color(guides[..done], cell)
+        }
     }
   }
 
