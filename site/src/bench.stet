@@ -30,7 +30,7 @@ pub view Bench() {
   }
   <footer class="bench-footer">
     <ul class="counts">
-      <li>{game.ride.painted_cells().with_noun("painted cell", "painted cells")}</li>
+      <li>{game.ride.road.painted_count.with_noun("painted cell", "painted cells")}</li>
       <li class.danger={game.ride.moves.size > most_moves}>
         {game.ride.moves.size.with_noun("move", "moves")}
       </li>

@@ -6,7 +6,7 @@ import ./puddle_layout { Layout }
 import ./ride { Course, Ride, guides_change_no_paint, replay }
 import ./step { Step, move_of }
 import ./town { center_line_start }
-import ./trim { guides_for, is_kept }
+import ./trim { guides_for, survives_trimming }
 
 pub const longest_name = 30
 pub const least_cells = 40
@@ -33,11 +33,11 @@ pub fn Design.course(self) -> Course {
     if identical(ride.course, result) and identical(ride.moves, @moves()) { is_flawless(ride) }
   }
 
-  // Its guide cells are just those of that ride's paint that trimming keeps.
+  // Its guide cells are just those of that ride's paint that survive trimming.
   claim every ride: Ride, cell: Cell {
     if identical(ride.course, result) and identical(ride.moves, @moves()) {
       ride.road.surface(cell).is_guide()
-        == (ride.road.surface(cell).top is not none and is_kept(ride.road, cell))
+        == (ride.road.surface(cell).top is not none and survives_trimming(ride.road, cell))
     }
   }
 
@@ -116,6 +116,6 @@ pub fn draft_of(typed_name: Str, layout: Layout, steps: [Step]) -> Draft? {
 
   sorted = layout.sorted()
   ride = replay(bare_course(sorted), steps.map(step => move_of(step)))
-  if not faults_of(typed_name, ride.painted_cells(), steps.size).is_empty() { return none }
+  if not faults_of(typed_name, ride.road.painted_count, steps.size).is_empty() { return none }
   Draft { name: unicode.trim(typed_name), design: Design { layout: sorted, steps } }
 }

@@ -95,7 +95,7 @@ test "a job orders what the workshop's ride painted, trimmed, and its foreman sc
 
   var tops = Map<Cell, Color>()
   for mark in in_workshop.marks { tops[guide.cell_at(mark.at)] = mark.dab.color }
-  expect in_workshop.painted_cells() == tops.size
+  expect in_workshop.road.painted_count == tops.size
   orders = model_orders(tops)
   ordered = orders.count((_, order) => order is :guide(_))
   expect foreman.road.tally() == Tally { ordered, covered: ordered, stray: 0 }

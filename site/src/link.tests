@@ -93,6 +93,7 @@ test "a link with a good checksum is still held to every limit" {
 test "whatever moves a link has, it's refused or its foreman scores 100" (moves: List<u8>) {
   draft = read_fragment(sealed(body_of("a", [white], 80) + moves)) catch _ { return }
   tally = ride.replay(draft.design.course(), draft.design.moves()).road.tally()
-  expect ride.replay(bare_course(draft.design.layout), draft.design.moves()).painted_cells() >= 40
+  expect ride.replay(bare_course(draft.design.layout), draft.design.moves()).road.painted_count
+    >= 40
   expect tally.score() == 100 and tally.stray == 0
 }

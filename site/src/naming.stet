@@ -13,7 +13,7 @@ pub view Naming() {
   var is_full = false
 
   // What's wrong with the ride is said at once, so that nobody types a name for nothing.
-  live faults = faults_of(@name, game.ride.painted_cells(), game.ride.moves.size)
+  live faults = faults_of(@name, game.ride.road.painted_count, game.ride.moves.size)
     .filter(fault => @has_tried or fault is :little_paint | :long_ride)
 
   fn make() {
@@ -43,7 +43,7 @@ fn explain(fault: Fault) -> Text {
   match fault {
     :no_name => "A job needs a name."
     :long_name => "A name can have at most {longest_name} characters."
-    :little_paint => "A job needs at least {least_cells} painted cells, and this ride has {game.ride.painted_cells()}."
+    :little_paint => "A job needs at least {least_cells} painted cells, and this ride has {game.ride.road.painted_count}."
     :long_ride => "A job can have at most {most_moves.with_commas()} moves, and this ride has {game.ride.moves.size.with_commas()}."
   }
 }

@@ -96,13 +96,6 @@ pub fn Ride.advance(edit self, move: Move) {
   prove every color: Color { @bicycle.laid(color) <= @bicycle.picked(color) }
 }
 
-// Where nothing is ordered, as in the workshop, every cell that has paint counts as a stray.
-pub fn Ride.painted_cells(self) -> Int {
-  require @course.guides.is_empty()
-
-  @road.tally().stray
-}
-
 pub fn replay(course: Course, moves: [Move]) -> Ride {
   claim identical(result.course, course) and identical(result.moves, moves)
 

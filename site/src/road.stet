@@ -10,6 +10,8 @@ pub data Surface { order: Order, top: Color? = none }
 
 pub fn Surface.is_guide(self) -> Bool { @order is :guide(_) }
 
+pub fn Surface.is_painted(self) -> Bool { @top is not none }
+
 pub fn Surface.is_covered(self) -> Bool { @top is some(color) and @order == :guide(color) }
 
 pub fn Surface.is_stray(self) -> Bool { @order == :bare and @top is not none }
@@ -20,11 +22,14 @@ pub type Road {
   ordered: Int,
   covered: Int,
   stray: Int,
+  // How many cells have paint. The workshop shows this at every move, so it isn't counted afresh.
+  pub readonly painted_count: Int,
 }
   // However often a cell is painted, it's counted once, by its top color.
   claim @ordered == @cells.values().count(it => it.is_guide())
   claim @covered == @cells.values().count(it => it.is_covered())
   claim @stray == @cells.values().count(it => it.is_stray())
+  claim @painted_count == @cells.values().count(it => it.top is not none)
 
 // Where guides overlap, the later one sets the color.
 spec fn ordered_color(guides: [Guide], cell: Cell) -> Color? {
@@ -109,7 +114,7 @@ pub fn Road.new(guides: [Guide]) -> Road {
   }
 
   ordered = cells.values().count(it => it.is_guide())
-  Road { cells, ordered, covered: 0, stray: 0 }
+  Road { cells, ordered, covered: 0, stray: 0, painted_count: 0 }
 }
 
 pub fn Road.surface(self, cell: Cell) -> Surface { @cells.get(cell) else Surface { order: :bare } }
@@ -141,6 +146,7 @@ pub fn Road.paint(edit self, cell: Cell, color: Color) {
   after = Surface { ..before, top: color }
   @covered += Int(after.is_covered()) - Int(before.is_covered())
   @stray += Int(after.is_stray()) - Int(before.is_stray())
+  @painted_count += Int(not before.is_painted())
   @cells[cell] = after
 }
 
@@ -150,19 +156,7 @@ pub fn Road.painted(self) -> Set<Cell> {
 
   var found = Set<Cell>()
   for cell, surface in @cells {
-    if surface.top is not none { found.add(cell) }
-  }
-
-  found
-}
-
-// The cells that have a color on top.
-pub fn Road.cells_topped(self, color: Color) -> Set<Cell> {
-  claim every cell: Cell { result.has(cell) == (@surface(cell).top == color) }
-
-  var found = Set<Cell>()
-  for cell, surface in @cells {
-    if surface.top == color { found.add(cell) }
+    if surface.is_painted() { found.add(cell) }
   }
 
   found

@@ -30,4 +30,5 @@ test "the counts match a recount from the list of strokes" (strokes: List<(Colum
   tops = List.filled_by(7, column => strokes.last_where(it => it.0 == column).map(it => it.1))
   expect road.tally().covered == tops[..2].count(top => top == Color.yellow)
   expect road.tally().stray == tops[4..].count(top => top is not none)
+  expect road.painted_count == tops.count(top => top is not none)
 }

@@ -13,7 +13,7 @@ spec fn is_inner(road: Road, cell: Cell) -> Bool {
 }
 
 // A painted cell is ordered unless it's on the edge, or else if they all are.
-pub spec fn is_kept(road: Road, cell: Cell) -> Bool {
+pub spec fn survives_trimming(road: Road, cell: Cell) -> Bool {
   is_inner(road, cell) or every other: Cell { not is_inner(road, other) }
 }
 
@@ -21,7 +21,7 @@ pub spec fn is_kept(road: Road, cell: Cell) -> Bool {
 pub fn guides_for(road: Road) -> List<Guide> {
   claim every cell: Cell, color: Color {
     (order_for(result, cell) == :guide(color))
-      == (road.surface(cell).top == color and is_kept(road, cell))
+      == (road.surface(cell).top == color and survives_trimming(road, cell))
   }
 
   // Whatever is trimmed, the same paint is never stray, and there's something left to score.
@@ -33,9 +33,10 @@ pub fn guides_for(road: Road) -> List<Guide> {
     any cell: Cell { order_for(result, cell) is :guide(_) }
   }
 
-  ordered = trimmed(road)
-  near = with_margin(ordered)
-  guides = Color.all.map(color => guide_for(color, road.cells_topped(color), ordered, near))
+  painted = road.painted()
+  ordered = trimmed(road, painted)
+  slivers = painted.difference(with_margin(ordered))
+  guides = Color.all.map(color => guide_for(color, road, ordered, slivers))
   prove every cell: Cell, color: Color {
     (order_for(guides, cell) == :guide(color))
       == (road.surface(cell).top == color and ordered.has(cell))
@@ -61,24 +62,29 @@ pub fn guides_for(road: Road) -> List<Guide> {
   guides
 }
 
-fn guide_for(color: Color, topped: Set<Cell>, ordered: Set<Cell>, near: Set<Cell>) -> Guide {
+// The guide has those of the ordered cells, and of the slivers, that have its color on top.
+fn guide_for(color: Color, road: Road, ordered: Set<Cell>, slivers: Set<Cell>) -> Guide {
   claim result.color == color
   claim result.shape is :traced(tracing) and every cell: Cell {
-    tracing.cells.has(cell) == (topped.has(cell) and ordered.has(cell))
-      and tracing.slivers.has(cell) == (topped.has(cell) and not near.has(cell))
+    tracing.cells.has(cell) == (road.surface(cell).top == color and ordered.has(cell))
+      and tracing.slivers.has(cell) == (road.surface(cell).top == color and slivers.has(cell))
   }
 
-  tracing = Tracing { cells: topped.intersection(ordered), slivers: topped.difference(near) }
+  tracing = Tracing {
+    cells: ordered.filter(cell => road.surface(cell).top == color),
+    slivers: slivers.filter(cell => road.surface(cell).top == color),
+  }
+
   Guide { color, shape: :traced(tracing) }
 }
 
 // Paint that's all edge is left whole, since a job with no guide cell could only score 0.
-fn trimmed(road: Road) -> Set<Cell> {
+fn trimmed(road: Road, painted: Set<Cell>) -> Set<Cell> {
+  proved require every cell: Cell { painted.has(cell) == (road.surface(cell).top is not none) }
   claim every cell: Cell {
-    result.has(cell) == (road.surface(cell).top is not none and is_kept(road, cell))
+    result.has(cell) == (road.surface(cell).top is not none and survives_trimming(road, cell))
   }
 
-  painted = road.painted()
   inner = painted.filter(cell => {
     [(0, -1), (0, 1), (-1, 0), (1, 0)].all(way => painted.has(cell.toward(way)))
   })
