@@ -10,6 +10,11 @@
   background: #f1e9d8;
 }
 
+/* A full HD screen, less the browser's own bars, is larger than this, and gets larger letters. */
+@media (width >= 106rem) and (height >= 56rem) {
+  :root { --font-size: 18px; font-size: 19px }
+}
+
 body { background: none }
 
 /* The page fills the window, with the square as large as will fit beside the work order. */
@@ -26,6 +31,12 @@ body { background: none }
   margin-inline: auto;
   padding: 0.75rem 1.25rem;
   background: none;
+}
+
+/* A narrow window, of any shape, is one that's no wider than a small tablet. */
+@media (width <= 62rem) {
+  .app { --panel-width: 15rem; padding-inline: 0.75rem }
+  .toast kbd { display: none }
 }
 
 .app > header {
@@ -79,6 +90,14 @@ nav button:hover { background: rgb(0 0 0 / 0.06) }
 .your-jobs { flex: none; padding-inline: 0.6rem; background: var(--paper); box-shadow: 0 1px 2px rgb(60 45 20 / 0.25); font-size: 0.85rem; font-weight: 600 }
 :is(nav button, .your-jobs)[aria-current="true"] { background: var(--asphalt); color: var(--paper) }
 
+/* The title, the row of jobs and Your jobs need about 77rem, side by side. With less, the row takes a
+   line of its own, if the window is upright or has the height for that. */
+@media (width <= 76rem) and (height >= 44.01rem), (orientation: portrait) and (width <= 62rem) {
+  .app > header { flex-wrap: wrap }
+  .your-jobs { height: 2.1rem; min-height: 0 }
+  nav { order: 1; width: 100% }
+}
+
 main {
   display: grid;
   grid-template: "board panel" auto "toolbar panel" 1fr / minmax(0, 1fr) var(--panel-width);
@@ -102,6 +121,10 @@ main {
 /* The buttons under the square */
 
 .toolbar {
+  /* Beside their icons, the buttons have only what the window's shape turns on. */
+  --words: none;
+  --keys: none;
+  --hint: none;
   grid-area: toolbar;
   display: flex;
   align-items: center;
@@ -110,16 +133,11 @@ main {
 }
 
 .toolbar button { flex: none; background: var(--paper); box-shadow: 0 1px 2px rgb(60 45 20 / 0.25) }
-.toolbar .skid { touch-action: none; user-select: none }
+.toolbar button:not(.skid) span { display: var(--words) }
+.toolbar kbd { display: var(--keys) }
+.toolbar .skid { flex: 1; touch-action: none; user-select: none }
 .toolbar .skid[aria-pressed="true"] { background: var(--yellow) }
-.hint { flex: 1; margin: 0; color: var(--muted-foreground); font-size: 0.85rem; line-height: 1.2; text-align: end }
-
-/* In their usual corner, toasts would cover Finish. In a tall window the page is centered, so they
-   rise with the square to stay clear of the toolbar. */
-.toasts {
-  --board-height: calc((100vw - var(--panel-width) - 3.5rem) / var(--picture-ratio));
-  --toasts-inset: auto auto max(4.5rem, 50dvh - var(--board-height) / 2 + 4rem) 1.5rem;
-}
+.hint { display: var(--hint); flex: 1; margin: 0; color: var(--muted-foreground); font-size: 0.85rem; line-height: 1.2; text-align: end }
 
 /* The work order */
 
@@ -220,13 +238,19 @@ dialog.confirm, .toast { overflow-wrap: anywhere }
 /* The finished print */
 
 dialog.report {
+  /* The print is 1656 by 1160 (draw/poster.stet), which is rounded down so that it's never too tall. */
+  --print-ratio: 1.42;
   grid-template-columns: minmax(0, 1fr) 18rem;
   align-items: center;
   gap: 1.25rem;
-  width: min(100vw - 2rem, 82rem, (100dvh - 6rem) * 1.42 + 24.5rem);
+  width: min(100vw - 2rem, 82rem, (100dvh - 6rem) * var(--print-ratio) + 24.5rem);
   max-width: none;
   padding: 1.25rem;
   background: #f1e9d8;
+}
+
+@media (width <= 62rem) {
+  dialog.report { grid-template-columns: minmax(0, 1fr) 15rem; width: calc(100vw - 2rem) }
 }
 
 dialog.report[open] { display: grid }
@@ -255,32 +279,52 @@ dialog.help { width: min(100vw - 2rem, 50rem); max-width: none; background: var(
 .help :is(ul, p, dl) { margin: 0 0 0.5rem }
 .help ul { padding-inline-start: 1.1rem }
 
-/* Larger and smaller windows */
+/* The shapes of a window
 
-@media (min-width: 106rem) and (min-height: 56rem) {
-  :root { --font-size: 18px; font-size: 19px }
+   Every window gets just one of the three blocks below. Each begins with the toolbar and the notices,
+   which nothing else reshapes or places.
+
+   Shape    The toolbar                                    Notices
+   Roomy    One row, which gains words, a hint and keys    At the foot of the square
+   Upright  One row, which sticks to the window's foot     Above that, or at the top over the print
+   Low      One row, or two where the window is cramped    At the top of the square or the print
+
+   In these conditions a rem is 16px, unless the player has set another size. */
+
+/* Roomy: any window that's neither upright nor low. */
+@media (orientation: landscape) and (height > 44rem),
+  (width > 72rem) and (height > 39rem),
+  (orientation: portrait) and (width > 62rem) {
+  /* In their usual corner, notices would cover Finish. In a tall window the page is centered, so they
+     rise with the square to stay clear of the toolbar. */
+  .toasts {
+    --board-height: calc((100vw - var(--panel-width) - 3.5rem) / var(--picture-ratio));
+    --toasts-inset: auto auto max(4.5rem, 50dvh - var(--board-height) / 2 + 4rem) 1.5rem;
+  }
+
+  /* From here the square is about 630px wide, which holds the words and two lines of hint. */
+  @media (width > 62rem) {
+    .toolbar { --words: block; --hint: block }
+    .toolbar .skid { flex: none }
+  }
+
+  /* From here it can be about 890px wide, which holds the keys too. */
+  @media (width > 78rem) {
+    .toolbar { --keys: block }
+  }
 }
 
-/* The row of jobs takes a line of its own. */
-@media (max-width: 76rem) and (min-height: 44.01rem), (orientation: portrait) and (max-width: 62rem) {
-  .app > header { flex-wrap: wrap }
-  .your-jobs { height: 2.1rem; min-height: 0 }
-  nav { order: 1; width: 100% }
-}
+/* Upright: a phone or a small tablet. The square is turned on its side, the work order goes round it,
+   and the page scrolls. */
+@media (orientation: portrait) and (width <= 62rem) {
+  .toolbar { order: 2; position: sticky; bottom: 0.5rem; align-self: stretch }
+  :is(.welcoming, .laying-out) .toolbar { position: static }
+  .toolbar button { min-width: 3rem; min-height: 2.8rem }
 
-@media (max-width: 78rem) {
-  .toolbar kbd { display: none }
-}
+  /* The toolbar can scroll this far up with the whole square still in view. */
+  .toasts { --toasts-inset: auto auto 35dvh 1.5rem }
+  .app:has(.report) .toasts { --toasts-inset: 0.5rem auto auto 1.5rem }
 
-@media (max-width: 62rem) {
-  .app { --panel-width: 15rem; padding-inline: 0.75rem }
-  .hint, .toast kbd, .toolbar button:not(.skid) span { display: none }
-  .toolbar .skid { flex: 1 }
-  dialog.report { grid-template-columns: minmax(0, 1fr) 15rem; width: calc(100vw - 2rem) }
-}
-
-/* On an upright screen the square is turned on its side, and the work order goes round it. */
-@media (orientation: portrait) and (max-width: 62rem) {
   .app { align-content: start; gap: 0.4rem; max-width: none }
   h1 { font-size: 1.15rem }
 
@@ -303,31 +347,51 @@ dialog.help { width: min(100vw - 2rem, 50rem); max-width: none; background: var(
     aspect-ratio: calc(1 / var(--picture-ratio));
   }
 
-  .toolbar { order: 2; position: sticky; bottom: 0.5rem; align-self: stretch }
-  :is(.welcoming, .laying-out) .toolbar { position: static }
-  .toolbar button { min-width: 3rem; min-height: 2.8rem }
   aside .scoreboard { order: 3 }
   aside .tires { order: 4; align-self: center; width: min(100%, 24rem) }
 
-  /* The toolbar can scroll this far up with the whole square still in view. */
-  .toasts { --toasts-inset: auto auto 35dvh 1.5rem }
-
-  /* The verdict and the score come under the print, which has to leave them room. Notices go over it. */
+  /* The verdict and the score come under the print, which has to leave them room. */
   dialog.report { grid-template-columns: minmax(0, 1fr); padding: 0.75rem }
-  .report .print { justify-self: center; width: min(100%, (100dvh - 14rem) * 1.42 + 2.4rem) }
-  .app:has(.report) .toasts { --toasts-inset: 0.5rem auto auto 1.5rem }
+  .report .print { justify-self: center; width: min(100%, (100dvh - 14rem) * var(--print-ratio) + 2.4rem) }
+
+  /* A phone has no width to spare, so the zoom buttons go under the picture, if it's tall enough. */
+  @media (width <= 30rem) and (height >= 34rem) {
+    .report .print { grid-template-columns: minmax(0, 1fr); width: min(100%, (100dvh - 16.5rem) * var(--print-ratio)) }
+    .report .print :has(> button) { flex-direction: row; justify-self: end }
+  }
 }
 
-/* A phone that's upright has no width to spare, so the zoom buttons go under the picture. */
-@media (max-width: 30rem) and (min-height: 34rem) {
-  .report .print { grid-template-columns: minmax(0, 1fr); width: min(100%, (100dvh - 16.5rem) * 1.42) }
-  .report .print :has(> button) { flex-direction: row; justify-self: end }
-}
+/* Low: a phone on its side, or a small laptop. A roomy page would scroll here, as it needs about 39rem
+   of height, and up to 43rem in a narrower window. So the page takes just the window's height, and the
+   picture of the tires and then the brief give way. */
+@media (orientation: landscape) and (height <= 39rem),
+  (orientation: landscape) and (width <= 72rem) and (height <= 44rem) {
+  .toolbar button { min-width: 3rem; height: 2.75rem }
+  .toasts { --toasts-inset: 3.25rem auto auto 0.75rem; max-width: calc(100vw - 18rem) }
 
-/* A low window, such as a phone on its side, has no room to spare. The page takes just its height,
-   and the picture of the tires and then the brief give way, so that the rest stays in view. */
-@media (orientation: landscape) and (max-height: 39rem),
-  (orientation: landscape) and (max-width: 72rem) and (max-height: 44rem) {
+  /* The next two were measured in Chromium, with Debian's fonts. "Hold to skid" is 102px wide there, or
+     109px on a touch screen, whose letters are larger.
+
+     With their words, the four buttons need a square that's 401px wide, or 426px. The square's size goes
+     by the window's height, and it's that wide once the window is 354px high, or 370px. */
+  @media (width > 62rem) and (height > 23.1rem),
+    (width > 62rem) and (height > 22.1rem) and (not (pointer: coarse)) {
+    .toolbar { --words: block }
+  }
+
+  /* Cramped: without their words, they still need 271px, or 278px, and the square is 232px narrower than
+     the window. Rounded up, that's a window of 504px, or 512px. In a narrower one they take two rows,
+     and notices keep to the room above. */
+  @media (width <= 31.49rem), (width <= 31.99rem) and (pointer: coarse) {
+    .toolbar { display: grid; grid-template-columns: repeat(3, minmax(0, 1fr)); align-self: end; gap: 0.375rem }
+    .toolbar button { min-width: 0; height: 2.5rem; min-height: 0; padding-inline: 0 }
+    .toolbar .skid { grid-column: 1 / -1 }
+    .toasts { --toasts-inset: 3rem auto auto 0.5rem; max-width: calc(100vw - 14.5rem) }
+    .toast { flex-wrap: wrap; gap: 0.25rem; padding: 0.4rem; font-size: 0.8rem; line-height: 1.25 }
+    .toast > span { flex-basis: 6rem }
+    .toast button { min-height: 1.75rem; padding-inline: 0.3rem; font-size: inherit }
+  }
+
   .app {
     --board-width: calc((100dvh - 6.5rem) * var(--picture-ratio));
     grid-template-rows: 2.25rem minmax(0, 1fr);
@@ -348,10 +412,6 @@ dialog.help { width: min(100vw - 2rem, 50rem); max-width: none; background: var(
     gap: 0.375rem 0.5rem;
   }
 
-  .toolbar button { min-width: 3rem; height: 2.75rem }
-  .toolbar .skid { flex: 1 }
-  .hint, .toolbar kbd { display: none }
-
   aside { container: panel / inline-size; gap: 0.4rem; min-height: 0; padding: 0.9rem 0.6rem 0.5rem; font-size: 0.85rem }
   aside h2 { font-size: 1.1rem }
   aside .eyebrow { display: none }
@@ -371,13 +431,10 @@ dialog.help { width: min(100vw - 2rem, 50rem); max-width: none; background: var(
   .score strong { font-size: 2rem }
   .score .stars { font-size: 1.4rem }
 
-  /* Notices stay over the square, or over the print. */
-  .toasts { --toasts-inset: 3.25rem auto auto 0.75rem; max-width: calc(100vw - 18rem) }
-
   dialog.report {
     grid-template-columns: minmax(0, 1fr) 15.5rem;
     gap: 0.75rem;
-    width: min(100vw - 1rem, (100dvh - 2.5rem) * 1.42 + 20.15rem);
+    width: min(100vw - 1rem, (100dvh - 2.5rem) * var(--print-ratio) + 20.15rem);
     max-height: calc(100dvh - 1rem);
     padding: 0.75rem;
   }
@@ -387,37 +444,19 @@ dialog.help { width: min(100vw - 2rem, 50rem); max-width: none; background: var(
   .choices { grid-template-columns: 1fr auto; gap: 0.4rem }
   .choices button { padding-inline: 0.5rem }
   .choices .primary { grid-column: 1 / -1 }
-}
 
-/* Here the square is too narrow for the toolbar, so that takes two rows, at the foot of the window.
-   Notices keep to the room above it. A touch screen has larger letters, and so gets here sooner. */
-@media (orientation: landscape) and (max-width: 31.49rem),
-  (orientation: landscape) and (max-width: 31.99rem) and (pointer: coarse) {
-  .toolbar { display: grid; grid-template-columns: repeat(3, minmax(0, 1fr)); align-self: end; gap: 0.375rem }
-  .toolbar button { min-width: 0; height: 2.5rem; min-height: 0; padding-inline: 0 }
-  .toolbar .skid { grid-column: 1 / -1 }
-  .toasts { --toasts-inset: 3rem auto auto 0.5rem; max-width: calc(100vw - 14.5rem) }
-  .toast { flex-wrap: wrap; gap: 0.25rem; padding: 0.4rem; font-size: 0.8rem; line-height: 1.25 }
-  .toast > span { flex-basis: 6rem }
-  .toast button { min-height: 1.75rem; padding-inline: 0.3rem; font-size: inherit }
-}
+  /* On a phone that's this small, the picture of the tires would shrink to a speck. */
+  @media (width <= 48rem) and (height <= 26rem) {
+    .tires canvas, .how-to { display: none }
+  }
 
-/* Here the window is wide, but so low that the square is too narrow for the toolbar's words. */
-@media (max-height: 22.1rem), (max-height: 23.1rem) and (pointer: coarse) {
-  .toolbar button:not(.skid) span { display: none }
-}
-
-/* Here the picture of the tires would shrink to a speck. */
-@media (orientation: landscape) and (max-width: 48rem) and (max-height: 26rem) {
-  .tires canvas, .how-to { display: none }
-}
-
-/* Here the panel has no room for more than the words that matter. */
-@container panel (max-width: 19rem) {
-  .copy-link span, .bench-footer svg, aside footer .copy-link ~ button svg { display: none }
-  .bench-title h2 { font-size: 0.95rem }
-  aside h2.long { font-size: 0.75rem }
-  :is(.bench-title, .puddle-tools) button { height: 2rem; min-height: 0 }
-  :is(.bench-title, .puddle-tools, aside .bench-footer) button { padding-inline: 0.35rem; font-size: 0.8rem }
-  .puddle-tools p { font-size: 0.7rem }
+  /* Here the panel has no room for more than the words that matter. */
+  @container panel (max-width: 19rem) {
+    .copy-link span, .bench-footer svg, aside footer .copy-link ~ button svg { display: none }
+    .bench-title h2 { font-size: 0.95rem }
+    aside h2.long { font-size: 0.75rem }
+    :is(.bench-title, .puddle-tools) button { height: 2rem; min-height: 0 }
+    :is(.bench-title, .puddle-tools, aside .bench-footer) button { padding-inline: 0.35rem; font-size: 0.8rem }
+    .puddle-tools p { font-size: 0.7rem }
+  }
 }
